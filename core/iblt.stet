@@ -45,6 +45,8 @@ pub fn Table.peel(edit self) -> List<[u8; n]>? {
     }
   }
 
+  claim if result is some(records) { records.size <= @cells.size }
+  claim @cells.size == old @cells.size
   claim terminates
 
   var found = List<[u8; n]>(), pending = List<Size>()
