@@ -13,6 +13,8 @@ import splitmix
 // Three bands need 6% fewer cells in a large table, but small tables then stall far more often.
 pub const bands = 4
 
+pub const check_size = 4
+
 pub data Cell<n> { sum: [u8; n], check: u32 }
 
 pub data Table<n> { seed: u64, cells: List<Cell<n>> }
