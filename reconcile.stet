@@ -2,6 +2,8 @@
 
 pub module
 
+import ./core/difference
 import ./core/inventory
 
 pub type Inventory<n> = inventory.Inventory<n>
+pub type Difference<n> = difference.Difference<n>
