@@ -1,0 +1,37 @@
+// How the station that decoded the table tells the other one what it found.
+
+must only panic explicitly
+
+import ./difference { Difference }
+import ./inventory { Digest, Inventory }
+
+// `digest` is of the sender's whole inventory, and `records` are those that the receiver lacks. The
+// receiver already holds the ones that the sender lacks, so they're only pointed at: each gap is
+// how many of the receiver's records to pass over, in order, to reach the next.
+pub data Report<n> { digest: Digest, records: Inventory<n>, gaps: List<u64> }
+
+pub fn Report.of(ours: Inventory<n>, found: Difference<n>) -> Report<n> {
+  var gaps = List<u64>(), shared_before = 0
+  for record in found.missing_here.records {
+    // The records that are passed over are the ones that both stations have.
+    shared = ours.count_below(record) - found.missing_there.count_below(record)
+    gaps.push(u64.of(shared - shared_before) else panic("the difference is of another inventory"))
+    shared_before = shared
+  }
+
+  Report { digest: ours.digest(), records: found.missing_there, gaps }
+}
+
+// Returns the difference as the receiver sees it, or none if the digest doesn't bear it out.
+pub fn Report.confirm(self, ours: Inventory<n>) -> Difference<n>? {
+  claim if result is some(found) { found.is_confirmed(ours, @digest) }
+
+  var differing = copy @records.records, rest = ours.records[..]
+  for gap in @gaps {
+    if gap >= u64(rest.size) { return none }
+    differing.push(rest[Int(gap)])
+    rest = rest[Int(gap) + 1..]
+  }
+
+  difference.confirm(ours, Inventory.of(differing), @digest)
+}
