@@ -1,0 +1,187 @@
+// The messages, and their bytes. Fixed-size numbers are little-endian, and varints are LEB128.
+//
+//   1 byte    the format's version
+//   varint    the size of a record
+//   8 bytes   the exchange's number
+//   1 byte    the kind of body
+//   the body
+//   8 bytes   the CRC-64 of all that came before
+//
+//   1 estimator   the seed (8 bytes), and each stratum's cells
+//   2 cells       the attempt (varint), the digest, the seed (8 bytes), the width (varint), the cells
+//   3 everything  the digest, and the records
+//   4 retry       the attempt that's wanted (varint)
+//   5 report      the digest, the records, the number of gaps (varint), and a varint for each
+//   6 receipt     nothing
+//
+// A cell is its sum and then its check (4 bytes). Records follow their number, which is a varint.
+
+must not panic
+
+import crc
+import cursor { Cursor }
+import leb128
+import ./estimator { Estimator }
+import ./iblt { Cell, Table }
+import ./inventory { Digest, Inventory }
+import ./refusal { Refusal }
+import ./report { Report }
+
+const version: u8 = 1
+const checksum_size = 8
+
+pub data Message<n> { exchange: u64, body: Body<n> }
+
+// The first table is attempt 0. A digest is of the sender's whole inventory.
+pub type Body<n> =
+  | estimator(Estimator)
+  | cells(attempt: u64, digest: Digest, contents: Table<n>)
+  | everything(digest: Digest, records: Inventory<n>)
+  | retry(attempt: u64)
+  | report(Report<n>)
+  | receipt
+
+pub fn encode<n>(message: Message<n>) -> List<u8> {
+  var out: List<u8> = [version]
+  leb128.put(edit out, u64(n))
+  out.put_le64(message.exchange)
+  put_body(edit out, message.body)
+  out.put_le64(crc.crc64(0, out))
+  out
+}
+
+fn put_body<n>(edit out: List<u8>, body: Body<n>) {
+  match body {
+    :estimator(sketch) => {
+      out.push(1)
+      out.put_le64(sketch.seed)
+      for stratum in sketch.strata { put_cells(edit out, stratum.cells) }
+    }
+    :cells(attempt, digest, contents) => {
+      out.push(2)
+      leb128.put(edit out, attempt)
+      out.extend(digest)
+      out.put_le64(contents.seed)
+      leb128.put(edit out, u64(contents.cells.size / iblt.bands))
+      put_cells(edit out, contents.cells)
+    }
+    :everything(digest, records) => {
+      out.push(3)
+      out.extend(digest)
+      put_records(edit out, records)
+    }
+    :retry(attempt) => {
+      out.push(4)
+      leb128.put(edit out, attempt)
+    }
+    :report(findings) => {
+      out.push(5)
+      out.extend(findings.digest)
+      put_records(edit out, findings.records)
+      leb128.put(edit out, u64(findings.gaps.size))
+      for gap in findings.gaps { leb128.put(edit out, gap) }
+    }
+    :receipt => out.push(6)
+  }
+}
+
+fn put_cells<n>(edit out: List<u8>, cells: [Cell<n>]) {
+  for cell in cells {
+    out.extend(cell.sum)
+    out.put_le32(cell.check)
+  }
+}
+
+fn put_records<n>(edit out: List<u8>, records: Inventory<n>) {
+  leb128.put(edit out, u64(records.size()))
+  for record in records.records { out.extend(record) }
+}
+
+// Lists grow as their items are read, so a false count can't claim memory.
+pub fn decode<n>(bytes: [u8]) -> Message<n> fails Refusal {
+  require n > 0
+
+  claim if not is_intact(bytes) { fails Refusal.garbled }
+
+  end = bytes.size - checksum_size
+  if end < 0 or bytes.load_le64(end) != crc.crc64(0, bytes[..end]) { fail :garbled }
+  var input = cursor.new(bytes[..end])
+  message = read_message<n>(edit input) catch cursor.Error(_) { fail Refusal.malformed }
+  if not input.is_at_end() { fail :malformed }
+  message
+}
+
+// Whether the bytes end with the checksum of the rest.
+pub spec fn is_intact(bytes: [u8]) -> Bool {
+  bytes.size >= 8 and bytes.le64(bytes.size - 8) == some(crc.crc64_of(0, bytes[..bytes.size - 8]))
+}
+
+fn read_message<n>(edit input: Cursor) -> Message<n> {
+  their_version = input.u8()
+  if their_version != version { fail Refusal.other_version(their_version) }
+  record_size = input.varint_size()
+  if record_size != n { fail Refusal.other_record_size(record_size) }
+  Message { exchange: input.le64(), body: read_body<n>(edit input) }
+}
+
+fn read_body<n>(edit input: Cursor) -> Body<n> {
+  match input.u8() {
+    1 => :estimator(read_estimator(edit input))
+    2 => {
+      attempt = input.varint()
+      digest = read_array<32>(edit input)
+      seed = input.le64()
+      width = input.varint_size()
+      if width == 0 { fail Refusal.malformed }
+      :cells(attempt, digest, read_table<n>(edit input, seed, width))
+    }
+    3 => :everything(read_array<32>(edit input), read_records<n>(edit input))
+    4 => :retry(input.varint())
+    5 => :report(read_report<n>(edit input))
+    6 => :receipt
+    else => fail Refusal.malformed
+  }
+}
+
+fn read_estimator(edit input: Cursor) -> Estimator {
+  seed = input.le64()
+  var strata = List<Table<estimator.fingerprint_size>>()
+  for _ in 0..estimator.strata_count {
+    strata.push(read_table<estimator.fingerprint_size>(edit input, seed, estimator.stratum_width))
+  }
+
+  Estimator { seed, strata }
+}
+
+fn read_table<n>(edit input: Cursor, seed: u64, width: Size) -> Table<n> {
+  require width > 0
+
+  claim if succeeds { result.cells.size == iblt.bands * width }
+
+  var cells = List<Cell<n>>()
+  for _ in 0..iblt.bands * width {
+    cells.push(Cell { sum: read_array<n>(edit input), check: input.le32() })
+  }
+
+  Table { seed, cells }
+}
+
+fn read_report<n>(edit input: Cursor) -> Report<n> {
+  digest = read_array<32>(edit input)
+  records = read_records<n>(edit input)
+  var gaps = List<u64>()
+  for _ in 0..input.varint_size() { gaps.push(input.varint()) }
+  Report { digest, records, gaps }
+}
+
+fn read_records<n>(edit input: Cursor) -> Inventory<n> {
+  var records = List<[u8; n]>()
+  for _ in 0..input.varint_size() { records.push(read_array<n>(edit input)) }
+  Inventory.of(records)
+}
+
+fn read_array<n>(edit input: Cursor) -> [u8; n] {
+  var array = [u8(0); n]
+  array[..].copy_from(input.bytes(n))
+  array
+}

@@ -1,0 +1,102 @@
+const pair = Inventory<2>.of([[1, 2], [3, 4]])
+
+fn small_table() -> Table<2> {
+  var result = Table<2>.new(5, 2)
+  result.toggle_all(pair.records)
+  result
+}
+
+// One of each kind. The estimator is first, and is much the longest.
+fn samples() -> List<Message<2>> {
+  bodies: List<Body<2>> = [
+    :estimator(Estimator.of(9, pair.records)),
+    :cells(300, pair.digest(), small_table()),
+    :everything(pair.digest(), pair),
+    :retry(u64.max_value()),
+    :report(Report { digest: pair.digest(), records: pair, gaps: [0, 1000] }),
+    :receipt,
+  ]
+
+  bodies.map(body => Message { exchange: 77, body })
+}
+
+fn sealed(contents: [u8]) -> List<u8> { concat([contents, crc.crc64(0, contents).le_bytes()]) }
+
+// A message of exchange 7, for records of 2 bytes.
+fn with_header(body: [u8]) -> List<u8> { sealed(concat([[1, 2, 7, 0, 0, 0, 0, 0, 0, 0], body])) }
+
+test "the format, worked by hand" {
+  digest = [u8(9); 32]
+  cell = Cell<2> { sum: [5, 6], check: 0x0403_0201 }
+  contents = Table { seed: 8, cells: List.filled(4, cell) }
+  cells = List.filled_by(24, i => u8([5, 6, 1, 2, 3, 4][i % 6]))
+  cases: List<(Body<2>, List<u8>)> = [
+    (:cells(1, digest, contents), concat([[2, 1], digest, [8, 0, 0, 0, 0, 0, 0, 0, 1], cells])),
+    (:everything(digest, pair), concat([[3], digest, [2, 1, 2, 3, 4]])),
+    (:retry(300), [4, 0xac, 2]),
+    (
+      :report(Report { digest, records: pair, gaps: [6] }),
+      concat([[5], digest, [2, 1, 2, 3, 4, 1, 6]]),
+    ),
+    (:receipt, [6]),
+  ]
+
+  for (body, bytes) in cases {
+    expect encode(Message { exchange: 7, body }) == with_header(bytes)
+  }
+
+  expect encode(samples()[0]).size == 12_827
+}
+
+test "every kind of message reads back" {
+  for message in samples() { expect decode<2>(encode(message)) == message }
+}
+
+test "a message with any bit flipped, or cut short anywhere, is garbled" {
+  for message in samples()[1..] {
+    bytes = encode(message)
+    for bit in 0..8 * bytes.size {
+      var damaged = copy bytes
+      damaged[bit / 8] ^= u8(1) << (bit % 8)
+      expect decode<2>(damaged) fails :garbled
+    }
+
+    for size in 0..bytes.size { expect decode<2>(bytes[..size]) fails :garbled }
+    expect decode<2>(concat([bytes, "x"])) fails :garbled
+  }
+}
+
+// Their CRC is zero too, so only the version gives them away.
+test "a dead carrier's zeros are refused" {
+  expect decode<2>(List.filled(each(8, 9, 100), u8(0))) fails _
+}
+
+test "a good checksum doesn't excuse a body that's too short or too long" {
+  for message in samples() {
+    bytes = encode(message)
+    end = bytes.size - 8
+    for size in max(end - 150, 0)..end { expect decode<2>(sealed(bytes[..size])) fails :malformed }
+    expect decode<2>(sealed(concat([bytes[..end], "x"]))) fails :malformed
+  }
+}
+
+test "impossible kinds and counts are refused" {
+  huge: List<u8> = [0xff, 0xff, 0xff, 0xff, 0xff, 0xff, 0xff, 0x7f]
+  digest = [u8(0); 32]
+  seed = [u8(0); 8]
+  bodies: List<List<u8>> = [
+    [0],
+    [7],
+    concat([[2, 0], digest, seed, [0]]),
+    concat([[2, 0], digest, seed, huge]),
+    concat([[3], digest, huge]),
+    concat([[5], digest, [0], huge]),
+  ]
+
+  for body in bodies { expect decode<2>(with_header(body)) fails :malformed }
+}
+
+test "a station that's set up differently is told apart from noise" {
+  expect decode<2>(sealed([2])) fails :other_version(2)
+  expect decode<3>(with_header([6])) fails :other_record_size(2)
+}
