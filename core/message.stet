@@ -41,6 +41,15 @@ pub type Body<n> =
   | report(Report<n>)
   | receipt
 
+// Returns the digest of the sender's inventory, if the message has one.
+pub spec fn Message.digest(self) -> Digest? {
+  match @body {
+    :cells(_, digest, _) | :everything(digest, _) => digest
+    :report(findings) => findings.digest
+    :estimator(_) | :retry(_) | :receipt => none
+  }
+}
+
 pub fn encode<n>(message: Message<n>) -> List<u8> {
   var out: List<u8> = [version]
   leb128.put(edit out, u64(n))

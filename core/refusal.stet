@@ -1,6 +1,13 @@
 // Why a station didn't act on a message.
 
-pub type Refusal = garbled | malformed | other_version(u8) | other_record_size(Size)
+pub type Refusal =
+  | garbled
+  | malformed
+  | other_version(u8)
+  | other_record_size(Size)
+  | other_exchange(current: u64)
+  | out_of_turn
+  | unconfirmed
 
 Refusal is Shown {
   fn text(self) -> LogLine {
@@ -9,6 +16,9 @@ Refusal is Shown {
       :malformed => "the message arrived intact, but doesn't follow the format"
       :other_version(version) => "the other station uses version {version} of the format"
       :other_record_size(size) => "the other station's records are {size} bytes long"
+      :other_exchange(current) => "the message isn't part of exchange {current}"
+      :out_of_turn => "the message is a late copy or an echo"
+      :unconfirmed => "the records don't match the other station's digest"
     }
   }
 }

@@ -1,0 +1,74 @@
+import ./estimator { Estimator }
+import ./report { Report }
+
+fn numbered(count: Size) -> Inventory<8> {
+  Inventory.of(List.filled_by(count, i => u64(i).be_bytes()))
+}
+
+// We have records 0 to 299, and the other station lacks the last ten.
+fn ask(edit responder: Responder, exchange: u64, body: Body<8>) -> Reply<8> {
+  responder.receive(numbered(300), message.encode(Message { exchange, body }))
+}
+
+fn opening() -> Body<8> { :estimator(Estimator.of(1, numbered(290).records)) }
+
+fn report_of(gaps: [u64]) -> Body<8> {
+  :report(Report { digest: numbered(290).digest(), records: numbered(0), gaps: copy gaps })
+}
+
+fn true_report() -> Body<8> { report_of([290, 0, 0, 0, 0, 0, 0, 0, 0, 0]) }
+
+fn body_of(reply: Reply<8>) -> Body<8> { message.decode<8>(reply.message).body }
+
+test "each retry gets a larger table with a new seed, until the records are smaller" {
+  var responder = Responder.new(), sizes = List<Int>(), seeds = Set<u64>()
+  var body = body_of(ask(edit responder, 5, opening()))
+  while body is :cells(attempt, digest, contents) {
+    expect attempt == u64(sizes.size) and digest == numbered(300).digest()
+    sizes.push(contents.cells.size)
+    seeds.add(contents.seed)
+    body = body_of(ask(edit responder, 5, :retry(u64(sizes.size))))
+  }
+
+  expect sizes == [28, 44, 68, 104, 160] and seeds.size == 5
+  expect body == :everything(numbered(300).digest(), numbered(300))
+
+  // However often it's asked, it goes no larger.
+  for attempt in 6..200 {
+    expect body_of(ask(edit responder, 5, :retry(u64(attempt)))) == body
+  }
+}
+
+test "a repeated request gets the same answer, but an overtaken one gets none" {
+  var responder = Responder.new()
+  first = ask(edit responder, 5, opening()).message
+  expect ask(edit responder, 5, opening()).message == first
+  second = ask(edit responder, 5, :retry(1)).message
+  expect ask(edit responder, 5, :retry(1)).message == second
+  expect ask(edit responder, 5, opening()) fails :out_of_turn
+  expect ask(edit responder, 5, :retry(each(0, 3, u64.max_value()))) fails :out_of_turn
+  expect responder.receive(numbered(300), second) fails :out_of_turn
+}
+
+test "a report gives the difference once, and a receipt each time" {
+  var responder = Responder.new()
+  _ = ask(edit responder, 5, opening())
+  expect ask(edit responder, 5, report_of([290])) fails :unconfirmed
+  first = ask(edit responder, 5, true_report())
+  expect first.difference?.missing_there == numbered(300).without(numbered(290))
+  expect first.difference?.missing_here == numbered(0)
+  again = ask(edit responder, 5, true_report())
+  expect again.difference is none and body_of(first) == :receipt and body_of(again) == :receipt
+}
+
+test "only an estimator starts an exchange, and only a newer one" {
+  var responder = Responder.new()
+  expect ask(edit responder, 0, true_report()) fails :out_of_turn
+  _ = ask(edit responder, 0, opening())
+  expect ask(edit responder, 1, true_report()) fails :other_exchange(0)
+  _ = ask(edit responder, 1, opening())
+  expect ask(edit responder, 0, opening()) fails :other_exchange(1)
+  expect ask(edit responder, 0, true_report()) fails :other_exchange(1)
+  expect ask(edit responder, 1, true_report()).difference is not none
+  expect ask(edit responder, 1, opening()) fails :out_of_turn
+}
