@@ -31,13 +31,8 @@ pub fn Inventory.size(self) -> Size { @records.size }
 pub fn Inventory.has(self, record: [u8; n]) -> Bool {
   claim result == @records.has(record)
 
-  at = @count_below(record)
+  at = @records.partition_point(other => other[..] < record[..])
   at < @records.size and @records[at] == record
-}
-
-// Returns how many records sort before this one, which is its position if it's here.
-pub fn Inventory.count_below(self, record: [u8; n]) -> Size {
-  @records.partition_point(other => other[..] < record[..])
 }
 
 // Returns the SHA-256 of the record size, the number of records, and the records in order.

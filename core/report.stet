@@ -11,12 +11,13 @@ import ./inventory { Digest, Inventory }
 pub data Report<n> { digest: Digest, records: Inventory<n>, gaps: List<u64> }
 
 pub fn Report.of(ours: Inventory<n>, found: Difference<n>) -> Report<n> {
-  var gaps = List<u64>(), shared_before = 0
+  // The records that are passed over are the ones that both stations have.
+  common = ours.without(found.missing_there)
+  var gaps = List<u64>(), rest = common.records[..]
   for record in found.missing_here.records {
-    // The records that are passed over are the ones that both stations have.
-    shared = ours.count_below(record) - found.missing_there.count_below(record)
-    gaps.push(u64.of(shared - shared_before) else panic("the difference is of another inventory"))
-    shared_before = shared
+    gap = rest.partition_point(other => other[..] < record[..])
+    gaps.push(u64(gap))
+    rest = rest[gap..]
   }
 
   Report { digest: ours.digest(), records: found.missing_there, gaps }
