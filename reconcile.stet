@@ -1,9 +1,37 @@
 // Lets two stations find out how their inventories differ, over a link where every byte counts.
+//
+//   Initiator                      Responder
+//   a strata estimator        ->
+//                             <-   a table sized to suit, and its inventory's digest
+//   a retry, if that stalled  ->
+//                             <-   a larger table, with a new seed
+//   a report of what differs  ->
+//                             <-   a receipt
+//
+// Neither side does any input or output, or changes an inventory. examples/basic.stet shows the
+// loop that carries their messages.
 
 pub module
 
 import ./core/difference
+import ./core/initiator
 import ./core/inventory
+import ./core/refusal
+import ./core/responder
 
+// A set of records of n bytes each.
 pub type Inventory<n> = inventory.Inventory<n>
+
+// The station that starts an exchange, and what each answer leads to.
+pub type Initiator = initiator.Initiator
+pub type Progress<n> = initiator.Progress<n>
+
+// The station that answers, and what it has to say.
+pub type Responder = responder.Responder
+pub type Reply<n> = responder.Reply<n>
+
+// The records that each station lacks, confirmed by a digest.
 pub type Difference<n> = difference.Difference<n>
+
+// Why a message wasn't acted on.
+pub type Refusal = refusal.Refusal

@@ -1,0 +1,84 @@
+// The station that starts an exchange, and decodes the table. It has one request at a time, which
+// its caller sends until an answer is accepted.
+
+must only panic explicitly
+
+import ./difference { Difference }
+import ./estimator { Estimator }
+import ./iblt { Table }
+import ./inventory { Digest, Inventory }
+import ./message { Body, Message }
+import ./refusal { Refusal }
+import ./report { Report }
+
+// One side of one exchange. `request` is the message to send next, or none once both stations have
+// the answer.
+pub type Initiator { exchange: u64, stage: Stage, pub readonly request: List<u8>? }
+
+type Stage = awaiting_table(attempt: u64) | awaiting_receipt | finished
+
+// What an answer led to. After `stalled` nothing is known yet, and the request is for a larger
+// table. After `reconciled` it tells the other station, and `finished` means that it has heard.
+pub type Progress<n> = stalled | reconciled(Difference<n>) | finished
+
+// `exchange` has to be larger than any that the other station has seen from this one, so use a
+// saved counter or the time. It seeds the hashes, and tells this exchange's messages from old ones.
+pub fn Initiator.new<n>(ours: Inventory<n>, exchange: u64) -> Initiator {
+  body: Body<n> = :estimator(Estimator.of(exchange, ours.records))
+  request = message.encode(Message { exchange, body })
+  Initiator { exchange, stage: :awaiting_table(0), request }
+}
+
+// Acts on an answer from a Responder. If it's refused, the request still stands.
+pub fn Initiator.receive<n>(edit self, ours: Inventory<n>, bytes: [u8]) -> Progress<n>
+    fails Refusal {
+  require n > 0
+
+  claim if not message.is_intact(bytes) { fails Refusal.garbled }
+  claim if fails { identical(self, old self) }
+  claim if succeeds and result is :reconciled(found) {
+    message.decode<n>(bytes).digest() is some(digest) and found.is_confirmed(ours, digest)
+  }
+
+  Message { exchange, body } = message.decode<n>(bytes)
+  if exchange != @exchange { fail :other_exchange(@exchange) }
+  match take (body, @stage) {
+    (:cells(attempt, digest, contents), :awaiting_table(wanted)) if attempt == wanted => {
+      // A wrong digest means that some cell passed for a single record, so that's a stall too.
+      if subtract_and_confirm(ours, contents, digest) is some(found) { return @report(ours, found) }
+
+      next = attempt.checked_add(1) else panic("2^64 tables have stalled")
+      @ask<n>(:retry(next), :awaiting_table(next))
+      :stalled
+    }
+    (:everything(digest, theirs), :awaiting_table(_)) => {
+      differing = ours.symmetric_difference(theirs)
+      @report(ours, difference.confirm(ours, differing, digest) else fail :unconfirmed)
+    }
+    (:receipt, :awaiting_receipt) => {
+      @stage = :finished
+      @request = none
+      :finished
+    }
+    else => fail :out_of_turn
+  }
+}
+
+fn subtract_and_confirm<n>(
+  ours: Inventory<n>,
+  take theirs: Table<n>,
+  digest: Digest,
+) -> Difference<n>? {
+  theirs.toggle_all(ours.records)
+  difference.confirm(ours, Inventory.of(try theirs.peel()), digest)
+}
+
+fn Initiator.report<n>(edit self, ours: Inventory<n>, take found: Difference<n>) -> Progress<n> {
+  @ask(:report(Report.of(ours, found)), :awaiting_receipt)
+  :reconciled(found)
+}
+
+fn Initiator.ask<n>(edit self, take body: Body<n>, stage: Stage) {
+  @request = message.encode(Message { exchange: @exchange, body })
+  @stage = stage
+}

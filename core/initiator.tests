@@ -1,0 +1,52 @@
+fn numbered(count: Size) -> Inventory<8> {
+  Inventory.of(List.filled_by(count, i => u64(i).be_bytes()))
+}
+
+// We have records 0 to 99, and the other station has 20 more.
+fn answer(edit initiator: Initiator, body: Body<8>, exchange: u64 = 5) -> Progress<8> {
+  initiator.receive(numbered(100), message.encode(Message { exchange, body }))
+}
+
+fn cells(attempt: u64, width: Size, digest: Digest = numbered(120).digest()) -> Body<8> {
+  var contents = Table<8>.new(attempt, width)
+  contents.toggle_all(numbered(120).records)
+  :cells(attempt, digest, contents)
+}
+
+fn request_of(initiator: Initiator) -> Body<8> {
+  message.decode<8>(initiator.request else panic("there's no request")).body
+}
+
+test "a table that's too small is a stall, and the next one gives the difference" {
+  var initiator = Initiator.new(numbered(100), 5)
+  expect request_of(initiator) is :estimator(_)
+
+  // Some of the records can be peeled from this, but not all.
+  expect answer(edit initiator, cells(0, 6)) is :stalled
+  expect request_of(initiator) == :retry(1)
+  expect answer(edit initiator, cells(0, 6)) fails :out_of_turn
+  expect answer(edit initiator, cells(1, 20)) is :reconciled(found)
+    and found.missing_here == numbered(120).without(numbered(100))
+    and found.missing_there == numbered(0)
+
+  expect request_of(initiator) is :report(_)
+  expect answer(edit initiator, cells(1, 20)) fails :out_of_turn
+  expect answer(edit initiator, :receipt) is :finished
+  expect initiator.request is none
+  expect answer(edit initiator, :receipt) fails :out_of_turn
+}
+
+test "records that don't match the digest are never a success" {
+  var initiator = Initiator.new(numbered(100), 5)
+  wrong = numbered(119).digest()
+  expect answer(edit initiator, cells(0, 20, wrong)) is :stalled
+  expect answer(edit initiator, :everything(wrong, numbered(120))) fails :unconfirmed
+  expect answer(edit initiator, :everything(wrong, numbered(119))) is :reconciled(_)
+}
+
+test "an echo, an early receipt and another exchange's table are refused" {
+  var initiator = Initiator.new(numbered(100), 5)
+  expect answer(edit initiator, request_of(initiator)) fails :out_of_turn
+  expect answer(edit initiator, :receipt) fails :out_of_turn
+  expect answer(edit initiator, cells(0, 20), each(4, 6)) fails :other_exchange(5)
+}
