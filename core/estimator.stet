@@ -17,16 +17,16 @@ pub const stratum_width = 20
 
 pub const fingerprint_size = 4
 
-pub data Estimator { seed: u64, strata: List<Table<fingerprint_size>> }
-  where strata.size == strata_count
-    and every stratum in strata { stratum.cells.size == iblt.bands * stratum_width }
+pub type Stratum = Table<fingerprint_size> where it.cells.size == iblt.bands * stratum_width
+
+pub data Estimator { seed: u64, strata: List<Stratum> } where strata.size == strata_count
 
 // The number of records that just one station has. If every stratum was peeled, they were counted
 // and not sampled.
 pub data Estimate { differences: u32, is_sampled: Bool }
 
 pub fn Estimator.of<n>(seed: u64, records: [[u8; n]]) -> Estimator {
-  empty = Table<fingerprint_size>.new(seed, stratum_width)
+  empty: Stratum = Table.new(seed, stratum_width)
   var estimator = Estimator { seed, strata: List.filled(strata_count, empty) }
   estimator.toggle_all(records)
   estimator

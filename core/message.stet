@@ -154,7 +154,7 @@ fn read_body<n>(edit input: Cursor) -> Body<n> {
 
 fn read_estimator(edit input: Cursor) -> Estimator {
   seed = input.le64()
-  var strata = List<Table<estimator.fingerprint_size>>()
+  var strata = List<estimator.Stratum>()
   for _ in 0..estimator.strata_count {
     strata.push(read_table<estimator.fingerprint_size>(edit input, seed, estimator.stratum_width))
   }
