@@ -12,14 +12,18 @@ import ./refusal { Refusal }
 import ./sizing { Width }
 
 // Serves one other station, for any number of exchanges, and remembers only the newest.
-pub type Responder { exchange: u64, stage: Stage }
+pub type Responder { pub readonly exchange: u64, stage: Stage }
 
 type Stage = idle | offered(attempt: u64, width: Width) | finished
 
 // `message` is to be sent back. Just one reply in an exchange has a `difference`.
 pub data Reply<n> { message: List<u8>, difference: Difference<n>? }
 
-pub fn Responder.new() -> Responder { Responder { exchange: 0, stage: :idle } }
+// Exchanges before `first_exchange` are refused. After a restart, pass one more than the last
+// `exchange`, so that late copies of its messages aren't taken for news.
+pub fn Responder.new(first_exchange: u64 = 0) -> Responder {
+  Responder { exchange: first_exchange, stage: :idle }
+}
 
 // Answers a message from an Initiator. If it's refused, send nothing and go on listening.
 pub fn Responder.receive<n>(edit self, ours: Inventory<n>, bytes: [u8]) -> Reply<n> fails Refusal {
@@ -32,13 +36,11 @@ pub fn Responder.receive<n>(edit self, ours: Inventory<n>, bytes: [u8]) -> Reply
   }
 
   Message { exchange, body } = message.decode<n>(bytes)
-  is_newer = @stage is :idle or exchange > @exchange
-  if exchange != @exchange and not (is_newer and body is :estimator(_)) {
-    fail :other_exchange(@exchange)
-  }
+  is_opening = exchange > @exchange and body is :estimator(_)
+  if exchange != @exchange and not is_opening { fail :other_exchange(@exchange) }
 
   match (body, @stage) {
-    (:estimator(sketch), stage) if is_newer or stage is :offered(0, _) => {
+    (:estimator(sketch), stage) if is_opening or stage is :idle | :offered(0, _) => {
       @offer(ours, exchange, 0, sizing.first_width(sketch.compare(ours.records)))
     }
     (:retry(wanted), :offered(attempt, width)) if wanted == attempt => {

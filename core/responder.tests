@@ -72,3 +72,9 @@ test "only an estimator starts an exchange, and only a newer one" {
   expect ask(edit responder, 1, true_report()).difference is not none
   expect ask(edit responder, 1, opening()) fails :out_of_turn
 }
+
+test "a station that has restarted can go on refusing old exchanges" {
+  var responder = Responder.new(first_exchange: 6)
+  expect ask(edit responder, 5, opening()) fails :other_exchange(6)
+  expect body_of(ask(edit responder, each(6, 7), opening())) is :cells(0, _, _)
+}
