@@ -1,0 +1,23 @@
+test "a clear radio delivers each message once, and counts its bytes" {
+  var radio = Radio.new()
+  expect radio.carry([1, 2, 3]) == [[1, 2, 3]] and radio.carry([4]) == [[4]]
+  expect radio.bytes_sent == 4
+}
+
+test "bad weather loses, garbles and repeats messages" {
+  message = List.filled(200, u8(7))
+  var silent = Radio.new(Weather { loss: 1.0 })
+  expect silent.carry(message) == [] and silent.bytes_sent == 200
+
+  var noisy = Radio.new(Weather { garbling: 1.0 })
+  for _ in 0..30 { expect noisy.carry(message) is [heard] and heard != message }
+
+  var echoing = Radio.new(Weather { echo: 1.0 })
+  expect echoing.carry([1]) == [[1]] and echoing.carry([2]) == [[2], [1]]
+}
+
+test "a link that carries nothing intact is a failure" {
+  var radio = Radio.new(each(Weather { loss: 1.0 }, Weather { garbling: 1.0 }))
+  inventory = Inventory<1>.of([[1]])
+  expect radio.reconcile(inventory, inventory, 1, max_requests: 5) fails GaveUp { requests: 5 }
+}
