@@ -1,0 +1,148 @@
+// Whole exchanges, seen as a user of the package sees them.
+
+import crc
+import reconcile { Initiator, Inventory, Responder }
+import ../radio { Outcome, Radio, Weather }
+
+const estimator_bytes = 12_827
+const storm = Weather { loss: 0.2, garbling: 0.2, echo: 0.5 }
+
+// Serial numbers make records as regular as they can be, which a weak hash would stumble on.
+fn numbered<n>(from: Int, to: Int) -> List<[u8; n]> {
+  List.filled_by(to - from, i => {
+    var record = [u8(0); n]
+    record.store_be16(n - 2, u16(from + i))
+    record
+  })
+}
+
+// The plain version: one station simply looks through all of the other's records.
+fn lacked<n>(by: [[u8; n]], others: [[u8; n]]) -> List<[u8; n]> {
+  held = Set.of(by)
+  Set.of(others).keys().filter(record => not held.has(record)).sorted_by(record => record[..])
+}
+
+fn reconcile_exactly<n>(
+  edit radio: Radio,
+  north: List<[u8; n]>,
+  south: List<[u8; n]>,
+  exchange: u64,
+) -> Outcome<n> {
+  outcome = radio.reconcile(Inventory.of(north), Inventory.of(south), exchange, max_requests: 500)
+  expect outcome.initiator.missing_here.records == lacked(north, south)
+  expect outcome.initiator.missing_there.records == lacked(south, north)
+  expect outcome.responder.missing_here.records == lacked(south, north)
+  expect outcome.responder.missing_there.records == lacked(north, south)
+  outcome
+}
+
+test "both stations learn exactly what each lacks, in a storm" (
+  north: List<[u8; 5]>,
+  south: List<[u8; 5]>,
+  common: u8,
+  exchange: u64,
+) {
+  var radio = Radio.new(storm, seed: exchange)
+  both = numbered<5>(0, 3 * Int(common))
+  _ = reconcile_exactly(edit radio, north + both, both + south, exchange)
+}
+
+test "empty, equal, nested and disjoint inventories" {
+  (a, b) = each((0, 0), (0, 1), (0, 600), (1, 600), (300, 900), (600, 1200))
+  (c, d) = each((0, 0), (0, 600))
+  var radio = Radio.new()
+  _ = reconcile_exactly(edit radio, numbered<32>(a, b), numbered<32>(c, d), 1)
+  _ = reconcile_exactly(edit radio, numbered<2>(c, d), numbered<2>(a, b), 2)
+}
+
+test "records of one byte" {
+  var radio = Radio.new()
+  all = List.filled_by(256, i => [u8(i)])
+  _ = reconcile_exactly(edit radio, copy all[1..], copy all[..255], 1)
+}
+
+// One radio carries them all, so messages from earlier exchanges come back too.
+test "tables that stall by chance are retried, while the inventories change between exchanges" {
+  var radio = Radio.new(storm), stalls = 0, refusals = 0
+  for day in 0..150 {
+    (north, south) = (numbered<8>(day, day + 200), numbered<8>(day + 2, day + 203))
+    outcome = reconcile_exactly(edit radio, north, south, u64(day))
+    stalls += outcome.stalls
+    refusals += outcome.refusals
+  }
+
+  expect stalls > 0 and refusals > 100
+}
+
+fn traffic(size: Int, differences: Int) -> Int {
+  var radio = Radio.new()
+  half = differences / 2
+  _ = reconcile_exactly(edit radio, numbered<32>(0, size), numbered<32>(half, size + half), 1)
+  radio.bytes_sent - estimator_bytes
+}
+
+test "traffic follows the differences, and not the size of the inventories" {
+  size = each(3000, 20_000)
+  differences = each(0, 10, 100, 1000)
+  expect traffic(size, differences) <= 800 + 100 * differences
+}
+
+test "a station can take the records it lacks before the exchange has finished" {
+  var north = Inventory.of(numbered<8>(0, 200)), south = Inventory.of(numbered<8>(3, 204))
+  var initiator = Initiator.new(north, 1), responder = Responder.new()
+  offer = responder.receive(south, initiator.request else [])
+  :reconciled(found) = initiator.receive(north, offer.message) else panic("it stalled")
+  north = north.union(found.missing_here)
+  lost = responder.receive(south, initiator.request else [])
+  south = south.union(lost.difference?.missing_here else panic("there's no difference"))
+  again = responder.receive(south, initiator.request else [])
+  expect initiator.receive(north, again.message) is :finished
+  expect north == south and north.records == numbered<8>(0, 204)
+}
+
+test "a report is refused if the inventory has changed since the table was sent" {
+  (north, south) = (Inventory.of(numbered<8>(0, 200)), Inventory.of(numbered<8>(3, 204)))
+  var initiator = Initiator.new(north, 1), responder = Responder.new()
+  offer = responder.receive(south, initiator.request else [])
+  expect initiator.receive(north, offer.message) is :reconciled(_)
+  changed = south.without(Inventory.of(numbered<8>(100, 101)))
+  expect responder.receive(changed, initiator.request else []) fails :unconfirmed
+}
+
+// Changes a byte and mends the checksum, as damage does once in 2^64 times.
+fn slipped_past_checksum(message: [u8], at: u16, change: u8) -> List<u8> {
+  var bytes = copy message[..message.size - 8]
+  bytes[Int(at) % bytes.size] ^= change
+  concat([bytes, crc.crc64(0, bytes).le_bytes()])
+}
+
+type Turn = Int where 0 <= it < 4
+
+test "damage that the checksum misses still can't give a wrong answer" (
+  turn: Turn,
+  at: u16,
+  change: u8,
+  is_small: Bool,
+) {
+  size = if is_small { 10 } else { 200 }
+  (ours, theirs) = (numbered<8>(0, size), numbered<8>(3, size + 4))
+  (north, south) = (Inventory.of(ours), Inventory.of(theirs))
+  var initiator = Initiator.new(north, 1), responder = Responder.new()
+  for round in 0..10 {
+    var request = initiator.request else break
+    if turn == 2 * round { request = slipped_past_checksum(request, at, change) }
+    reply = responder.receive(south, request) catch _ { continue }
+    if reply.difference is some(found) {
+      expect found.missing_here.records == lacked(theirs, ours)
+      expect found.missing_there.records == lacked(ours, theirs)
+    }
+
+    var answer = reply.message
+    if turn == 2 * round + 1 { answer = slipped_past_checksum(answer, at, change) }
+    progress = initiator.receive(north, answer) catch _ { continue }
+    if progress is :reconciled(found) {
+      expect found.missing_here.records == lacked(ours, theirs)
+      expect found.missing_there.records == lacked(theirs, ours)
+    }
+  }
+}
