@@ -1,0 +1,31 @@
+// Reconciles inventories of the size that the spec speaks of, and checks the answer and its cost.
+
+import ../examples/stations { Differences, Stations }
+import ../radio { Radio }
+
+fn check(differences: Differences, max_bytes: Int) {
+  pair = Stations.differing_by(differences)
+  var radio = Radio.new()
+  start = Clock.monotonic()
+  outcome = radio.reconcile(pair.north, pair.south, exchange: 1)
+  elapsed = Clock.monotonic() - start
+  Console.print("{differences} differences: {radio.bytes_sent} bytes in {elapsed}")
+
+  if outcome.initiator.missing_here != pair.only_south
+      or outcome.initiator.missing_there != pair.only_north
+      or outcome.responder.missing_here != pair.only_north
+      or outcome.responder.missing_there != pair.only_south {
+    panic("the answer is wrong")
+  }
+
+  if radio.bytes_sent > max_bytes { panic("too many bytes were sent") }
+  if elapsed > 20s { panic("it took more than seconds") }
+}
+
+fn main() {
+  check(0, max_bytes: 13_200)
+  check(5001, max_bytes: 13_200 + 100 * 5001)
+
+  // With nothing in common, each station has to send all that it has, and little more.
+  check(2_000_000, max_bytes: 66_000_000)
+}
