@@ -99,6 +99,8 @@ inline fn Table.place(self, record: [u8; n]) -> Placement {
 }
 
 inline fn Table.toggle_at(edit self, placement: Placement, record: [u8; n]) {
+  proved require every at in placement.cells { at < @cells.size }
+
   for at in placement.cells {
     edit cell = @cells[at]
     for k in 0..n { cell.sum[k] ^= record[k] }
