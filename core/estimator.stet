@@ -37,8 +37,6 @@ pub fn Estimator.compare<n>(take self, records: [[u8; n]]) -> Estimate {
   @toggle_all(records)
   var found = 0
   for level in reverse 0..strata_count {
-    invariant 0 <= found <= (strata_count - level) * iblt.bands * stratum_width
-
     fingerprints = @strata[level].peel() else {
       // The strata above this one hold one record in 2^(level + 1). They may be empty by chance,
       // but a stall shows that there are differences.

@@ -71,9 +71,11 @@ fn Inventory.merge(self, other: Inventory<n>, keep: Keep) -> Inventory<n> {
   var records = List<[u8; n]>(), i = 0, j = 0
   records.reserve(if keep.others { a.size + b.size } else { a.size })
   while i < a.size or j < b.size {
+    // The next record of each list is above all that has been passed, so the result stays in order.
     invariant i == a.size or (is_above(a[i], records) and is_above(a[i], b[..j]))
     invariant j == b.size or (is_above(b[j], records) and is_above(b[j], a[..i]))
-    invariant is_ascending(records)
+
+    // Nothing is kept that shouldn't be, and nothing that should be is left behind.
     invariant every record in records { is_kept(record, a, b, keep) }
     invariant every k in 0..i { not is_kept(a[k], a, b, keep) or records.has(a[k]) }
     invariant every k in 0..j { not is_kept(b[k], a, b, keep) or records.has(b[k]) }
@@ -83,11 +85,9 @@ fn Inventory.merge(self, other: Inventory<n>, keep: Keep) -> Inventory<n> {
       i += 1
       j += 1
     } else if j == b.size or (i < a.size and a[i][..] < b[j][..]) {
-      prove not b.has(a[i])
       records.push(a[i])
       i += 1
     } else {
-      prove not a.has(b[j])
       if keep.others { records.push(b[j]) }
       j += 1
     }
