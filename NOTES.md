@@ -16,3 +16,11 @@
 4. After a stall, the next try is larger and freshly seeded, so we get an answer in the end.
 5. Apart from the estimator, what we send depends on how much we differ, and not on how much we hold.
 6. Thousands of differences among a million records take seconds at most to find.
+
+## Other rules
+- Records that peel cleanly but don't match the digest count as a stall, and are retried.
+- The responder gives its caller the difference once in an exchange. A repeated report only gets
+  another receipt.
+- A newer exchange's estimator ends the one that the responder was serving.
+- Stations whose record sizes or format versions differ refuse each other's messages, and say which.
+- A record has at least one byte.

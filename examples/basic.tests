@@ -1,6 +1,6 @@
 import system { FakeLog, FakeStdout }
 
-test "the example prints what the README says" {
+test "the example reconciles its two stations" {
   var stdout = FakeStdout.new()
   code = with Console = edit stdout, Log = FakeLog.new() { main() }
   expect code == 0
