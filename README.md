@@ -42,7 +42,8 @@ fn main() {
 ## On a real link
 - Catch a `Refusal` and go on listening. If the initiator gets no answer that it accepts, send
   `request` again. Lost, repeated and late messages do no harm.
-- Give each exchange a larger number than the last, such as the time.
+- Give each exchange a larger number than the last, such as the time. After a restart, tell
+  `Responder.new` the `first_exchange` that it should accept.
 - Hold an inventory still until its station has the difference. If the responder's changes, or it
   restarts, it refuses the report, so start a new exchange when you tire of repeating a request.
 - A message is accepted or refused whole. If long ones seldom get through, send them in packets
