@@ -71,7 +71,7 @@ smaller than the responder's inventory, that's sent instead. To run this demo, i
     stet build examples/stations.stet -o tmp/stations && tmp/stations
 
 ## How sure it is
-**Proved,** for a few record sizes and not for all at once:
+**Proved,** for records of 1, 8, 32 and 301 bytes, and not for all sizes at once:
 - An inventory holds each record once, in order, and `of` and `has` are exact.
 - A message whose CRC-64 is wrong is refused as garbled. No refusal changes the Initiator or the
   Responder, and they can only read an inventory.
