@@ -17,3 +17,11 @@ test "of all the guesses in a world of four records, only the right one is confi
     }
   }
 }
+
+test "a digest that's wrong in any one bit confirms nothing" {
+  for bit in 0..256 {
+    var digest = subset(3).digest()
+    digest[bit / 8] ^= u8(1) << (bit % 8)
+    expect confirm(subset(1), subset(2), digest) is none
+  }
+}

@@ -37,11 +37,40 @@ pub fn Inventory.has(self, record: [u8; n]) -> Bool {
 
 // Returns the SHA-256 of the record size, the number of records, and the records in order.
 pub fn Inventory.digest(self) -> Digest {
+  claim result[..] == sha256.sha256_of(@spelling())
+
+  spec start = spelled_sizes(n, @records.size)
   var hash = sha256.Sha256.new()
+  spec empty = hash
   hash.add(u64(n).le_bytes())
+  spec sized = hash
+  proof hash.add_appends_input(empty, [], u64(n).le_bytes()[..])
   hash.add(u64(@records.size).le_bytes())
-  for record in @records { hash.add(record) }
+  proof hash.add_appends_input(sized, u64(n).le_bytes()[..], u64(@records.size).le_bytes()[..])
+  for at, record in @records {
+    invariant hash.has_input(start + joined(@records[..at]))
+
+    spec before = hash
+    hash.add(record)
+    proof hash.add_appends_input(before, start + joined(@records[..at]), record[..])
+  }
+
+  proof hash.digest_matches_spec(@spelling())
   hash.digest()
+}
+
+// The bytes that the digest is of.
+pub spec fn Inventory.spelling(self) -> [u8] { spelled_sizes(n, @records.size) + joined(@records) }
+
+spec fn spelled_sizes(record_size: Size, count: Size) -> [u8] {
+  u64(record_size).le_bytes()[..] + u64(count).le_bytes()[..]
+}
+
+spec fn joined<n>(records: [[u8; n]]) -> [u8] {
+  claim result.size == records.size * n
+
+  last = records.last() else return []
+  joined(records[..records.size - 1]) + last[..]
 }
 
 // Returns the records that are in either. It makes a pass over both, as the next two do, so change
@@ -105,4 +134,33 @@ spec fn is_kept<n>(record: [u8; n], a: [[u8; n]], b: [[u8; n]], keep: Keep) -> B
 
 spec fn is_above<n>(record: [u8; n], others: [[u8; n]]) -> Bool {
   every other in others { other[..] < record[..] }
+}
+
+// No byte of any record is left out, so two inventories can only share a digest if SHA-256 itself
+// has a collision.
+pub proof fn spelling_is_unique<n>(a: Inventory<n>, b: Inventory<n>) {
+  require n > 0
+
+  claim if a.spelling() == b.spelling() { a.records == b.records }
+
+  prove joined(a.records) == a.spelling()[16..]
+  prove joined(b.records) == b.spelling()[16..]
+
+  if a.spelling() == b.spelling() { joined_is_unique(a.records, b.records) }
+}
+
+proof fn joined_is_unique<n>(a: [[u8; n]], b: [[u8; n]]) {
+  require n > 0, joined(a) == joined(b)
+
+  claim a == b
+
+  if a.size > 0 {
+    last = a.size - 1
+    prove b.size == a.size
+    prove joined(a[..last]) == joined(a)[..last * n]
+    prove joined(b[..last]) == joined(b)[..last * n]
+    prove a[last][..] == joined(a)[last * n..]
+    prove b[last][..] == joined(b)[last * n..]
+    joined_is_unique(a[..last], b[..last])
+  }
 }

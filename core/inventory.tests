@@ -26,3 +26,27 @@ test "the digest, worked by hand" {
   digest = Inventory<2>.of([[3, 4], [1, 2]]).digest()
   expect codec.hex(digest) == "de49d741e67ea1c42211240cc0dd16716e6c59b7c9b7acbedcf51905c25ba9e4"
 }
+
+// Record i starts with i, and then its byte k is i + k. The expected value is from hashlib too.
+test "the digest of thousands of long records" {
+  records = List.filled_by(2500, i => {
+    var record = [u8(0); 100]
+    for k in 2..100 { record[k] = u8.wrap(i + k) }
+    record.store_be16(0, u16(i))
+    record
+  })
+
+  digest = Inventory.of(records.reversed()).digest()
+  expect codec.hex(digest) == "aa419b370da0967834cfa4f9e289e70c0de9c912c35b2cea7518b319764a0296"
+}
+
+test "a change to any byte of a record changes the digest" {
+  var digests = Set.of([Inventory<301>.of([[0; 301]]).digest()])
+  for at in 0..301 {
+    var record = [u8(0); 301]
+    record[at] = 1
+    digests.add(Inventory.of([record]).digest())
+  }
+
+  expect digests.size == 302
+}

@@ -4,6 +4,7 @@
 // have records of 8 and 32 bytes, which can't show that the end of a longer one isn't overlooked.
 
 import reconcile { Initiator, Inventory, Responder }
+import ../core/inventory
 
 fn main() {
   call_everything<1>()
@@ -18,4 +19,5 @@ fn call_everything<n>() {
   reply = responder.receive(ours, initiator.request else [])
   _ = initiator.receive(ours, reply.message)
   _ = ours.has([0; n])
+  proof inventory.spelling_is_unique(ours, ours)
 }

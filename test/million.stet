@@ -1,6 +1,7 @@
 // Reconciles inventories of the size that the spec speaks of, and checks the answer and its cost.
 
-import ../examples/stations { Differences, Stations }
+import sha256
+import ../examples/stations { Differences, Stations, record_size }
 import ../radio { Radio }
 
 fn check(differences: Differences, max_bytes: Int) {
@@ -22,7 +23,16 @@ fn check(differences: Differences, max_bytes: Int) {
   if elapsed > 20s { panic("it took more than seconds") }
 }
 
+// The plain version lays out all the bytes, and hashes them at once.
+fn check_digest() {
+  inventory = Stations.differing_by(0).north
+  var bytes = concat([u64(record_size).le_bytes(), u64(inventory.size()).le_bytes()])
+  for record in inventory.records { bytes.extend(record) }
+  if inventory.digest() != sha256.sha256(bytes) { panic("the digest is wrong") }
+}
+
 fn main() {
+  check_digest()
   check(0, max_bytes: 13_200)
   check(5001, max_bytes: 13_200 + 100 * 5001)
 
