@@ -28,7 +28,12 @@ pub fn Difference.theirs(self, ours: Inventory<n>) -> Inventory<n> {
 // Whether this is exactly how our inventory differs from one that has this digest.
 pub spec fn Difference.is_confirmed(self, ours: Inventory<n>, digest: Digest) -> Bool {
   theirs = @theirs(ours)
-  theirs.digest() == digest and every record: [u8; n] {
+  theirs.digest() == digest and @is_between(ours, theirs)
+}
+
+// Whether this names exactly the records that each of the two lacks.
+pub spec fn Difference.is_between(self, ours: Inventory<n>, theirs: Inventory<n>) -> Bool {
+  every record: [u8; n] {
     (is_ours, is_theirs) = (ours.records.has(record), theirs.records.has(record))
     @missing_here.records.has(record) == (is_theirs and not is_ours)
       and @missing_there.records.has(record) == (is_ours and not is_theirs)

@@ -76,16 +76,28 @@ spec fn joined<n>(records: [[u8; n]]) -> [u8] {
 // Returns the records that are in either. It makes a pass over both, as the next two do, so change
 // an inventory in batches.
 pub fn Inventory.union(self, other: Inventory<n>) -> Inventory<n> {
+  claim every record: [u8; n] {
+    result.records.has(record) == (@records.has(record) or other.records.has(record))
+  }
+
   @merge(other, Keep { common: true, others: true })
 }
 
 // Returns the records that aren't in the other.
 pub fn Inventory.without(self, other: Inventory<n>) -> Inventory<n> {
+  claim every record: [u8; n] {
+    result.records.has(record) == (@records.has(record) and not other.records.has(record))
+  }
+
   @merge(other, Keep { common: false, others: false })
 }
 
 // Returns the records that are in just one of the two.
 pub fn Inventory.symmetric_difference(self, other: Inventory<n>) -> Inventory<n> {
+  claim every record: [u8; n] {
+    result.records.has(record) == (@records.has(record) != other.records.has(record))
+  }
+
   @merge(other, Keep { common: false, others: true })
 }
 
@@ -163,4 +175,13 @@ proof fn joined_is_unique<n>(a: [[u8; n]], b: [[u8; n]]) {
     prove b[last][..] == joined(b)[last * n..]
     joined_is_unique(a[..last], b[..last])
   }
+}
+
+// Stations that hold the same records have the same list, and so the same digest.
+pub proof fn order_is_unique<n>(a: Inventory<n>, b: Inventory<n>) {
+  require every record: [u8; n] { a.records.has(record) == b.records.has(record) }
+
+  claim a.records == b.records
+
+  same_members_sorted(a.records, b.records, (x, y) => x[..] < y[..])
 }
