@@ -29,3 +29,13 @@ test "a stall in the last stratum isn't taken for no differences" {
   estimator.strata[strata_count - 1].cells[0].check = 2
   expect estimator.compare(numbered(0, 0)).differences > 1_000_000
 }
+
+test "a difference in any one byte of a long record is counted" {
+  zeros = [u8(0); 301]
+  estimator = Estimator.of(1, [zeros])
+  for at in 0..301 {
+    var record = zeros
+    record[at] = 1
+    expect estimator.compare([record]) == Estimate { differences: 2, is_sampled: false }
+  }
+}

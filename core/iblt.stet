@@ -85,6 +85,7 @@ fn Table.lone_placement(self, at: Size) -> Placement? {
 
 inline fn Table.place(self, record: [u8; n]) -> Placement {
   claim every at in result.cells { at < @cells.size }
+  claim result.check == u32(hash_of(@seed, record[..]) >> 32) | 1
 
   hash = seeded_hash(@seed, record)
   width = @cells.size / bands
@@ -110,4 +111,14 @@ inline fn Table.toggle_at(edit self, placement: Placement, record: [u8; n]) {
 
 // Inventory records are very regular, so this mustn't be linear, as a CRC is. The xor of three
 // records would then have the xor of their checks, and pass for a record itself.
-pub fn seeded_hash(seed: u64, record: [u8]) -> u64 { siphash.siphash13([0; 16], seed, record) }
+pub fn seeded_hash(seed: u64, record: [u8]) -> u64 {
+  claim result == hash_of(seed, record)
+
+  siphash.siphash13([0; 16], seed, record)
+}
+
+// SipHash-1-3 of the seed and the whole record. Records that differ only in bytes that were left
+// out would share their cells with every seed, so no retry could part them.
+spec fn hash_of(seed: u64, record: [u8]) -> u64 {
+  siphash.siphash_with_prefix_spec(repeated_byte(0, 16), seed, record, 1, 3)
+}

@@ -72,3 +72,24 @@ test "noise is a stall" (seed: u64) {
 
   expect peeled(Table { seed, cells }) is none
 }
+
+test "long records that differ in just one byte can all be peeled" {
+  records = List.filled_by(301, at => {
+    var record = [u8(0); 301]
+    record[300 - at] = 1
+    record
+  })
+
+  var remainder = Table<301>.new(1, 150)
+  remainder.toggle_all(records)
+  expect remainder.peel().map(found => found.sorted_by(record => record[..])) == records
+}
+
+test "a record is only peeled from a cell that it belongs in" (seed: u64) {
+  var single = table_of(seed, 8, numbered([7]))
+  homes = single.place(numbered([7])[0]).cells
+  single.cells = List.filled(32, single.cells[homes[0]])
+  for at in 0..32 {
+    expect (single.lone_placement(at) is not none) == homes.has(at)
+  }
+}

@@ -61,6 +61,14 @@ test "records of one byte" {
   _ = reconcile_exactly(edit radio, copy all[1..], copy all[..255], 1)
 }
 
+// If they couldn't be told apart, the answer would still be right, but only after every table had
+// stalled and the whole inventory had been sent.
+test "long records that differ only in their last bytes are found with the first table" {
+  var radio = Radio.new()
+  outcome = reconcile_exactly(edit radio, numbered<301>(0, 400), numbered<301>(5, 405), 1)
+  expect outcome.stalls == 0 and radio.bytes_sent <= estimator_bytes + 40 * 301
+}
+
 // One radio carries them all, so messages from earlier exchanges come back too.
 test "tables that stall by chance are retried, while the inventories change between exchanges" {
   var radio = Radio.new(storm), stalls = 0, refusals = 0
