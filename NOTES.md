@@ -13,7 +13,8 @@
 2. A decode that didn't finish is never passed off as an answer, not even a partial one.
 3. A garbled message is refused. It changes neither inventory, and doesn't crash the station or
    spoil the exchange.
-4. After a stall, the next try is larger and freshly seeded, so we get an answer in the end.
+4. After a stall, the next try is larger and freshly seeded, so we get an answer in the end. Each
+   exchange has new seeds too, so the same records aren't unlucky every day.
 5. Apart from the estimator, what we send depends on how much we differ, and not on how much we hold.
 6. Thousands of differences among a million records take seconds at most to find.
 
@@ -24,3 +25,4 @@
 - A newer exchange's estimator ends the one that the responder was serving.
 - Stations whose record sizes or format versions differ refuse each other's messages, and say which.
 - A record has at least one byte.
+- The hashes and seeds are part of the format, so changing one needs a new version.

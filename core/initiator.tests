@@ -50,3 +50,15 @@ test "an echo, an early receipt and another exchange's table are refused" {
   expect answer(edit initiator, :receipt) fails :out_of_turn
   expect answer(edit initiator, cells(0, 20), each(4, 6)) fails :other_exchange(5)
 }
+
+test "each exchange's estimator has a seed of its own" {
+  exchanges = Set.of(List.filled_by(20, i => u64(i)) + List.filled_by(64, bit => u64(1) << bit))
+  var seeds = Set<u64>()
+  for exchange in exchanges {
+    :estimator(sketch) =
+      request_of(Initiator.new(numbered(10), exchange)) else panic("no estimator")
+    seeds.add(sketch.seed)
+  }
+
+  expect seeds.size == exchanges.size
+}

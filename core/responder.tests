@@ -78,3 +78,20 @@ test "a station that has restarted can go on refusing old exchanges" {
   expect ask(edit responder, 5, opening()) fails :other_exchange(6)
   expect body_of(ask(edit responder, each(6, 7), opening())) is :cells(0, _, _)
 }
+
+fn seed_of(reply: Reply<8>) -> u64 {
+  :cells(_, _, contents) = body_of(reply) else panic("it isn't a table")
+  contents.seed
+}
+
+test "no two tables have the same seed, in one exchange or in different ones" {
+  exchanges = Set.of(List.filled_by(20, i => u64(i)) + List.filled_by(64, bit => u64(1) << bit))
+  var responder = Responder.new(), seeds = Set<u64>()
+  for exchange in exchanges {
+    for request in [opening(), :retry(1), :retry(2)] {
+      seeds.add(seed_of(ask(edit responder, exchange, request)))
+    }
+  }
+
+  expect seeds.size == 3 * exchanges.size
+}

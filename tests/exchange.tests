@@ -82,6 +82,28 @@ test "tables that stall by chance are retried, while the inventories change betw
   expect stalls > 0 and refusals > 100
 }
 
+// So few differences are counted exactly, and only the table's seed can change what happens.
+test "records that stall in one exchange don't in the others" {
+  stalls = List.filled_by(200, exchange => {
+    var radio = Radio.new()
+    reconcile_exactly(edit radio, numbered<8>(0, 100), numbered<8>(3, 102), u64(exchange)).stalls
+  })
+
+  expect 0 < stalls.sum() <= 12
+}
+
+// Only the estimator's seed can change the size of the first table.
+test "an estimate that's off in one exchange is off differently in the next" {
+  (north, south) = (Inventory.of(numbered<8>(0, 2000)), Inventory.of(numbered<8>(150, 2150)))
+  var responder = Responder.new(), sizes = Set<Int>()
+  for exchange in 0..20 {
+    request = Initiator.new(north, u64(exchange)).request else []
+    sizes.add(responder.receive(south, request).message.size)
+  }
+
+  expect sizes.size >= 8
+}
+
 fn traffic(size: Int, differences: Int) -> Int {
   var radio = Radio.new()
   half = differences / 2
