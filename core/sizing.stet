@@ -11,6 +11,10 @@ import ./iblt
 pub type Width = Int where 1 <= it <= 1 << 50
 
 pub fn first_width(estimate: Estimate) -> Width {
+  // It has room to peel that many records, and is in proportion to them.
+  claim 1295 * estimate.differences <= 1000 * iblt.bands * result
+  claim iblt.bands * result <= 2 * estimate.differences + 16
+
   // Equal inventories leave every cell empty, in a table of any size.
   if estimate.differences == 0 { return 1 }
 
@@ -29,6 +33,7 @@ pub fn next_width(width: Width) -> Width {
   require width <= 1 << 48
 
   claim result > width
+  claim 3 * width <= 2 * result <= 3 * width + 2
 
   width + width / 2 + 1
 }
@@ -36,6 +41,7 @@ pub fn next_width(width: Width) -> Width {
 // Whether a table would take fewer bytes than just sending all the records.
 pub fn is_table_smaller<n>(width: Width, records: [[u8; n]]) -> Bool {
   claim if result { width * iblt.bands < records.size }
+  claim result == (4 * width * (n + 4) < records.size * n)
 
   i128(width * iblt.bands) * (n + iblt.check_size) < i128(records.size) * n
 }
