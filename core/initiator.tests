@@ -44,6 +44,15 @@ test "records that don't match the digest are never a success" {
   expect answer(edit initiator, :everything(wrong, numbered(119))) is :reconciled(_)
 }
 
+test "all the records, heard a second time, don't give the difference again" {
+  var initiator = Initiator.new(numbered(100), 5)
+  everything: Body<8> = :everything(numbered(120).digest(), numbered(120))
+  expect answer(edit initiator, everything) is :reconciled(_)
+  expect answer(edit initiator, everything) fails :out_of_turn
+  expect answer(edit initiator, :receipt) is :finished
+  expect answer(edit initiator, everything) fails :out_of_turn
+}
+
 test "an echo, an early receipt and another exchange's table are refused" {
   var initiator = Initiator.new(numbered(100), 5)
   expect answer(edit initiator, request_of(initiator)) fails :out_of_turn

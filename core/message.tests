@@ -66,9 +66,11 @@ test "a message with any bit flipped, or cut short anywhere, is garbled" {
   }
 }
 
-// Their CRC is zero too, so only the version gives them away.
 test "a dead carrier's zeros are refused" {
-  expect decode<2>(List.filled(each(8, 9, 100), u8(0))) fails _
+  expect decode<2>(List.filled(each(9, 100), u8(0))) fails :garbled
+
+  // The CRC of no bytes is zero, so these pass for an empty message.
+  expect decode<2>(List.filled(8, u8(0))) fails :malformed
 }
 
 test "a good checksum doesn't excuse a body that's too short or too long" {
@@ -98,5 +100,8 @@ test "impossible kinds and counts are refused" {
 
 test "a station that's set up differently is told apart from noise" {
   expect decode<2>(sealed([2])) fails :other_version(2)
+  expect decode<2>(sealed([0])) fails :other_version(0)
   expect decode<3>(with_header([6])) fails :other_record_size(2)
+  expect decode<1>(with_header([6])) fails :other_record_size(2)
+  expect decode<258>(with_header([6])) fails :other_record_size(2)
 }
