@@ -40,6 +40,20 @@ pub fn Initiator.receive<n>(edit self, ours: Inventory<n>, bytes: [u8]) -> Progr
     message.decode<n>(bytes).digest() is some(digest) and found.is_confirmed(ours, digest)
   }
 
+  // Only this exchange's messages count, and it gives its difference just once.
+  claim @exchange == old @exchange
+  claim if succeeds { message.decode<n>(bytes).exchange == @exchange }
+  claim if succeeds {
+    match result {
+      :stalled => old @stage is :awaiting_table(was)
+        and @stage is :awaiting_table(attempt)
+        and attempt == was + 1
+        and @request == message.encode<n>(Message { exchange: @exchange, body: :retry(attempt) })
+      :reconciled(_) => old @stage is :awaiting_table(_) and @stage is :awaiting_receipt
+      :finished => old @stage is :awaiting_receipt and @stage is :finished and @request is none
+    }
+  }
+
   Message { exchange, body } = message.decode<n>(bytes)
   if exchange != @exchange { fail :other_exchange(@exchange) }
   match take (body, @stage) {

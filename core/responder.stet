@@ -35,6 +35,36 @@ pub fn Responder.receive<n>(edit self, ours: Inventory<n>, bytes: [u8]) -> Reply
     message.decode<n>(bytes).digest() is some(digest) and found.is_confirmed(ours, digest)
   }
 
+  // Old exchanges stay closed, and each gives its difference just once.
+  claim if succeeds {
+    @exchange == message.decode<n>(bytes).exchange and @exchange >= old @exchange
+  }
+
+  claim if @exchange == old @exchange and old @stage is :finished { @stage is :finished }
+  claim if succeeds {
+    (result.difference is not none) == (@stage is :finished and old @stage is not :finished)
+  }
+
+  // Until then, each reply is the table that the stage describes, and each new one is larger.
+  claim if succeeds and @stage is :offered(attempt, width) {
+    result.message == message.encode(Message {
+      exchange: @exchange,
+      body: offering(ours, @exchange, attempt, width),
+    })
+  }
+
+  claim if succeeds and message.decode<n>(bytes).body is :retry(wanted) {
+    old @stage is :offered(was, old_width)
+      and @stage is :offered(attempt, width)
+      and attempt == wanted
+      and if attempt == was {
+        width == old_width
+      } else {
+        attempt == was + 1
+          and (width > old_width or not sizing.is_table_smaller(width, ours.records))
+      }
+  }
+
   Message { exchange, body } = message.decode<n>(bytes)
   is_opening = exchange > @exchange and body is :estimator(_)
   if exchange != @exchange and not is_opening { fail :other_exchange(@exchange) }
@@ -74,13 +104,30 @@ fn Responder.offer<n>(
 ) -> Reply<n> {
   @exchange = exchange
   @stage = :offered(attempt, width)
-  body: Body<n> = if sizing.is_table_smaller(width, ours.records) {
-    var contents = Table<n>.new(splitmix.mix(exchange) ^ attempt, width)
-    contents.toggle_all(ours.records)
-    :cells(attempt, ours.digest(), contents)
+  body = offering(ours, exchange, attempt, width)
+  Reply { message: message.encode(Message { exchange, body }), difference: none }
+}
+
+// Returns a table of our records, or the records themselves if that's no larger.
+fn offering<n>(ours: Inventory<n>, exchange: u64, attempt: u64, width: Width) -> Body<n> {
+  claim if sizing.is_table_smaller(width, ours.records) {
+    result is :cells(number, _, contents)
+      and number == attempt
+      and contents.seed == table_seed(exchange, attempt)
+      and contents.cells.size == iblt.bands * width
   } else {
-    :everything(ours.digest(), ours)
+    result is :everything(_, records) and records == ours
   }
 
-  Reply { message: message.encode(Message { exchange, body }), difference: none }
+  if not sizing.is_table_smaller(width, ours.records) { return :everything(ours.digest(), ours) }
+  var contents = Table<n>.new(table_seed(exchange, attempt), width)
+  contents.toggle_all(ours.records)
+  :cells(attempt, ours.digest(), contents)
+}
+
+fn table_seed(exchange: u64, attempt: u64) -> u64 { splitmix.mix(exchange) ^ attempt }
+
+// No two attempts in an exchange have the same seed.
+pub proof fn seeds_are_fresh(exchange: u64, attempt: u64, other: u64) {
+  claim if other != attempt { table_seed(exchange, other) != table_seed(exchange, attempt) }
 }
