@@ -40,6 +40,11 @@ pub fn Initiator.receive<n>(edit self, ours: Inventory<n>, bytes: [u8]) -> Progr
     message.decode<n>(bytes).digest() is some(digest) and found.is_confirmed(ours, digest)
   }
 
+  // The report has its own inventory's digest.
+  claim if succeeds and result is :reconciled(_) {
+    @request is some(request) and message.carries(request, ours.digest())
+  }
+
   // Only this exchange's messages count, and it gives its difference just once.
   claim @exchange == old @exchange
   claim if succeeds { message.decode<n>(bytes).exchange == @exchange }

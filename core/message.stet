@@ -42,24 +42,69 @@ pub type Body<n> =
   | receipt
 
 // Returns the digest of the sender's inventory, if the message has one.
-pub spec fn Message.digest(self) -> Digest? {
-  match @body {
+pub spec fn Message.digest(self) -> Digest? { digest_of(@body) }
+
+pub spec fn digest_of<n>(body: Body<n>) -> Digest? {
+  match body {
     :cells(_, digest, _) | :everything(digest, _) => digest
     :report(findings) => findings.digest
     :estimator(_) | :retry(_) | :receipt => none
   }
 }
 
+// Whether the bytes have this digest where the format puts one, or are of a kind that has none.
+pub spec fn carries(bytes: [u8], digest: Digest?) -> Bool {
+  opaque
+  bytes.size >= 8
+    and body_carries(after(after_varint(after(bytes[..bytes.size - 8], 1)), 8), digest)
+}
+
+spec fn body_carries(body: [u8], digest: Digest?) -> Bool {
+  rest = after(body, 1)
+  match body.first() else 0 {
+    2 => digest is some(bytes) and bytes[..].is_prefix_of(after_varint(rest))
+    3 | 5 => digest is some(bytes) and bytes[..].is_prefix_of(rest)
+    else => digest is none
+  }
+}
+
+spec fn after(bytes: [u8], count: Int) -> [u8] { bytes[count.clamp(0, bytes.size)..] }
+
+spec fn after_varint(bytes: [u8]) -> [u8] { after(bytes, leb128.end(bytes, 0)) }
+
+proof fn skips_varint(number: u64, rest: [u8]) {
+  claim after_varint(leb128.encoding(Int(number)) + rest) == rest
+
+  leb128.reads_back(leb128.encoding(Int(number)) + rest, number)
+}
+
+// A message carries just one digest, so the one that's read is the one that was written.
+pub proof fn carries_one(bytes: [u8], a: Digest?, b: Digest?) {
+  claim if carries(bytes, a) and carries(bytes, b) { a == b }
+}
+
 pub fn encode<n>(message: Message<n>) -> List<u8> {
+  claim carries(result, message.digest())
+
   var out: List<u8> = [version]
   leb128.put(edit out, u64(n))
   out.put_le64(message.exchange)
+  spec start = out.size
   put_body(edit out, message.body)
+  spec contents = out
+  spec rest = out[start - 8..]
+  prove after(out, 1) == leb128.encoding(n) + rest
+  proof skips_varint(u64(n), rest)
+  prove after(after_varint(after(out, 1)), 8) == out[start..]
   out.put_le64(crc.crc64(0, out))
+  prove out[..out.size - 8] == contents
   out
 }
 
 fn put_body<n>(edit out: List<u8>, body: Body<n>) {
+  claim (old out).is_prefix_of(out) and body_carries(out[old out.size..], digest_of(body))
+
+  spec start = out.size
   match body {
     :estimator(sketch) => {
       out.push(1)
@@ -73,6 +118,9 @@ fn put_body<n>(edit out: List<u8>, body: Body<n>) {
       out.put_le64(contents.seed)
       leb128.put(edit out, u64(contents.cells.size / iblt.bands))
       put_cells(edit out, contents.cells)
+      spec rest = out[start + 1 + leb128.encoding(Int(attempt)).size..]
+      prove after(out[start..], 1) == leb128.encoding(Int(attempt)) + rest
+      proof skips_varint(attempt, rest)
     }
     :everything(digest, records) => {
       out.push(3)
@@ -95,6 +143,8 @@ fn put_body<n>(edit out: List<u8>, body: Body<n>) {
 }
 
 fn put_cells<n>(edit out: List<u8>, cells: [Cell<n>]) {
+  claim (old out).is_prefix_of(out)
+
   for cell in cells {
     out.extend(cell.sum)
     out.put_le32(cell.check)
@@ -102,6 +152,8 @@ fn put_cells<n>(edit out: List<u8>, cells: [Cell<n>]) {
 }
 
 fn put_records<n>(edit out: List<u8>, records: Inventory<n>) {
+  claim (old out).is_prefix_of(out)
+
   leb128.put(edit out, u64(records.size()))
   for record in records.records { out.extend(record) }
 }
@@ -111,6 +163,7 @@ pub fn decode<n>(bytes: [u8]) -> Message<n> fails Refusal {
   require n > 0
 
   claim if not is_intact(bytes) { fails Refusal.garbled }
+  claim if succeeds { carries(bytes, result.digest()) }
 
   end = bytes.size - checksum_size
   if end < 0 or bytes.load_le64(end) != crc.crc64(0, bytes[..end]) { fail :garbled }
@@ -134,6 +187,8 @@ fn read_message<n>(edit input: Cursor) -> Message<n> {
 }
 
 fn read_body<n>(edit input: Cursor) -> Body<n> {
+  claim if succeeds { body_carries(old input.rest, digest_of(result)) }
+
   match input.u8() {
     1 => :estimator(read_estimator(edit input))
     2 => {
@@ -190,6 +245,8 @@ fn read_records<n>(edit input: Cursor) -> Inventory<n> {
 }
 
 fn read_array<n>(edit input: Cursor) -> [u8; n] {
+  claim if succeeds { old input.rest == result[..] + input.rest }
+
   var array = [u8(0); n]
   array[..].copy_from(input.bytes(n))
   array

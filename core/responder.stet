@@ -35,6 +35,11 @@ pub fn Responder.receive<n>(edit self, ours: Inventory<n>, bytes: [u8]) -> Reply
     message.decode<n>(bytes).digest() is some(digest) and found.is_confirmed(ours, digest)
   }
 
+  // The only digest that it ever sends is its own inventory's.
+  claim if succeeds {
+    message.carries(result.message, if @stage is :finished { none } else { ours.digest() })
+  }
+
   // Old exchanges stay closed, and each gives its difference just once.
   claim if succeeds {
     @exchange == message.decode<n>(bytes).exchange and @exchange >= old @exchange
@@ -110,6 +115,7 @@ fn Responder.offer<n>(
 
 // Returns a table of our records, or the records themselves if that's no larger.
 fn offering<n>(ours: Inventory<n>, exchange: u64, attempt: u64, width: Width) -> Body<n> {
+  claim message.digest_of(result) == ours.digest()
   claim if sizing.is_table_smaller(width, ours.records) {
     result is :cells(number, _, contents)
       and number == attempt

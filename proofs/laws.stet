@@ -7,19 +7,61 @@ import sha256
 import ../core/difference { Difference }
 import ../core/initiator { Initiator }
 import ../core/inventory { Inventory }
+import ../core/message
 import ../core/responder { Responder }
 
-// Whatever records are guessed to differ, a confirmed answer is right.
-fn confirm_any_guess<n>(
-  ours: Inventory<n>,
-  theirs: Inventory<n>,
-  guess: Inventory<n>,
-) -> Difference<n>? {
-  claim if result is some(found) { is_right_unless_sha256_collides(found, ours, theirs) }
+// A difference, and what it makes the other station's inventory out to be.
+data Answer<n> { found: Difference<n>, rebuilt: Inventory<n> }
 
-  found = try difference.confirm(ours, guess, theirs.digest())
-  proof inventory.spelling_is_unique(found.theirs(ours), theirs)
-  found
+// Either it names exactly the records that each lacks, or the rebuilt inventory and the real one
+// are different bytes with the same SHA-256, which nobody has ever found.
+spec fn Answer.is_right(self, ours: Inventory<n>, theirs: Inventory<n>) -> Bool {
+  opaque
+  (a, b) = (@rebuilt.spelling(), theirs.spelling())
+  @found.is_between(ours, theirs) or (a != b and sha256.sha256_of(a) == sha256.sha256_of(b))
+}
+
+// Whatever either station has heard so far, and whatever the responder is asked, a difference that
+// the initiator finds from its reply is right.
+fn carry_reply<n>(
+  edit initiator: Initiator,
+  edit responder: Responder,
+  north: Inventory<n>,
+  south: Inventory<n>,
+  request: [u8],
+) -> Answer<n>? {
+  claim if succeeds and result is some(answer) { answer.is_right(north, south) }
+
+  reply = responder.receive(south, request)
+  :reconciled(found) = initiator.receive(north, reply.message) else return none
+  spec heard = message.decode<n>(reply.message)
+  proof message.carries_one(reply.message, heard.digest(), south.digest())
+  proof message.carries_one(reply.message, heard.digest(), none)
+  prove found.is_confirmed(north, south.digest())
+  answer = Answer { found, rebuilt: found.theirs(north) }
+  proof answer.same_hash_is_right(north, south)
+  answer
+}
+
+// Whatever led the initiator to make a report, a difference that the responder finds from it is
+// right too.
+fn carry_report<n>(
+  edit initiator: Initiator,
+  edit responder: Responder,
+  north: Inventory<n>,
+  south: Inventory<n>,
+  reply: [u8],
+) -> Answer<n>? {
+  claim if succeeds and result is some(answer) { answer.is_right(south, north) }
+
+  if initiator.receive(north, reply) is not :reconciled(_) { return none }
+  report = try initiator.request
+  found = try responder.receive(south, report).difference
+  proof message.carries_one(report, message.decode<n>(report).digest(), north.digest())
+  prove found.is_confirmed(south, north.digest())
+  answer = Answer { found, rebuilt: found.theirs(south) }
+  proof answer.same_hash_is_right(south, north)
+  answer
 }
 
 // The right guess is always confirmed.
@@ -35,15 +77,13 @@ fn confirm_right_guess<n>(ours: Inventory<n>, theirs: Inventory<n>) -> Differenc
   difference.confirm(ours, differing, theirs.digest())
 }
 
-// Either these are exactly the records that each lacks, or here are two different byte strings with
-// the same SHA-256, which nobody has ever found.
-spec fn is_right_unless_sha256_collides<n>(
-  found: Difference<n>,
-  ours: Inventory<n>,
-  theirs: Inventory<n>,
-) -> Bool {
-  (a, b) = (found.theirs(ours).spelling(), theirs.spelling())
-  found.is_between(ours, theirs) or (a != b and sha256.sha256_of(a) == sha256.sha256_of(b))
+proof fn Answer.same_hash_is_right(self, ours: Inventory<n>, theirs: Inventory<n>) {
+  require @found.is_between(ours, @rebuilt)
+  require sha256.sha256_of(@rebuilt.spelling()) == sha256.sha256_of(theirs.spelling())
+
+  claim @is_right(ours, theirs)
+
+  inventory.spelling_is_unique(@rebuilt, theirs)
 }
 
 fn main() {
@@ -58,9 +98,8 @@ fn main() {
 fn call_everything<n>() {
   ours = Inventory<n>.of([])
   var initiator = Initiator.new(ours, 0), responder = Responder.new()
-  reply = responder.receive(ours, initiator.request else [])
-  _ = initiator.receive(ours, reply.message)
+  _ = carry_reply(edit initiator, edit responder, ours, ours, []) catch _ { none }
+  _ = carry_report(edit initiator, edit responder, ours, ours, []) catch _ { none }
   _ = ours.has([0; n])
-  _ = confirm_any_guess(ours, ours, ours)
   _ = confirm_right_guess(ours, ours)
 }
