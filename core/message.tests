@@ -105,3 +105,38 @@ test "a station that's set up differently is told apart from noise" {
   expect decode<1>(with_header([6])) fails :other_record_size(2)
   expect decode<258>(with_header([6])) fails :other_record_size(2)
 }
+
+test "any message reads back" (
+  exchange: u64,
+  attempt: u64,
+  seed: u64,
+  digest: Digest,
+  records: List<[u8; 3]>,
+  gaps: List<u64>,
+  width: u8,
+) {
+  inventory = Inventory.of(records)
+  var contents = Table<3>.new(seed, Int(width) + 1)
+  contents.toggle_all(records)
+  bodies: List<Body<3>> = [
+    :estimator(Estimator.of(seed, records)),
+    :cells(attempt, digest, contents),
+    :everything(digest, inventory),
+    :retry(attempt),
+    :report(Report { digest, records: inventory, gaps }),
+  ]
+
+  for body in bodies {
+    message = Message { exchange, body }
+    expect decode<3>(encode(message)) == message
+  }
+}
+
+test "a long message is garbled wherever it's damaged" {
+  bytes = encode(Message { exchange: 1, body: :cells(0, pair.digest(), Table<2>.new(1, 5000)) })
+  for at in 0..bytes.size by 997 {
+    var damaged = copy bytes
+    damaged[at] ^= 0x10
+    expect decode<2>(damaged) fails :garbled
+  }
+}
