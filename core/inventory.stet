@@ -41,21 +41,14 @@ pub fn Inventory.digest(self) -> Digest {
 
   spec start = spelled_sizes(n, @records.size)
   var hash = sha256.Sha256.new()
-  spec empty = hash
   hash.add(u64(n).le_bytes())
-  spec sized = hash
-  proof hash.add_appends_input(empty, [], u64(n).le_bytes()[..])
   hash.add(u64(@records.size).le_bytes())
-  proof hash.add_appends_input(sized, u64(n).le_bytes()[..], u64(@records.size).le_bytes()[..])
   for at, record in @records {
     invariant hash.has_input(start + joined(@records[..at]))
 
-    spec before = hash
     hash.add(record)
-    proof hash.add_appends_input(before, start + joined(@records[..at]), record[..])
   }
 
-  proof hash.digest_matches_spec(@spelling())
   hash.digest()
 }
 

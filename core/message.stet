@@ -72,12 +72,6 @@ spec fn after(bytes: [u8], count: Int) -> [u8] { bytes[count.clamp(0, bytes.size
 
 spec fn after_varint(bytes: [u8]) -> [u8] { after(bytes, leb128.end(bytes, 0)) }
 
-proof fn skips_varint(number: u64, rest: [u8]) {
-  claim after_varint(leb128.encoding(Int(number)) + rest) == rest
-
-  leb128.reads_back(leb128.encoding(Int(number)) + rest, number)
-}
-
 // A message carries just one digest, so the one that's read is the one that was written.
 pub proof fn carries_one(bytes: [u8], a: Digest?, b: Digest?) {
   claim if carries(bytes, a) and carries(bytes, b) { a == b }
@@ -89,22 +83,14 @@ pub fn encode<n>(message: Message<n>) -> List<u8> {
   var out: List<u8> = [version]
   leb128.put(edit out, u64(n))
   out.put_le64(message.exchange)
-  spec start = out.size
   put_body(edit out, message.body)
-  spec contents = out
-  spec rest = out[start - 8..]
-  prove after(out, 1) == leb128.encoding(n) + rest
-  proof skips_varint(u64(n), rest)
-  prove after(after_varint(after(out, 1)), 8) == out[start..]
   out.put_le64(crc.crc64(0, out))
-  prove out[..out.size - 8] == contents
   out
 }
 
 fn put_body<n>(edit out: List<u8>, body: Body<n>) {
   claim (old out).is_prefix_of(out) and body_carries(out[old out.size..], digest_of(body))
 
-  spec start = out.size
   match body {
     :estimator(sketch) => {
       out.push(1)
@@ -118,9 +104,6 @@ fn put_body<n>(edit out: List<u8>, body: Body<n>) {
       out.put_le64(contents.seed)
       leb128.put(edit out, u64(contents.cells.size / iblt.bands))
       put_cells(edit out, contents.cells)
-      spec rest = out[start + 1 + leb128.encoding(Int(attempt)).size..]
-      prove after(out[start..], 1) == leb128.encoding(Int(attempt)) + rest
-      proof skips_varint(attempt, rest)
     }
     :everything(digest, records) => {
       out.push(3)
