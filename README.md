@@ -65,6 +65,10 @@ and include the estimator's 12,827. The time is for both stations together, on o
 | 10,000 | 667,450 | 0.5 s |
 | 100,000 | 6,959,067 | 0.8 s |
 
+There each station lacks half of the differing records. A record that the responder lacks has to be
+sent to it, and so costs more: of 32-byte records, a difference takes about 62 bytes if the
+initiator lacks them all, and about 93 if the responder does.
+
 About 2 or 3 in 100 first tables stall, and the retry is half as large again. If a table would be no
 smaller than the responder's inventory, that's sent instead. To run this demo, in a storm too:
 
@@ -72,17 +76,36 @@ smaller than the responder's inventory, that's sent instead. To run this demo, i
 
 ## How sure it is
 **Proved,** for records of 1, 8, 32 and 301 bytes, and not for all sizes at once:
-- An inventory holds each record once, in order, and `of` and `has` are exact.
+- An inventory holds each record once, in order. `of`, `has`, `union`, `without` and
+  `symmetric_difference` are exact.
+- The digest is the SHA-256 of every byte of every record, laid out so that no two inventories give
+  the same bytes.
+- The responder's tables and the initiator's report carry the sender's own digest, and that's the
+  one that the receiver reads.
 - A message whose CRC-64 is wrong is refused as garbled. No refusal changes the Initiator or the
   Responder, and they can only read an inventory.
 - No bytes can make the message reader panic.
 - Peeling always ends, and only returns records if it has emptied every cell.
+- A record's check hash comes from the table's seed and the whole record. That its cells and its
+  place in the estimator do too is only tested.
+- After a stall, the next table is larger, with a seed that no other attempt in the exchange has,
+  until the records are sent instead. That it's filled and written out correctly is only tested.
+- Neither station accepts a message from an older exchange, or is given a difference twice in one.
 
 **Checked on every call,** and proved to be: a difference that either station is given is exactly
-how its inventory differs from one that has the digest in the message.
+how its inventory differs from one that has the digest in the message. From that it's proved, in
+proofs/laws.stet, that if the message arrives as the other station sent it, the difference is
+exactly what each of the two lacks, or else a collision in SHA-256 has been found. The check is also
+proved to pass the right records. None of this says that peeling finds them.
 
 **Only tested,** against plain versions, in simulated storms and at a million records:
-- The digest is SHA-256 of the whole inventory, and each station sends its own.
-- Good messages are accepted and old ones refused, so an exchange finishes with the right answer.
-- Retries are larger and freshly seeded.
-- The estimate, the traffic and the speed.
+- Good messages read back whole and are accepted, so an exchange finishes, however many tables
+  stall and whatever is lost or heard again.
+- Each exchange has its own seeds, for the estimator and for the tables.
+- The estimate, the speed and the traffic, whether each station lacks half of the differing records
+  or one lacks them all. Only the formulas for a table's size are proved to be in proportion.
+- Damage that the CRC misses gives no wrong answer, and a station with another version or record
+  size is refused.
+
+The proofs rely on the claims of Stet's own SHA-256, SipHash, CRC and cursor. Stet marks its SHA-256
+as not yet read by a cryptographer, so two digests are also compared with Python's.
