@@ -139,6 +139,13 @@ test "a report is refused if the inventory has changed since the table was sent"
   expect responder.receive(changed, initiator.request else []) fails :unconfirmed
 }
 
+test "a station that both starts and answers exchanges isn't reconciled with its own echo" {
+  north = Inventory.of(numbered<8>(0, 200))
+  var initiator = Initiator.new(north, 1), responder = Responder.new()
+  echo = initiator.request else []
+  expect initiator.receive(north, responder.receive(north, echo).message) fails _
+}
+
 // Changes a byte and mends the checksum, as damage does once in 2^64 times.
 fn slipped_past_checksum(message: [u8], at: u16, change: u8) -> List<u8> {
   var bytes = copy message[..message.size - 8]
