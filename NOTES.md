@@ -9,7 +9,8 @@
 
 ## What must always hold
 1. When we're told that it worked, we're told exactly the records that each station lacks, and the
-   digest of the other station's whole inventory has confirmed it.
+   digest of the other station's whole inventory has confirmed it. A station's own echo never
+   passes for the other's message.
 2. A decode that didn't finish is never passed off as an answer, not even a partial one.
 3. A garbled message is refused. It changes neither inventory, and doesn't crash the station or
    spoil the exchange.

@@ -17,7 +17,7 @@ fn crates(first: Int, last: Int) -> Inventory<8> {  // These records are 8 bytes
 
 fn main() {
   var north = crates(1, 10_000), south = crates(4, 10_002)
-  var initiator = Initiator.new(north, exchange: 1), responder = Responder.new()
+  var initiator = Initiator.new(:north, north, exchange: 1), responder = Responder.new(:south)
   while initiator.request is some(request) {
     reply = responder.receive(south, request)
     if reply.difference is some(found) { south = south.union(found.missing_here) }
@@ -34,12 +34,15 @@ fn main() {
 | Type | What it has |
 |-|-|
 | `Inventory<n>` | A set of `[u8; n]`: `of`, `records`, `size`, `has`, `digest`, `union`, `without` and `symmetric_difference`. The last three make a pass over it, so change it in batches. |
+| `Station` | `:north` or `:south`, the name by which a station knows its own messages. |
 | `Initiator` | One exchange, at the station that starts it: `new`, `request` and `receive`. |
 | `Responder` | Any number of exchanges, at the station that answers: `new`, `exchange` and `receive`. |
 | `Difference<n>` | `missing_here`, `missing_there`, and `theirs(ours)`, which rebuilds the other inventory. |
 | `Refusal` | What either `receive` fails with, such as `:garbled`. |
 
 ## On a real link
+- Call one station `:north` and the other `:south`, for good. If either may start an exchange, give
+  each an Initiator and a Responder under its own name, and offer every message to both.
 - Catch a `Refusal` and go on listening. If the initiator gets no answer that it accepts, send
   `request` again. Lost, repeated and late messages do no harm.
 - Give each exchange a larger number than the last, such as the time. After a restart, tell
@@ -55,7 +58,7 @@ loses, garbles and echoes messages, and runs a whole exchange over it.
 
 ## What it costs
 Two inventories of a million 32-byte records, on a clear link. The bytes are for both directions,
-and include the estimator's 12,827. The time is for both stations together, on one core.
+and include the estimator's 12,828. The time is for both stations together, on one core.
 
 | Differences | Bytes | Computing |
 |-:|-:|-:|
@@ -90,6 +93,7 @@ smaller than the responder's inventory, that's sent instead. To run this demo, i
   place in the estimator do too is only tested.
 - After a stall, the next table is larger, with a seed that no other attempt in the exchange has,
   until the records are sent instead. That it's filled and written out correctly is only tested.
+- Every message names the station that sent it, and a station refuses any that has its own name.
 - Neither station accepts a message from an older exchange, or is given a difference twice in one.
 
 **Checked on every call,** and proved to be: a difference that either station is given is exactly

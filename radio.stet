@@ -76,7 +76,8 @@ pub fn Radio.reconcile<n>(
 ) -> Outcome<n> fails GaveUp {
   require n > 0
 
-  var initiator = Initiator.new(initiator_has, exchange), responder = Responder.new(exchange)
+  var initiator = Initiator.new(:north, initiator_has, exchange)
+  var responder = Responder.new(:south, exchange)
   var at_initiator: Difference<n>? = none, at_responder: Difference<n>? = none
   var stalls = 0, refusals = 0
   for _ in 0..max_requests {

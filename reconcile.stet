@@ -16,11 +16,16 @@ pub module
 import ./core/difference
 import ./core/initiator
 import ./core/inventory
+import ./core/message
 import ./core/refusal
 import ./core/responder
 
 // A set of records of n bytes each.
 pub type Inventory<n> = inventory.Inventory<n>
+
+// A station's name, by which it knows its own messages. Call one north and the other south,
+// whichever of them starts an exchange.
+pub type Station = message.Station
 
 // The station that starts an exchange, and what each answer leads to.
 pub type Initiator = initiator.Initiator

@@ -7,13 +7,19 @@ import ./difference { Difference }
 import ./estimator { Estimator }
 import ./iblt { Table }
 import ./inventory { Digest, Inventory }
-import ./message { Body, Message }
+import ./message { Body, Message, Station }
 import ./refusal { Refusal }
 import ./report { Report }
 
 // One side of one exchange. `request` is the message to send next, or none once both stations have
 // the answer.
-pub type Initiator { exchange: u64, stage: Stage, pub readonly request: List<u8>? }
+pub type Initiator {
+  station: Station,
+  exchange: u64,
+  stage: Stage,
+  pub readonly request: List<u8>?,
+}
+  claim if @request is some(bytes) { message.is_from(bytes, @station) }
 
 type Stage = awaiting_table(attempt: u64) | awaiting_receipt | finished
 
@@ -21,12 +27,14 @@ type Stage = awaiting_table(attempt: u64) | awaiting_receipt | finished
 // table. After `reconciled` it tells the other station, and `finished` means that it has heard.
 pub type Progress<n> = stalled | reconciled(Difference<n>) | finished
 
-// `exchange` has to be larger than any that the other station has seen from this one, so use a
-// saved counter or the time. It seeds the hashes, and tells this exchange's messages from old ones.
-pub fn Initiator.new<n>(ours: Inventory<n>, exchange: u64) -> Initiator {
+// `station` is our own name. `exchange` has to be larger than any that we've started before, so use
+// a saved counter or the time. It seeds the hashes, and tells new messages from old ones.
+pub fn Initiator.new<n>(station: Station, ours: Inventory<n>, exchange: u64) -> Initiator {
+  claim result.station == station and result.exchange == exchange
+
   body: Body<n> = :estimator(Estimator.of(exchange, ours.records))
-  request = message.encode(Message { exchange, body })
-  Initiator { exchange, stage: :awaiting_table(0), request }
+  request = message.encode(Message { sender: station, exchange, body })
+  Initiator { station, exchange, stage: :awaiting_table(0), request }
 }
 
 // Acts on an answer from a Responder. If it's refused, the request still stands.
@@ -39,6 +47,10 @@ pub fn Initiator.receive<n>(edit self, ours: Inventory<n>, bytes: [u8]) -> Progr
   claim if succeeds and result is :reconciled(found) {
     message.decode<n>(bytes).digest() is some(digest) and found.is_confirmed(ours, digest)
   }
+
+  // A station never acts on its own echo, which would reconcile it with itself.
+  claim @station == old @station
+  claim if message.is_from(bytes, @station) { fails }
 
   // The report has its own inventory's digest.
   claim if succeeds and result is :reconciled(_) {
@@ -53,13 +65,18 @@ pub fn Initiator.receive<n>(edit self, ours: Inventory<n>, bytes: [u8]) -> Progr
       :stalled => old @stage is :awaiting_table(was)
         and @stage is :awaiting_table(attempt)
         and attempt == was + 1
-        and @request == message.encode<n>(Message { exchange: @exchange, body: :retry(attempt) })
+        and @request == message.encode<n>(Message {
+          sender: @station,
+          exchange: @exchange,
+          body: :retry(attempt),
+        })
       :reconciled(_) => old @stage is :awaiting_table(_) and @stage is :awaiting_receipt
       :finished => old @stage is :awaiting_receipt and @stage is :finished and @request is none
     }
   }
 
-  Message { exchange, body } = message.decode<n>(bytes)
+  Message { sender, exchange, body } = message.decode<n>(bytes)
+  if sender == @station { fail :own_message }
   if exchange != @exchange { fail :other_exchange(@exchange) }
   match take (body, @stage) {
     (:cells(attempt, digest, contents), :awaiting_table(wanted)) if attempt == wanted => {
@@ -98,6 +115,6 @@ fn Initiator.report<n>(edit self, ours: Inventory<n>, take found: Difference<n>)
 }
 
 fn Initiator.ask<n>(edit self, take body: Body<n>, stage: Stage) {
-  @request = message.encode(Message { exchange: @exchange, body })
+  @request = message.encode(Message { sender: @station, exchange: @exchange, body })
   @stage = stage
 }

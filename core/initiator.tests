@@ -4,7 +4,7 @@ fn numbered(count: Size) -> Inventory<8> {
 
 // We have records 0 to 99, and the other station has 20 more.
 fn answer(edit initiator: Initiator, body: Body<8>, exchange: u64 = 5) -> Progress<8> {
-  initiator.receive(numbered(100), message.encode(Message { exchange, body }))
+  initiator.receive(numbered(100), message.encode(Message { sender: :south, exchange, body }))
 }
 
 fn cells(attempt: u64, width: Size, digest: Digest = numbered(120).digest()) -> Body<8> {
@@ -18,7 +18,7 @@ fn request_of(initiator: Initiator) -> Body<8> {
 }
 
 test "a table that's too small is a stall, and the next one gives the difference" {
-  var initiator = Initiator.new(numbered(100), 5)
+  var initiator = Initiator.new(:north, numbered(100), 5)
   expect request_of(initiator) is :estimator(_)
 
   // Some of the records can be peeled from this, but not all.
@@ -37,7 +37,7 @@ test "a table that's too small is a stall, and the next one gives the difference
 }
 
 test "records that don't match the digest are never a success" {
-  var initiator = Initiator.new(numbered(100), 5)
+  var initiator = Initiator.new(:north, numbered(100), 5)
   wrong = numbered(119).digest()
   expect answer(edit initiator, cells(0, 20, wrong)) is :stalled
   expect answer(edit initiator, :everything(wrong, numbered(120))) fails :unconfirmed
@@ -45,7 +45,7 @@ test "records that don't match the digest are never a success" {
 }
 
 test "all the records, heard a second time, don't give the difference again" {
-  var initiator = Initiator.new(numbered(100), 5)
+  var initiator = Initiator.new(:north, numbered(100), 5)
   everything: Body<8> = :everything(numbered(120).digest(), numbered(120))
   expect answer(edit initiator, everything) is :reconciled(_)
   expect answer(edit initiator, everything) fails :out_of_turn
@@ -53,8 +53,9 @@ test "all the records, heard a second time, don't give the difference again" {
   expect answer(edit initiator, everything) fails :out_of_turn
 }
 
-test "an echo, an early receipt and another exchange's table are refused" {
-  var initiator = Initiator.new(numbered(100), 5)
+test "an echo, a request, an early receipt and another exchange's table are refused" {
+  var initiator = Initiator.new(:north, numbered(100), 5)
+  expect initiator.receive(numbered(100), initiator.request else []) fails :own_message
   expect answer(edit initiator, request_of(initiator)) fails :out_of_turn
   expect answer(edit initiator, :receipt) fails :out_of_turn
   expect answer(edit initiator, cells(0, 20), each(4, 6)) fails :other_exchange(5)
@@ -65,7 +66,7 @@ test "each exchange's estimator has a seed of its own" {
   var seeds = Set<u64>()
   for exchange in exchanges {
     :estimator(sketch) =
-      request_of(Initiator.new(numbered(10), exchange)) else panic("no estimator")
+      request_of(Initiator.new(:north, numbered(10), exchange)) else panic("no estimator")
     seeds.add(sketch.seed)
   }
 

@@ -1,6 +1,7 @@
 // The messages, and their bytes. Fixed-size numbers are little-endian, and varints are LEB128.
 //
 //   1 byte    the format's version
+//   1 byte    the sender: 0 for north, and 1 for south
 //   varint    the size of a record
 //   8 bytes   the exchange's number
 //   1 byte    the kind of body
@@ -27,10 +28,12 @@ import ./inventory { Digest, Inventory }
 import ./refusal { Refusal }
 import ./report { Report }
 
-const version: u8 = 1
+const version: u8 = 2
 const checksum_size = 8
 
-pub data Message<n> { exchange: u64, body: Body<n> }
+pub type Station = north | south
+
+pub data Message<n> { sender: Station, exchange: u64, body: Body<n> }
 
 // The first table is attempt 0. A digest is of the sender's whole inventory.
 pub type Body<n> =
@@ -52,11 +55,16 @@ pub spec fn digest_of<n>(body: Body<n>) -> Digest? {
   }
 }
 
+// Whether the bytes name this station as their sender.
+pub spec fn is_from(bytes: [u8], station: Station) -> Bool {
+  bytes.size > 1 and bytes[1] == Int(station)
+}
+
 // Whether the bytes have this digest where the format puts one, or are of a kind that has none.
 pub spec fn carries(bytes: [u8], digest: Digest?) -> Bool {
   opaque
   bytes.size >= 8
-    and body_carries(after(after_varint(after(bytes[..bytes.size - 8], 1)), 8), digest)
+    and body_carries(after(after_varint(after(bytes[..bytes.size - 8], 2)), 8), digest)
 }
 
 spec fn body_carries(body: [u8], digest: Digest?) -> Bool {
@@ -78,9 +86,10 @@ pub proof fn carries_one(bytes: [u8], a: Digest?, b: Digest?) {
 }
 
 pub fn encode<n>(message: Message<n>) -> List<u8> {
+  claim is_from(result, message.sender)
   claim carries(result, message.digest())
 
-  var out: List<u8> = [version]
+  var out: List<u8> = [version, u8(Int(message.sender))]
   leb128.put(edit out, u64(n))
   out.put_le64(message.exchange)
   put_body(edit out, message.body)
@@ -146,6 +155,7 @@ pub fn decode<n>(bytes: [u8]) -> Message<n> fails Refusal {
   require n > 0
 
   claim if not is_intact(bytes) { fails Refusal.garbled }
+  claim if succeeds { is_from(bytes, result.sender) }
   claim if succeeds { carries(bytes, result.digest()) }
 
   end = bytes.size - checksum_size
@@ -164,9 +174,10 @@ pub spec fn is_intact(bytes: [u8]) -> Bool {
 fn read_message<n>(edit input: Cursor) -> Message<n> {
   their_version = input.u8()
   if their_version != version { fail Refusal.other_version(their_version) }
+  sender = Station.all.get(input.u8()) else fail Refusal.malformed
   record_size = input.varint_size()
   if record_size != n { fail Refusal.other_record_size(record_size) }
-  Message { exchange: input.le64(), body: read_body<n>(edit input) }
+  Message { sender, exchange: input.le64(), body: read_body<n>(edit input) }
 }
 
 fn read_body<n>(edit input: Cursor) -> Body<n> {

@@ -17,13 +17,13 @@ fn samples() -> List<Message<2>> {
     :receipt,
   ]
 
-  bodies.map(body => Message { exchange: 77, body })
+  bodies.map(body => Message { sender: :south, exchange: 77, body })
 }
 
 fn sealed(contents: [u8]) -> List<u8> { concat([contents, crc.crc64(0, contents).le_bytes()]) }
 
-// A message of exchange 7, for records of 2 bytes.
-fn with_header(body: [u8]) -> List<u8> { sealed(concat([[1, 2, 7, 0, 0, 0, 0, 0, 0, 0], body])) }
+// A message from south, of exchange 7, for records of 2 bytes.
+fn with_header(body: [u8]) -> List<u8> { sealed(concat([[2, 1, 2, 7, 0, 0, 0, 0, 0, 0, 0], body])) }
 
 test "the format, worked by hand" {
   digest = [u8(9); 32]
@@ -42,10 +42,10 @@ test "the format, worked by hand" {
   ]
 
   for (body, bytes) in cases {
-    expect encode(Message { exchange: 7, body }) == with_header(bytes)
+    expect encode(Message { sender: :south, exchange: 7, body }) == with_header(bytes)
   }
 
-  expect encode(samples()[0]).size == 12_827
+  expect encode(samples()[0]).size == 12_828
 }
 
 test "every kind of message reads back" {
@@ -98,8 +98,13 @@ test "impossible kinds and counts are refused" {
   for body in bodies { expect decode<2>(with_header(body)) fails :malformed }
 }
 
+test "there's no third station" {
+  expect decode<2>(sealed([2, 2, 2, 7, 0, 0, 0, 0, 0, 0, 0, 6])) fails :malformed
+}
+
 test "a station that's set up differently is told apart from noise" {
-  expect decode<2>(sealed([2])) fails :other_version(2)
+  expect decode<2>(sealed([3])) fails :other_version(3)
+  expect decode<2>(sealed([1])) fails :other_version(1)
   expect decode<2>(sealed([0])) fails :other_version(0)
   expect decode<3>(with_header([6])) fails :other_record_size(2)
   expect decode<1>(with_header([6])) fails :other_record_size(2)
@@ -107,6 +112,7 @@ test "a station that's set up differently is told apart from noise" {
 }
 
 test "any message reads back" (
+  sender: Station,
   exchange: u64,
   attempt: u64,
   seed: u64,
@@ -127,13 +133,18 @@ test "any message reads back" (
   ]
 
   for body in bodies {
-    message = Message { exchange, body }
+    message = Message { sender, exchange, body }
     expect decode<3>(encode(message)) == message
   }
 }
 
 test "a long message is garbled wherever it's damaged" {
-  bytes = encode(Message { exchange: 1, body: :cells(0, pair.digest(), Table<2>.new(1, 5000)) })
+  bytes = encode(Message {
+    sender: :south,
+    exchange: 1,
+    body: :cells(0, pair.digest(), Table<2>.new(1, 5000)),
+  })
+
   for at in 0..bytes.size by 997 {
     var damaged = copy bytes
     damaged[at] ^= 0x10

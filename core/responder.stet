@@ -7,22 +7,24 @@ import splitmix
 import ./difference { Difference }
 import ./iblt { Table }
 import ./inventory { Inventory }
-import ./message { Body, Message }
+import ./message { Body, Message, Station }
 import ./refusal { Refusal }
 import ./sizing { Width }
 
 // Serves one other station, for any number of exchanges, and remembers only the newest.
-pub type Responder { pub readonly exchange: u64, stage: Stage }
+pub type Responder { station: Station, pub readonly exchange: u64, stage: Stage }
 
 type Stage = idle | offered(attempt: u64, width: Width) | finished
 
 // `message` is to be sent back. Just one reply in an exchange has a `difference`.
 pub data Reply<n> { message: List<u8>, difference: Difference<n>? }
 
-// Exchanges before `first_exchange` are refused. After a restart, pass one more than the last
-// `exchange`, so that late copies of its messages aren't taken for news.
-pub fn Responder.new(first_exchange: u64 = 0) -> Responder {
-  Responder { exchange: first_exchange, stage: :idle }
+// `station` is our own name. Exchanges before `first_exchange` are refused. After a restart, pass
+// one more than the last `exchange`, so that late copies of its messages aren't taken for news.
+pub fn Responder.new(station: Station, first_exchange: u64 = 0) -> Responder {
+  claim result.station == station
+
+  Responder { station, exchange: first_exchange, stage: :idle }
 }
 
 // Answers a message from an Initiator. If it's refused, send nothing and go on listening.
@@ -34,6 +36,11 @@ pub fn Responder.receive<n>(edit self, ours: Inventory<n>, bytes: [u8]) -> Reply
   claim if succeeds and result.difference is some(found) {
     message.decode<n>(bytes).digest() is some(digest) and found.is_confirmed(ours, digest)
   }
+
+  // A station never acts on its own echo, which would reconcile it with itself.
+  claim @station == old @station
+  claim if message.is_from(bytes, @station) { fails }
+  claim if succeeds { message.is_from(result.message, @station) }
 
   // The only digest that it ever sends is its own inventory's.
   claim if succeeds {
@@ -53,6 +60,7 @@ pub fn Responder.receive<n>(edit self, ours: Inventory<n>, bytes: [u8]) -> Reply
   // Until then, each reply is the table that the stage describes, and each new one is larger.
   claim if succeeds and @stage is :offered(attempt, width) {
     result.message == message.encode(Message {
+      sender: @station,
       exchange: @exchange,
       body: offering(ours, @exchange, attempt, width),
     })
@@ -70,7 +78,8 @@ pub fn Responder.receive<n>(edit self, ours: Inventory<n>, bytes: [u8]) -> Reply
       }
   }
 
-  Message { exchange, body } = message.decode<n>(bytes)
+  Message { sender, exchange, body } = message.decode<n>(bytes)
+  if sender == @station { fail :own_message }
   is_opening = exchange > @exchange and body is :estimator(_)
   if exchange != @exchange and not is_opening { fail :other_exchange(@exchange) }
 
@@ -89,12 +98,12 @@ pub fn Responder.receive<n>(edit self, ours: Inventory<n>, bytes: [u8]) -> Reply
     (:report(findings), :offered(_, _)) => {
       found = findings.confirm(ours) else fail :unconfirmed
       @stage = :finished
-      Reply { message: message.encode<n>(Message { exchange, body: :receipt }), difference: found }
+      Reply { message: @encode<n>(exchange, :receipt), difference: found }
     }
 
     // The receipt was lost. The caller has had the difference, and may have acted on it.
     (:report(_), :finished) => {
-      Reply { message: message.encode<n>(Message { exchange, body: :receipt }), difference: none }
+      Reply { message: @encode<n>(exchange, :receipt), difference: none }
     }
     else => fail :out_of_turn
   }
@@ -110,7 +119,11 @@ fn Responder.offer<n>(
   @exchange = exchange
   @stage = :offered(attempt, width)
   body = offering(ours, exchange, attempt, width)
-  Reply { message: message.encode(Message { exchange, body }), difference: none }
+  Reply { message: @encode(exchange, body), difference: none }
+}
+
+fn Responder.encode<n>(self, exchange: u64, take body: Body<n>) -> List<u8> {
+  message.encode(Message { sender: @station, exchange, body })
 }
 
 // Returns a table of our records, or the records themselves if that's no larger.

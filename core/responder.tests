@@ -7,7 +7,7 @@ fn numbered(count: Size) -> Inventory<8> {
 
 // We have records 0 to 299, and the other station lacks the last ten.
 fn ask(edit responder: Responder, exchange: u64, body: Body<8>) -> Reply<8> {
-  responder.receive(numbered(300), message.encode(Message { exchange, body }))
+  responder.receive(numbered(300), message.encode(Message { sender: :north, exchange, body }))
 }
 
 fn opening() -> Body<8> { :estimator(Estimator.of(1, numbered(290).records)) }
@@ -21,7 +21,7 @@ fn true_report() -> Body<8> { report_of([290, 0, 0, 0, 0, 0, 0, 0, 0, 0]) }
 fn body_of(reply: Reply<8>) -> Body<8> { message.decode<8>(reply.message).body }
 
 test "each retry gets a larger table with a new seed, until the records are smaller" {
-  var responder = Responder.new(), sizes = List<Int>(), seeds = Set<u64>()
+  var responder = Responder.new(:south), sizes = List<Int>(), seeds = Set<u64>()
   var body = body_of(ask(edit responder, 5, opening()))
   while body is :cells(attempt, digest, contents) {
     expect attempt == u64(sizes.size) and digest == numbered(300).digest()
@@ -40,18 +40,19 @@ test "each retry gets a larger table with a new seed, until the records are smal
 }
 
 test "a repeated request gets the same answer, but an overtaken one gets none" {
-  var responder = Responder.new()
+  var responder = Responder.new(:south)
   first = ask(edit responder, 5, opening()).message
   expect ask(edit responder, 5, opening()).message == first
   second = ask(edit responder, 5, :retry(1)).message
   expect ask(edit responder, 5, :retry(1)).message == second
   expect ask(edit responder, 5, opening()) fails :out_of_turn
   expect ask(edit responder, 5, :retry(each(0, 3, u64.max_value()))) fails :out_of_turn
-  expect responder.receive(numbered(300), second) fails :out_of_turn
+  expect responder.receive(numbered(300), second) fails :own_message
+  expect ask(edit responder, 5, message.decode<8>(second).body) fails :out_of_turn
 }
 
 test "a report gives the difference once, and a receipt each time" {
-  var responder = Responder.new()
+  var responder = Responder.new(:south)
   _ = ask(edit responder, 5, opening())
   expect ask(edit responder, 5, report_of([290])) fails :unconfirmed
   first = ask(edit responder, 5, true_report())
@@ -62,7 +63,7 @@ test "a report gives the difference once, and a receipt each time" {
 }
 
 test "only an estimator starts an exchange, and only a newer one" {
-  var responder = Responder.new()
+  var responder = Responder.new(:south)
   expect ask(edit responder, 0, true_report()) fails :out_of_turn
   _ = ask(edit responder, 0, opening())
   expect ask(edit responder, 1, true_report()) fails :other_exchange(0)
@@ -74,7 +75,7 @@ test "only an estimator starts an exchange, and only a newer one" {
 }
 
 test "a station that has restarted can go on refusing old exchanges" {
-  var responder = Responder.new(first_exchange: 6)
+  var responder = Responder.new(:south, first_exchange: 6)
   expect ask(edit responder, 5, opening()) fails :other_exchange(6)
   expect body_of(ask(edit responder, each(6, 7), opening())) is :cells(0, _, _)
 }
@@ -86,7 +87,7 @@ fn seed_of(reply: Reply<8>) -> u64 {
 
 test "no two tables have the same seed, in one exchange or in different ones" {
   exchanges = Set.of(List.filled_by(20, i => u64(i)) + List.filled_by(64, bit => u64(1) << bit))
-  var responder = Responder.new(), seeds = Set<u64>()
+  var responder = Responder.new(:south), seeds = Set<u64>()
   for exchange in exchanges {
     for request in [opening(), :retry(1), :retry(2)] {
       seeds.add(seed_of(ask(edit responder, exchange, request)))

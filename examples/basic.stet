@@ -8,7 +8,7 @@ fn crates(first: Int, last: Int) -> Inventory<8> {
 
 fn main() {
   var north = crates(1, 10_000), south = crates(4, 10_002)
-  var initiator = Initiator.new(north, exchange: 1), responder = Responder.new()
+  var initiator = Initiator.new(:north, north, exchange: 1), responder = Responder.new(:south)
 
   // On a real link, send the request again if it gets no answer, or one that's refused.
   while initiator.request is some(request) {

@@ -97,7 +97,7 @@ fn main() {
 
 fn call_everything<n>() {
   ours = Inventory<n>.of([])
-  var initiator = Initiator.new(ours, 0), responder = Responder.new()
+  var initiator = Initiator.new(:north, ours, 0), responder = Responder.new(:south)
   _ = carry_reply(edit initiator, edit responder, ours, ours, []) catch _ { none }
   _ = carry_report(edit initiator, edit responder, ours, ours, []) catch _ { none }
   _ = ours.has([0; n])

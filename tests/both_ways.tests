@@ -1,9 +1,7 @@
 // Both stations start exchanges and answer them, at the same time and with the same numbers.
 // Anything that has been sent may be heard by either, including the station that sent it.
 
-import reconcile { Difference, Initiator, Inventory, Responder }
-
-type Station = north | south
+import reconcile { Difference, Initiator, Inventory, Responder, Station }
 
 fn numbered(from: Int, to: Int) -> Inventory<8> {
   Inventory.of(List.filled_by(to - from, i => u64(from + i).be_bytes()))
@@ -11,6 +9,7 @@ fn numbered(from: Int, to: Int) -> Inventory<8> {
 
 // What runs at one station. `theirs` is only there to check the differences that it's given.
 type Base {
+  station: Station,
   ours: Inventory<8>,
   theirs: Inventory<8>,
   initiator: Initiator,
@@ -18,13 +17,14 @@ type Base {
   exchange: u64 = 1,
 }
 
-fn Base.new(ours: Inventory<8>, theirs: Inventory<8>) -> Base {
-  Base { ours, theirs, initiator: Initiator.new(ours, 1), responder: Responder.new() }
+fn Base.new(station: Station, ours: Inventory<8>, theirs: Inventory<8>) -> Base {
+  initiator = Initiator.new(station, ours, 1)
+  Base { station, ours, theirs, initiator, responder: Responder.new(station) }
 }
 
 fn Base.start_again(edit self) {
   @exchange += 1
-  @initiator = Initiator.new(@ours, @exchange)
+  @initiator = Initiator.new(@station, @ours, @exchange)
 }
 
 fn Base.expect_exact(self, found: Difference<8>) {
@@ -50,7 +50,7 @@ test "whoever hears what, each difference is from the other station, and both ex
 ) {
   size = if is_small { 12 } else { 100 }
   (north, south) = (numbered(0, size), numbered(4, size + 5))
-  var bases = [Base.new(north, south), Base.new(south, north)]
+  var bases = [Base.new(:north, north, south), Base.new(:south, south, north)]
   var sent = bases.filter_map(base => base.initiator.request)
   for step in steps {
     match step {

@@ -4,7 +4,7 @@ import crc
 import reconcile { Initiator, Inventory, Responder }
 import ../radio { Outcome, Radio, Weather }
 
-const estimator_bytes = 12_827
+const estimator_bytes = 12_828
 const storm = Weather { loss: 0.2, garbling: 0.2, echo: 0.5 }
 
 // Serial numbers make records as regular as they can be, which a weak hash would stumble on.
@@ -95,9 +95,9 @@ test "records that stall in one exchange don't in the others" {
 // Only the estimator's seed can change the size of the first table.
 test "an estimate that's off in one exchange is off differently in the next" {
   (north, south) = (Inventory.of(numbered<8>(0, 2000)), Inventory.of(numbered<8>(150, 2150)))
-  var responder = Responder.new(), sizes = Set<Int>()
+  var responder = Responder.new(:south), sizes = Set<Int>()
   for exchange in 0..20 {
-    request = Initiator.new(north, u64(exchange)).request else []
+    request = Initiator.new(:north, north, u64(exchange)).request else []
     sizes.add(responder.receive(south, request).message.size)
   }
 
@@ -119,7 +119,7 @@ test "traffic follows the differences, and not the size of the inventories" {
 
 test "a station can take the records it lacks before the exchange has finished" {
   var north = Inventory.of(numbered<8>(0, 200)), south = Inventory.of(numbered<8>(3, 204))
-  var initiator = Initiator.new(north, 1), responder = Responder.new()
+  var initiator = Initiator.new(:north, north, 1), responder = Responder.new(:south)
   offer = responder.receive(south, initiator.request else [])
   :reconciled(found) = initiator.receive(north, offer.message) else panic("it stalled")
   north = north.union(found.missing_here)
@@ -132,7 +132,7 @@ test "a station can take the records it lacks before the exchange has finished" 
 
 test "a report is refused if the inventory has changed since the table was sent" {
   (north, south) = (Inventory.of(numbered<8>(0, 200)), Inventory.of(numbered<8>(3, 204)))
-  var initiator = Initiator.new(north, 1), responder = Responder.new()
+  var initiator = Initiator.new(:north, north, 1), responder = Responder.new(:south)
   offer = responder.receive(south, initiator.request else [])
   expect initiator.receive(north, offer.message) is :reconciled(_)
   changed = south.without(Inventory.of(numbered<8>(100, 101)))
@@ -141,9 +141,12 @@ test "a report is refused if the inventory has changed since the table was sent"
 
 test "a station that both starts and answers exchanges isn't reconciled with its own echo" {
   north = Inventory.of(numbered<8>(0, 200))
-  var initiator = Initiator.new(north, 1), responder = Responder.new()
-  echo = initiator.request else []
-  expect initiator.receive(north, responder.receive(north, echo).message) fails _
+  var initiator = Initiator.new(:north, north, 1), responder = Responder.new(:north)
+  expect responder.receive(north, initiator.request else []) fails :own_message
+
+  // South starts an exchange with the same number, and north's answer to it comes back.
+  request = Initiator.new(:south, Inventory.of(numbered<8>(3, 204)), 1).request else []
+  expect initiator.receive(north, responder.receive(north, request).message) fails :own_message
 }
 
 // Changes a byte and mends the checksum, as damage does once in 2^64 times.
@@ -164,7 +167,7 @@ test "damage that the checksum misses still can't give a wrong answer" (
   size = if is_small { 10 } else { 200 }
   (ours, theirs) = (numbered<8>(0, size), numbered<8>(3, size + 4))
   (north, south) = (Inventory.of(ours), Inventory.of(theirs))
-  var initiator = Initiator.new(north, 1), responder = Responder.new()
+  var initiator = Initiator.new(:north, north, 1), responder = Responder.new(:south)
   for round in 0..10 {
     var request = initiator.request else break
     if turn == 2 * round { request = slipped_past_checksum(request, at, change) }

@@ -28,8 +28,8 @@ fn cells_of(items: [List<u8>], item_size: Size, seed: u64, width: Size) -> List<
   bytes
 }
 
-fn framed(exchange: u64, body: [u8]) -> List<u8> {
-  bytes = concat([[1, 0x82, 0x01], exchange.le_bytes(), body])
+fn framed(sender: u8, exchange: u64, body: [u8]) -> List<u8> {
+  bytes = concat([[2, sender, 0x82, 0x01], exchange.le_bytes(), body])
   concat([bytes, crc.crc64(0, bytes).le_bytes()])
 }
 
@@ -41,7 +41,7 @@ fn plain_estimator(records: [List<u8>], exchange: u64) -> List<u8> {
     body.extend(cells_of(sample.map(hashed => copy hashed.le_bytes()[4..]), 4, exchange, 20))
   }
 
-  framed(exchange, body)
+  framed(0, exchange, body)
 }
 
 fn plain_table(records: [List<u8>], exchange: u64, width: Size) -> List<u8> {
@@ -50,7 +50,7 @@ fn plain_table(records: [List<u8>], exchange: u64, width: Size) -> List<u8> {
   digest = sha256.sha256(sizes + records.sorted().join([]))
   var body = concat([[2, 0], digest, seed.le_bytes()])
   leb128.put(edit body, u64(width))
-  framed(exchange, body + cells_of(records, record_size, seed, width))
+  framed(1, exchange, body + cells_of(records, record_size, seed, width))
 }
 
 test "the estimator and the first table are the plain version's, byte for byte" (
@@ -65,11 +65,11 @@ test "the estimator and the first table are the plain version's, byte for byte" 
   })
 
   records = arrays.map(record => copy record[..])
-  request = Initiator.new(Inventory.of(copy arrays[3..]), exchange).request else []
+  request = Initiator.new(:north, Inventory.of(copy arrays[3..]), exchange).request else []
   expect request == plain_estimator(records[3..], exchange)
 
-  var responder = Responder.new()
+  var responder = Responder.new(:south)
   reply = responder.receive(Inventory.of(arrays), request)
-  width = reply.message[53]  // The responder is free to choose this.
+  width = reply.message[54]  // The responder is free to choose this.
   expect reply.message == plain_table(records, exchange, width)
 }

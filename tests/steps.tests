@@ -21,7 +21,12 @@ type Link {
 // The estimator is of the responder's own records, so the first table is as small as can be, as it
 // would be after the worst of estimates.
 fn Link.new(north: Inventory<8>, south: Inventory<8>) -> Link {
-  Link { north, south, initiator: Initiator.new(south, 1), responder: Responder.new() }
+  Link {
+    north,
+    south,
+    initiator: Initiator.new(:north, south, 1),
+    responder: Responder.new(:south),
+  }
 }
 
 fn Link.tell_responder(edit self, message: [u8]) -> List<u8>? {
@@ -61,7 +66,7 @@ fn Link.finish(edit self) {
 fn Link.recent(self, back: u8) -> List<u8> { @sent[@sent.size - 1 - Int(back) % @sent.size] }
 
 fn Link.start_again(edit self) {
-  @initiator = Initiator.new(@south, @responder.exchange + 1)
+  @initiator = Initiator.new(:north, @south, @responder.exchange + 1)
   @answers.clear()
   @reports.clear()
   @take_turn()

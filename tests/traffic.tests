@@ -4,7 +4,7 @@ import reconcile { Inventory }
 import splitmix
 import ../radio { Radio }
 
-const estimator_bytes = 12_827
+const estimator_bytes = 12_828
 
 // The records that only the initiator has, and that only the responder has.
 data Split { north: Size, south: Size }
