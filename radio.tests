@@ -21,3 +21,10 @@ test "a link that carries nothing intact is a failure" {
   inventory = Inventory<1>.of([[1]])
   expect radio.reconcile(inventory, inventory, 1, max_requests: 5) fails GaveUp { requests: 5 }
 }
+
+test "a radio can be used again with the same exchange number" {
+  var radio = Radio.new(Weather { loss: 0.3, echo: 1.0 }, seed: u64(each(0..30)))
+  (north, south) = (Inventory<1>.of([[1]]), Inventory<1>.of([[2]]))
+  _ = radio.reconcile(north, north, 1)
+  expect radio.reconcile(north, south, 1).initiator.missing_here == south
+}
