@@ -28,3 +28,34 @@ test "a radio can be used again with the same exchange number" {
   _ = radio.reconcile(north, north, 1)
   expect radio.reconcile(north, south, 1).initiator.missing_here == south
 }
+
+// With so few numbers, they're often repeated or out of order.
+type Number = u64 where it < 3
+
+data Run { exchange: Number, north: List<[u8; 1]>, south: List<[u8; 1]>, is_by_hand: Bool }
+
+type Runs = List<Run> where it.size <= 8
+
+test "each run's outcome is about its own inventories, whatever the radio has carried" (
+  runs: Runs,
+  seed: u64,
+) {
+  var radio = Radio.new(Weather { loss: 0.5, echo: 1.0 }, seed)
+  for run in runs {
+    (north, south) = (Inventory.of(run.north), Inventory.of(run.south))
+    if run.is_by_hand {
+      var responder = Responder.new(:south)
+      request = Initiator.new(:north, north, run.exchange).request else []
+      _ = radio.carry(request)
+      _ = radio.carry(responder.receive(south, request).message)
+      continue
+    }
+
+    outcome = radio.reconcile(north, south, run.exchange, max_requests: 500)
+    (only_north, only_south) = (north.without(south), south.without(north))
+    expect outcome.initiator.missing_here == only_south
+    expect outcome.initiator.missing_there == only_north
+    expect outcome.responder.missing_here == only_north
+    expect outcome.responder.missing_there == only_south
+  }
+}
