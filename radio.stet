@@ -15,9 +15,12 @@ pub data Weather { loss: Chance = 0.0, garbling: Chance = 0.0, echo: Chance = 0.
 pub type Radio {
   weather: Weather,
   rng: random.Rng,
-  history: List<List<u8>> = [],
+  history: List<Sent> = [],
   pub readonly bytes_sent: Int = 0,
 }
+
+// `exchange` is only known for the messages that `reconcile` sent.
+data Sent { exchange: u64?, message: List<u8> }
 
 // What each station was told, how many tables stalled, and how many messages were refused.
 pub data Outcome<n> {
@@ -39,15 +42,17 @@ pub fn Radio.new(weather: Weather = Weather {}, seed: u64 = 0) -> Radio {
 }
 
 // Sends a message, and returns what the other station hears.
-pub fn Radio.carry(edit self, message: [u8]) -> List<List<u8>> {
+pub fn Radio.carry(edit self, message: [u8]) -> List<List<u8>> { @send(none, message) }
+
+fn Radio.send(edit self, exchange: u64?, message: [u8]) -> List<List<u8>> {
   var heard = List<List<u8>>()
   if not @rng.chance(@weather.loss) {
     is_garbled = @rng.chance(@weather.garbling)
     heard.push(if is_garbled { garble(edit @rng, message) } else { copy message })
   }
 
-  if @rng.chance(@weather.echo) and @rng.choice(@history) is some(echo) { heard.push(echo) }
-  @history.push(copy message)
+  if @rng.chance(@weather.echo) and @rng.choice(@history) is some(echo) { heard.push(echo.message) }
+  @history.push(Sent { exchange, message })
   @bytes_sent += message.size
   heard
 }
@@ -66,7 +71,8 @@ fn garble(edit rng: random.Rng, message: [u8]) -> List<u8> {
   bytes
 }
 
-// Runs a whole exchange, sending each request again until it's answered.
+// Runs a whole exchange, sending each request again until it's answered. Any number will do, and
+// the messages of earlier runs with lower ones may be echoed.
 pub fn Radio.reconcile<n>(
   edit self,
   initiator_has: Inventory<n>,
@@ -76,6 +82,9 @@ pub fn Radio.reconcile<n>(
 ) -> Outcome<n> fails GaveUp {
   require n > 0
 
+  // These are new stations, which can only tell that a message is old by its lower number.
+  @history.retain(sent => sent.exchange is some(earlier) and earlier < exchange)
+
   var initiator = Initiator.new(:north, initiator_has, exchange)
   var responder = Responder.new(:south, exchange)
   var at_initiator: Difference<n>? = none, at_responder: Difference<n>? = none
@@ -83,14 +92,14 @@ pub fn Radio.reconcile<n>(
   for _ in 0..max_requests {
     request = initiator.request else break
     var answers = List<List<u8>>()
-    for heard in @carry(request) {
+    for heard in @send(exchange, request) {
       reply = responder.receive(responder_has, heard) catch _ {
         refusals += 1
         continue
       }
 
       if reply.difference is some(found) { at_responder = found }
-      answers.append(@carry(reply.message))
+      answers.append(@send(exchange, reply.message))
     }
 
     for heard in answers {
