@@ -96,3 +96,13 @@ test "no two tables have the same seed, in one exchange or in different ones" {
 
   expect seeds.size == 3 * exchanges.size
 }
+
+// Restarts a station as Responder.new says to.
+fn restarted(responder: Responder) -> Responder { Responder.new(:south, responder.exchange + 1) }
+
+test "restarts with no exchange between them don't shut the next one out" {
+  var responder = Responder.new(:south)
+  _ = ask(edit responder, 5, opening())
+  for _ in 0..2 { responder = restarted(responder) }
+  expect body_of(ask(edit responder, 6, opening())) is :cells(0, _, _)
+}
