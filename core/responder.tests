@@ -106,3 +106,32 @@ test "restarts with no exchange between them don't shut the next one out" {
   for _ in 0..2 { responder = restarted(responder) }
   expect body_of(ask(edit responder, 6, opening())) is :cells(0, _, _)
 }
+
+type Number = u64 where it < 4
+type Event = restart | open(Number) | open_largest
+type Events = List<Event> where it.size <= 20
+
+test "however often it restarts, a newer exchange is served, and one that's over is refused" (
+  events: Events,
+) {
+  var responder = Responder.new(:south), served = List<u64>(), current: u64? = none
+  for event in events {
+    exchange: u64 = match event {
+      :open(number) => number
+      :open_largest => u64.max_value()
+      :restart => {
+        responder = restarted(responder)
+        current = none
+        continue
+      }
+    }
+
+    if current == exchange or served.all(earlier => earlier < exchange) {
+      expect body_of(ask(edit responder, exchange, opening())) is :cells(0, _, _)
+      served.push(exchange)
+      current = exchange
+    } else {
+      expect ask(edit responder, exchange, opening()) fails _
+    }
+  }
+}
