@@ -36,7 +36,7 @@ fn main() {
 | `Inventory<n>` | A set of `[u8; n]`: `of`, `records`, `size`, `has`, `digest`, `union`, `without` and `symmetric_difference`. The last three make a pass over it, so change it in batches. |
 | `Station` | `:north` or `:south`, the name by which a station knows its own messages. |
 | `Initiator` | One exchange, at the station that starts it: `new`, `request` and `receive`. |
-| `Responder` | Any number of exchanges, at the station that answers: `new`, `exchange` and `receive`. |
+| `Responder` | Any number of exchanges, at the station that answers: `new`, `last_exchange` and `receive`. |
 | `Difference<n>` | `missing_here`, `missing_there`, and `theirs(ours)`, which rebuilds the other inventory. |
 | `Refusal` | What either `receive` fails with, such as `:garbled`. |
 
@@ -45,8 +45,8 @@ fn main() {
   each an Initiator and a Responder under its own name, and offer every message to both.
 - Catch a `Refusal` and go on listening. If the initiator gets no answer that it accepts, send
   `request` again. Lost, repeated and late messages do no harm.
-- Give each exchange a larger number than the last, such as the time. After a restart, tell
-  `Responder.new` the `first_exchange` that it should accept.
+- Give each exchange a larger number than the last, such as the time. Save the Responder's
+  `last_exchange`, and give it to `Responder.new` after a restart.
 - Hold an inventory still until its station has the difference. If the responder's changes, or it
   restarts, it refuses the report, so start a new exchange when you tire of repeating a request.
 - A message is accepted or refused whole. If long ones seldom get through, send them in packets

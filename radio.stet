@@ -86,7 +86,7 @@ pub fn Radio.reconcile<n>(
   @history.retain(sent => sent.exchange is some(earlier) and earlier < exchange)
 
   var initiator = Initiator.new(:north, initiator_has, exchange)
-  var responder = Responder.new(:south, exchange)
+  var responder = Responder.new(:south, last_exchange: exchange.checked_sub(1))
   var at_initiator: Difference<n>? = none, at_responder: Difference<n>? = none
   var stalls = 0, refusals = 0
   for _ in 0..max_requests {

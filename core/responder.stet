@@ -12,19 +12,21 @@ import ./refusal { Refusal }
 import ./sizing { Width }
 
 // Serves one other station, for any number of exchanges, and remembers only the newest.
-pub type Responder { station: Station, pub readonly exchange: u64, stage: Stage }
+pub type Responder { station: Station, pub readonly last_exchange: u64?, stage: Stage }
+  where last_exchange is not none or stage is :idle
 
 type Stage = idle | offered(attempt: u64, width: Width) | finished
 
 // `message` is to be sent back. Just one reply in an exchange has a `difference`.
 pub data Reply<n> { message: List<u8>, difference: Difference<n>? }
 
-// `station` is our own name. Exchanges before `first_exchange` are refused. After a restart, pass
-// one more than the last `exchange`, so that late copies of its messages aren't taken for news.
-pub fn Responder.new(station: Station, first_exchange: u64 = 0) -> Responder {
-  claim result.station == station
+// `station` is our own name. After a restart, pass the old Responder's `last_exchange`, so that
+// late copies of its messages aren't taken for news.
+pub fn Responder.new(station: Station, last_exchange: u64? = none) -> Responder {
+  claim result.station == station and result.last_exchange == last_exchange
+  claim result.stage is :idle
 
-  Responder { station, exchange: first_exchange, stage: :idle }
+  Responder { station, last_exchange, stage: :idle }
 }
 
 // Answers a message from an Initiator. If it's refused, send nothing and go on listening.
@@ -48,22 +50,26 @@ pub fn Responder.receive<n>(edit self, ours: Inventory<n>, bytes: [u8]) -> Reply
   }
 
   // Old exchanges stay closed, and each gives its difference just once.
-  claim if succeeds {
-    @exchange == message.decode<n>(bytes).exchange and @exchange >= old @exchange
+  claim if succeeds { @last_exchange == message.decode<n>(bytes).exchange }
+
+  claim if succeeds and old @last_exchange is some(last) {
+    heard = message.decode<n>(bytes).exchange
+    heard > last or (heard == last and old @stage is not :idle)
   }
 
-  claim if @exchange == old @exchange and old @stage is :finished { @stage is :finished }
+  claim if @last_exchange == old @last_exchange and old @stage is :finished { @stage is :finished }
   claim if succeeds {
     (result.difference is not none) == (@stage is :finished and old @stage is not :finished)
   }
 
   // Until then, each reply is the table that the stage describes, and each new one is larger.
   claim if succeeds and @stage is :offered(attempt, width) {
-    result.message == message.encode(Message {
-      sender: @station,
-      exchange: @exchange,
-      body: offering(ours, @exchange, attempt, width),
-    })
+    @last_exchange is some(last)
+      and result.message == message.encode(Message {
+        sender: @station,
+        exchange: last,
+        body: offering(ours, last, attempt, width),
+      })
   }
 
   claim if succeeds and message.decode<n>(bytes).body is :retry(wanted) {
@@ -80,11 +86,14 @@ pub fn Responder.receive<n>(edit self, ours: Inventory<n>, bytes: [u8]) -> Reply
 
   Message { sender, exchange, body } = message.decode<n>(bytes)
   if sender == @station { fail :own_message }
-  is_opening = exchange > @exchange and body is :estimator(_)
-  if exchange != @exchange and not is_opening { fail :other_exchange(@exchange) }
+  is_newer = @last_exchange.map(last => exchange > last) else true
+  is_opening = is_newer and body is :estimator(_)
+  if not is_opening and @last_exchange is some(last) and exchange != last {
+    fail :other_exchange(last)
+  }
 
   match (body, @stage) {
-    (:estimator(sketch), stage) if is_opening or stage is :idle | :offered(0, _) => {
+    (:estimator(sketch), stage) if is_opening or stage is :offered(0, _) => {
       @offer(ours, exchange, 0, sizing.first_width(sketch.compare(ours.records)))
     }
     (:retry(wanted), :offered(attempt, width)) if wanted == attempt => {
@@ -116,7 +125,7 @@ fn Responder.offer<n>(
   attempt: u64,
   width: Width,
 ) -> Reply<n> {
-  @exchange = exchange
+  @last_exchange = exchange
   @stage = :offered(attempt, width)
   body = offering(ours, exchange, attempt, width)
   Reply { message: @encode(exchange, body), difference: none }

@@ -75,8 +75,9 @@ test "only an estimator starts an exchange, and only a newer one" {
 }
 
 test "a station that has restarted can go on refusing old exchanges" {
-  var responder = Responder.new(:south, first_exchange: 6)
-  expect ask(edit responder, 5, opening()) fails :other_exchange(6)
+  var responder = Responder.new(:south, last_exchange: 5)
+  expect ask(edit responder, 4, opening()) fails :other_exchange(5)
+  expect ask(edit responder, 5, each(opening(), :retry(1), true_report())) fails :out_of_turn
   expect body_of(ask(edit responder, each(6, 7), opening())) is :cells(0, _, _)
 }
 
@@ -98,7 +99,7 @@ test "no two tables have the same seed, in one exchange or in different ones" {
 }
 
 // Restarts a station as Responder.new says to.
-fn restarted(responder: Responder) -> Responder { Responder.new(:south, responder.exchange + 1) }
+fn restarted(responder: Responder) -> Responder { Responder.new(:south, responder.last_exchange) }
 
 test "restarts with no exchange between them don't shut the next one out" {
   var responder = Responder.new(:south)

@@ -66,7 +66,8 @@ fn Link.finish(edit self) {
 fn Link.recent(self, back: u8) -> List<u8> { @sent[@sent.size - 1 - Int(back) % @sent.size] }
 
 fn Link.start_again(edit self) {
-  @initiator = Initiator.new(:north, @south, @responder.exchange + 1)
+  last = @responder.last_exchange else panic("no exchange has begun")
+  @initiator = Initiator.new(:north, @south, last + 1)
   @answers.clear()
   @reports.clear()
   @take_turn()
