@@ -75,6 +75,9 @@ pub fn Initiator.receive<n>(edit self, ours: Inventory<n>, bytes: [u8]) -> Progr
     }
   }
 
+  // It never stops reporting until the other station has said that it heard.
+  claim if succeeds and result is :finished { message.decode<n>(bytes).body is :receipt }
+
   Message { sender, exchange, body } = message.decode<n>(bytes)
   if sender == @station { fail :own_message }
   if exchange != @exchange { fail :other_exchange(@exchange) }

@@ -84,6 +84,11 @@ pub fn Responder.receive<n>(edit self, ours: Inventory<n>, bytes: [u8]) -> Reply
       }
   }
 
+  // No late copy can take it back to an earlier table, which would leave the next retry refused.
+  claim if @last_exchange == old @last_exchange and old @stage is :offered(was, _) {
+    @stage is :finished or (@stage is :offered(attempt, _) and attempt >= was)
+  }
+
   Message { sender, exchange, body } = message.decode<n>(bytes)
   if sender == @station { fail :own_message }
   is_newer = @last_exchange.map(last => exchange > last) else true
