@@ -47,8 +47,10 @@ fn main() {
   `request` again. Lost, repeated and late messages do no harm.
 - Give each exchange a larger number than the last, such as the time. Save the Responder's
   `last_exchange`, and give it to `Responder.new` after a restart.
-- Hold an inventory still until its station has the difference. If the responder's changes, or it
-  restarts, it refuses the report, so start a new exchange when you tire of repeating a request.
+- Hold an inventory still until its station has the difference. A difference is about the other
+  inventory as it was when its message was made, and a change since then isn't always noticed.
+- Start a new exchange when you tire of repeating a request. A responder refuses the report if it
+  has restarted, or if the report no longer fits its inventory.
 - A message is accepted or refused whole. If long ones seldom get through, send them in packets
   that your link repeats.
 - Nothing is encrypted or signed. The checks are against noise, and not against an impostor.

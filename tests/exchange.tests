@@ -130,13 +130,26 @@ test "a station can take the records it lacks before the exchange has finished" 
   expect north == south and north.records == numbered<8>(0, 204)
 }
 
-test "a report is refused if the inventory has changed since the table was sent" {
+test "a report is refused if a shared record has gone since the table was sent" {
   (north, south) = (Inventory.of(numbered<8>(0, 200)), Inventory.of(numbered<8>(3, 204)))
   var initiator = Initiator.new(:north, north, 1), responder = Responder.new(:south)
   offer = responder.receive(south, initiator.request else [])
   expect initiator.receive(north, offer.message) is :reconciled(_)
   changed = south.without(Inventory.of(numbered<8>(100, 101)))
   expect responder.receive(changed, initiator.request else []) fails :unconfirmed
+}
+
+// A report only points at the responder's own records, so it fits whichever are in those places.
+test "a report that still fits a changed inventory gives the difference as it is now" {
+  (north, south) = (Inventory.of(numbered<8>(0, 200)), Inventory.of(numbered<8>(0, 201)))
+  var initiator = Initiator.new(:north, north, 1), responder = Responder.new(:south)
+  offer = responder.receive(south, initiator.request else [])
+  expect initiator.receive(north, offer.message) is :reconciled(found)
+    and found.missing_here.records == numbered<8>(200, 201)
+
+  replacement = Inventory.of(numbered<8>(999, 1000))
+  reply = responder.receive(north.union(replacement), initiator.request else [])
+  expect reply.difference?.missing_there == replacement
 }
 
 test "a station that both starts and answers exchanges isn't reconciled with its own echo" {
