@@ -6,6 +6,19 @@
 - **Should a table be sent even when it's larger than the inventory?** The spec only describes
   tables. Since the radio is the cost, a station sends its records instead when that's no larger.
   This also puts an end to the retries, with no made-up limit on them.
+- **How noisy is the real radio?** A message is refused whole, and splitting it into packets is left
+  to the link. Without that, about a third of estimators get through if one bit in 100,000 is
+  flipped, and almost none if one in 10,000 is. The package could send packets itself.
+- **Can a station be trusted to number its exchanges?** That's left to the caller. One number from a
+  clock that's far ahead shuts out later exchanges, in silence, until the Responder is made anew. A
+  number that's used twice can give an outdated difference. The responder could instead answer with
+  the number that it expects, and each exchange could carry a random tag.
+- **Could anyone else transmit?** Nothing is signed, so an impostor, or a second pair of stations on
+  the channel, would be believed. A shared key in place of the CRC would stop that.
+- **Should any change to the responder's inventory end the exchange?** It only does if the report no
+  longer fits. If a record that only the responder has is replaced in mid-exchange, the initiator
+  can get the old one, while the responder is told that the new one is lacking. Putting the table's
+  digest in the report would catch that, for 32 bytes.
 
 ## What must always hold
 1. When we're told that it worked, we're told exactly the records that each station lacks, and the
@@ -25,5 +38,10 @@
   another receipt.
 - A newer exchange's estimator ends the one that the responder was serving.
 - Stations whose record sizes or format versions differ refuse each other's messages, and say which.
+- A stuck line's 8 zeros, or 16 bytes of 255, pass the CRC. They're still refused, as malformed and as
+  version 255.
+- Stations that are given the same name refuse all of each other's messages.
+- A simulated radio can run exchanges with any numbers. Of what it carried before a run, it echoes
+  only the messages of runs with lower numbers.
 - A record has at least one byte.
 - The hashes and seeds are part of the format, so changing one needs a new version.

@@ -45,8 +45,9 @@ fn main() {
   each an Initiator and a Responder under its own name, and offer every message to both.
 - Catch a `Refusal` and go on listening. If the initiator gets no answer that it accepts, send
   `request` again. Lost, repeated and late messages do no harm.
-- Give each exchange a larger number than the last, such as the time. Save the Responder's
-  `last_exchange`, and give it to `Responder.new` after a restart.
+- Give each exchange a larger number than the last, from a saved counter or a clock that never goes
+  back. If a number is used again, a late table from its first use can give an outdated difference.
+- Save the Responder's `last_exchange`, and give it to `Responder.new` after a restart.
 - Hold an inventory still until its station has the difference. A difference is about the other
   inventory as it was when its message was made, and a change since then isn't always noticed.
 - Start a new exchange when you tire of repeating a request. A responder refuses the report if it
@@ -56,7 +57,8 @@ fn main() {
 - Nothing is encrypted or signed. The checks are against noise, and not against an impostor.
 
 The format is at the top of core/message.stet. `Radio`, in radio.stet, is a simulated link that
-loses, garbles and echoes messages, and runs a whole exchange over it.
+loses, garbles and echoes messages, and runs a whole exchange over it. It keeps what it has carried,
+to echo it, so its memory grows with its traffic.
 
 ## What it costs
 Two inventories of a million 32-byte records, on a clear link. The bytes are for both directions,
@@ -64,11 +66,11 @@ and include the estimator's 12,828. The time is for both stations together, on o
 
 | Differences | Bytes | Computing |
 |-:|-:|-:|
-| 0 | 13,104 | 0.4 s |
-| 100 | 20,442 | 0.4 s |
-| 1,000 | 84,077 | 0.5 s |
-| 10,000 | 667,450 | 0.5 s |
-| 100,000 | 6,959,067 | 0.8 s |
+| 0 | 13,108 | 0.4 s |
+| 100 | 20,446 | 0.4 s |
+| 1,000 | 84,081 | 0.5 s |
+| 10,000 | 667,454 | 0.5 s |
+| 100,000 | 6,959,071 | 0.8 s |
 
 There each station lacks half of the differing records. A record that the responder lacks has to be
 sent to it, and so costs more: of 32-byte records, a difference takes about 62 bytes if the
@@ -97,6 +99,9 @@ smaller than the responder's inventory, that's sent instead. To run this demo, i
   until the records are sent instead. That it's filled and written out correctly is only tested.
 - Every message names the station that sent it, and a station refuses any that has its own name.
 - Neither station accepts a message from an older exchange, or is given a difference twice in one.
+  A Responder that's restarted with its `last_exchange` accepts only newer ones.
+- Only a receipt finishes the initiator's exchange, and no late message takes the responder back to
+  an earlier attempt.
 
 **Checked on every call,** and proved to be: a difference that either station is given is exactly
 how its inventory differs from one that has the digest in the message. From that it's proved, in

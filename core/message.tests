@@ -73,6 +73,10 @@ test "a dead carrier's zeros are refused" {
   expect decode<2>(List.filled(8, u8(0))) fails :malformed
 }
 
+test "a line that's stuck high is refused" {
+  for size in 0..100 { expect decode<2>(List.filled(size, u8(255))) fails _ }
+}
+
 test "a good checksum doesn't excuse a body that's too short or too long" {
   for message in samples() {
     bytes = encode(message)
