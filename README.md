@@ -105,7 +105,7 @@ smaller than the responder's inventory, that's sent instead. To run this demo, i
 
 **Checked on every call,** and proved to be: a difference that either station is given is exactly
 how its inventory differs from one that has the digest in the message. From that it's proved, in
-proofs/laws.stet, that if the message arrives as the other station sent it, the difference is
+proved.stet, that if the message arrives as the other station sent it, the difference is
 exactly what each of the two lacks, or else a collision in SHA-256 has been found. The check is also
 proved to pass the right records. None of this says that peeling finds them.
 

@@ -1,14 +1,14 @@
-// Rules that involve both stations. This program is only here for its proofs.
+// Rules that involve both stations. This module is only here for its proofs.
 //
-// A generic function is proved for each record size that some program calls it with. The examples
+// A generic function is proved for each record size that some code calls it with. The examples
 // have records of 8 and 32 bytes, which can't show that the end of a longer one isn't overlooked.
 
 import sha256
-import ../core/difference { Difference }
-import ../core/initiator { Initiator }
-import ../core/inventory { Inventory }
-import ../core/message
-import ../core/responder { Responder }
+import ./core/difference { Difference }
+import ./core/initiator { Initiator }
+import ./core/inventory { Inventory }
+import ./core/message
+import ./core/responder { Responder }
 
 // A difference, and what it makes the other station's inventory out to be.
 data Answer<n> { found: Difference<n>, rebuilt: Inventory<n> }
@@ -86,7 +86,7 @@ proof fn Answer.same_hash_is_right(self, ours: Inventory<n>, theirs: Inventory<n
   inventory.spelling_is_unique(@rebuilt, theirs)
 }
 
-fn main() {
+pub fn call_at_each_size() {
   call_everything<1>()
   call_everything<8>()
   call_everything<32>()
