@@ -1,20 +1,10 @@
 # Notes
 
 ## Open questions
-- **Can a station hold the same record twice?** The spec speaks of "the records each side lacks", so
-  an inventory is taken to be a set, and a repeated record counts once.
-- **Should a table be sent even when it's larger than the inventory?** The spec only describes
-  tables. Since the radio is the cost, a station sends its records instead when that's no larger.
-  This also puts an end to the retries, with no made-up limit on them.
-- **How noisy is the real radio?** A message is refused whole, and splitting it into packets is left
-  to the link. Without that, about a third of estimators get through if one bit in 100,000 is
-  flipped, and almost none if one in 10,000 is. The package could send packets itself.
 - **Can a station be trusted to number its exchanges?** That's left to the caller. One number from a
   clock that's far ahead shuts out later exchanges, in silence, until the Responder is made anew. A
   number that's used twice can give an outdated difference. The responder could instead answer with
   the number that it expects, and each exchange could carry a random tag.
-- **Could anyone else transmit?** Nothing is signed, so an impostor, or a second pair of stations on
-  the channel, would be believed. A shared key in place of the CRC would stop that.
 - **Should any change to the responder's inventory end the exchange?** It only does if the report no
   longer fits. If a record that only the responder has is replaced in mid-exchange, the initiator
   can get the old one, while the responder is told that the new one is lacking. Putting the table's
@@ -33,6 +23,7 @@
 6. Thousands of differences among a million records take seconds at most to find.
 
 ## Other rules
+- A repeated record counts once.
 - Records that peel cleanly but don't match the digest count as a stall, and are retried.
 - The responder gives its caller the difference once in an exchange. A repeated report only gets
   another receipt.
