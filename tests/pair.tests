@@ -1,0 +1,117 @@
+// Two stations, and a record of all that they've said and been told. North starts each exchange.
+
+import reconcile { Difference, Initiator, Inventory, Responder, Station }
+
+// The records from `first` to `last`, including both.
+pub fn records(first: Int, last: Int) -> Inventory<8> {
+  Inventory.of(List.filled_by(last - first + 1, i => u64(first + i).be_bytes()))
+}
+
+pub const nothing = Inventory<8>.of([])
+
+// What the stations were told in one exchange.
+pub data Told {
+  north: List<Difference<8>> = [],
+  south: List<Difference<8>> = [],
+  is_finished: Bool = false,
+}
+
+// `exchange` is the position in `told` of the exchange that the message was made for, whatever its
+// number was. `restarts` is how often south had restarted by then.
+pub data Sent { sender: Station, bytes: List<u8>, exchange: Size, restarts: Size }
+
+pub data Pair {
+  north: Inventory<8> = records(1, 200),
+  south: Inventory<8> = records(1, 201),
+  initiator: Initiator? = none,
+  responder: Responder = Responder.new(:south),
+  restarts: Size = 0,
+  sent: List<Sent> = [],
+  told: List<Told> = [],
+}
+
+pub fn Pair.start(edit self, number: u64) {
+  @initiator = Initiator.new(:north, @north, number)
+  @told.push(Told {})
+}
+
+pub fn Pair.restart_south(edit self, saved: u64?) {
+  @responder = Responder.new(:south, saved)
+  @restarts += 1
+}
+
+pub fn Pair.current(self) -> Size { @told.size - 1 }
+
+pub fn Pair.now(self) -> Told { @told[@current()] }
+
+pub fn Pair.has_request(self) -> Bool { @initiator?.request is not none }
+
+// North sends its request, which nobody has heard yet.
+pub fn Pair.ask(edit self) -> Sent {
+  @send(:north, @initiator?.request else panic("there's no request"), @current())
+}
+
+fn Pair.send(edit self, sender: Station, bytes: [u8], exchange: Size) -> Sent {
+  message = Sent { sender, bytes, exchange, restarts: @restarts }
+  @sent.push(message)
+  message
+}
+
+// Returns south's answer, which nobody has heard yet.
+pub fn Pair.south_hears(edit self, message: Sent) -> Sent? {
+  reply = @responder.receive(@south, message.bytes) catch _ { return none }
+  if reply.difference is some(found) { @told[message.exchange].south.push(found) }
+  @send(:south, reply.message, message.exchange)
+}
+
+// Returns whether north acted on it.
+pub fn Pair.north_hears(edit self, message: Sent) -> Bool {
+  edit initiator = @initiator else panic("north hasn't started an exchange")
+  progress = initiator.receive(@north, message.bytes) catch _ { return false }
+  edit told = @told[@told.size - 1]
+  match progress {
+    :stalled => {}
+    :reconciled(found) => told.north.push(found)
+    :finished => told.is_finished = true
+  }
+
+  true
+}
+
+// North's request is heard, and so is the answer.
+pub fn Pair.take_turn(edit self) {
+  request = @ask()
+  answer = @south_hears(request) else panic("the request got no answer")
+  expect @north_hears(answer)
+}
+
+// Runs the exchange to its end, on a clear link.
+pub fn Pair.go_on(edit self) {
+  for _ in 0..30 {
+    if @has_request() { @take_turn() }
+  }
+
+  expect not @has_request()
+}
+
+pub fn Pair.run(edit self, number: u64) {
+  @start(number)
+  @go_on()
+}
+
+pub fn Pair.sent_by(self, sender: Station) -> List<Sent> {
+  @sent.filter(message => message.sender == sender)
+}
+
+pub fn Pair.recount_south(edit self, was: Int, now: Int) {
+  @south = @south.without(records(was, was)).union(records(now, now))
+}
+
+// The exchange has finished, and each station was told once that north lacks just these records,
+// and south none.
+pub fn Pair.expect_north_lacks(self, lacked: Inventory<8>) {
+  told = @now()
+  expect told.is_finished
+  expect told.north is [found] and (found.missing_here, found.missing_there) == (lacked, nothing)
+  expect told.south is [found] and (found.missing_here, found.missing_there) == (nothing, lacked)
+}
