@@ -2,9 +2,8 @@
 
 ## Open questions
 - **Can a station be trusted to number its exchanges?** That's left to the caller. One number from a
-  clock that's far ahead shuts out later exchanges, in silence, until the Responder is made anew. A
-  number that's used twice can give an outdated difference. The responder could instead answer with
-  the number that it expects, and each exchange could carry a random tag.
+  clock that's far ahead shuts out later exchanges, in silence, until the Responder is made anew. The
+  responder could instead answer with the number that it expects.
 - **Should any change to the responder's inventory end the exchange?** It only does if the report no
   longer fits. If a record that only the responder has is replaced in mid-exchange, the initiator
   can get the old one, while the responder is told that the new one is lacking. Putting the table's
@@ -21,6 +20,9 @@
    exchange has new seeds too, so the same records aren't unlucky every day.
 5. Apart from the estimator, what we send depends on how much we differ, and not on how much we hold.
 6. Thousands of differences among a million records take seconds at most to find.
+7. No late message passes for a new one, whatever happened to our clocks and counters. A station is
+   only given a difference, or told that an exchange finished, by messages that the other made for
+   this very exchange.
 
 ## Other rules
 - A repeated record counts once.

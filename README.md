@@ -17,7 +17,8 @@ fn crates(first: Int, last: Int) -> Inventory<8> {  // These records are 8 bytes
 
 fn main() {
   var north = crates(1, 10_000), south = crates(4, 10_002)
-  var initiator = Initiator.new(:north, north, exchange: 1), responder = Responder.new(:south)
+  var initiator = Initiator.new(:north, north, exchange: 1, nonce: Random.bytes(8))
+  var responder = Responder.new(:south, nonce: Random.bytes(8))
   while initiator.request is some(request) {
     reply = responder.receive(south, request)
     if reply.difference is some(found) { south = south.union(found.missing_here) }
@@ -46,7 +47,10 @@ fn main() {
 - Catch a `Refusal` and go on listening. If the initiator gets no answer that it accepts, send
   `request` again. Lost, repeated and late messages do no harm.
 - Give each exchange a larger number than the last, from a saved counter or a clock that never goes
-  back. If a number is used again, a late table from its first use can give an outdated difference.
+  back.
+- Give each new Initiator and Responder a nonce of 8 fresh random bytes. Never save one, or make one
+  from a clock or a counter. They're what keeps a late message from passing for a new one, which it
+  then does only once in 2^64 times.
 - Save the Responder's `last_exchange`, and give it to `Responder.new` after a restart.
 - Hold an inventory still until its station has the difference. A difference is about the other
   inventory as it was when its message was made, and a change since then isn't always noticed.

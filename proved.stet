@@ -97,7 +97,7 @@ pub fn call_at_each_size() {
 
 fn call_everything<n>() {
   ours = Inventory<n>.of([])
-  var initiator = Initiator.new(:north, ours, 0), responder = Responder.new(:south)
+  var initiator = Initiator.new(:north, ours, 0, [0; 8]), responder = Responder.new(:south, [0; 8])
   _ = carry_reply(edit initiator, edit responder, ours, ours, []) catch _ { none }
   _ = carry_report(edit initiator, edit responder, ours, ours, []) catch _ { none }
   _ = ours.has([0; n])

@@ -85,8 +85,8 @@ pub fn Radio.reconcile<n>(
   // These are new stations, which can only tell that a message is old by its lower number.
   @history.retain(sent => sent.exchange is some(earlier) and earlier < exchange)
 
-  var initiator = Initiator.new(:north, initiator_has, exchange)
-  var responder = Responder.new(:south, last_exchange: exchange.checked_sub(1))
+  var initiator = Initiator.new(:north, initiator_has, exchange, @rng.bytes(8))
+  var responder = Responder.new(:south, @rng.bytes(8), last_exchange: exchange.checked_sub(1))
   var at_initiator: Difference<n>? = none, at_responder: Difference<n>? = none
   var stalls = 0, refusals = 0
   for _ in 0..max_requests {

@@ -44,8 +44,8 @@ test "each run's outcome is about its own inventories, whatever the radio has ca
   for run in runs {
     (north, south) = (Inventory.of(run.north), Inventory.of(run.south))
     if run.is_by_hand {
-      var responder = Responder.new(:south)
-      request = Initiator.new(:north, north, run.exchange).request else []
+      var responder = Responder.new(:south, Random.bytes(8))
+      request = Initiator.new(:north, north, run.exchange, Random.bytes(8)).request else []
       _ = radio.carry(request)
       _ = radio.carry(responder.receive(south, request).message)
       continue

@@ -5,6 +5,7 @@ must only panic explicitly
 
 import ./difference { Difference }
 import ./estimator { Estimator }
+import ./exchange { Exchange }
 import ./iblt { Table }
 import ./inventory { Digest, Inventory }
 import ./message { Body, Message, Station }
@@ -15,7 +16,7 @@ import ./report { Report }
 // the answer.
 pub type Initiator {
   station: Station,
-  exchange: u64,
+  exchange: Exchange,
   stage: Stage,
   pub readonly request: List<u8>?,
 }
@@ -28,13 +29,22 @@ type Stage = awaiting_table(attempt: u64) | awaiting_receipt | finished
 pub type Progress<n> = stalled | reconciled(Difference<n>) | finished
 
 // `station` is our own name. `exchange` has to be larger than any that we've started before, so use
-// a saved counter or the time. It seeds the hashes, and tells new messages from old ones.
-pub fn Initiator.new<n>(station: Station, ours: Inventory<n>, exchange: u64) -> Initiator {
-  claim result.station == station and result.exchange == exchange
+// a saved counter or the time. `nonce` is 8 random bytes, drawn for this call alone.
+pub fn Initiator.new<n>(
+  station: Station,
+  ours: Inventory<n>,
+  exchange: u64,
+  nonce: [u8],
+) -> Initiator {
+  require nonce.size == 8
 
-  body: Body<n> = :estimator(Estimator.of(exchange, ours.records))
-  request = message.encode(Message { sender: station, exchange, body })
-  Initiator { station, exchange, stage: :awaiting_table(0), request }
+  claim result.station == station
+  claim result.exchange == Exchange { number: exchange, initiator_nonce: nonce.load_le64(0) }
+
+  opening = Exchange { number: exchange, initiator_nonce: nonce.load_le64(0) }
+  body: Body<n> = :estimator(Estimator.of(opening.seed(), ours.records))
+  request = message.encode(Message { sender: station, exchange: opening, body })
+  Initiator { station, exchange: opening, stage: :awaiting_table(0), request }
 }
 
 // Acts on an answer from a Responder. If it's refused, the request still stands.
@@ -58,7 +68,7 @@ pub fn Initiator.receive<n>(edit self, ours: Inventory<n>, bytes: [u8]) -> Progr
   }
 
   // Only this exchange's messages count, and it gives its difference just once.
-  claim @exchange == old @exchange
+  claim (old @exchange).is_answered_by(@exchange)
   claim if succeeds { message.decode<n>(bytes).exchange == @exchange }
   claim if succeeds {
     match result {
@@ -80,19 +90,21 @@ pub fn Initiator.receive<n>(edit self, ours: Inventory<n>, bytes: [u8]) -> Progr
 
   Message { sender, exchange, body } = message.decode<n>(bytes)
   if sender == @station { fail :own_message }
-  if exchange != @exchange { fail :other_exchange(@exchange) }
+  if not @exchange.is_answered_by(exchange) { fail :other_exchange(@exchange.number) }
   match take (body, @stage) {
     (:cells(attempt, digest, contents), :awaiting_table(wanted)) if attempt == wanted => {
       // A wrong digest means that some cell passed for a single record, so that's a stall too.
-      if subtract_and_confirm(ours, contents, digest) is some(found) { return @report(ours, found) }
+      if subtract_and_confirm(ours, contents, digest) is some(found) {
+        return @report(exchange, ours, found)
+      }
 
       next = attempt.checked_add(1) else panic("2^64 tables have stalled")
-      @ask<n>(:retry(next), :awaiting_table(next))
+      @ask<n>(exchange, :retry(next), :awaiting_table(next))
       :stalled
     }
     (:everything(digest, theirs), :awaiting_table(_)) => {
       differing = ours.symmetric_difference(theirs)
-      @report(ours, difference.confirm(ours, differing, digest) else fail :unconfirmed)
+      @report(exchange, ours, difference.confirm(ours, differing, digest) else fail :unconfirmed)
     }
     (:receipt, :awaiting_receipt) => {
       @stage = :finished
@@ -112,12 +124,18 @@ fn subtract_and_confirm<n>(
   difference.confirm(ours, Inventory.of(try theirs.peel()), digest)
 }
 
-fn Initiator.report<n>(edit self, ours: Inventory<n>, take found: Difference<n>) -> Progress<n> {
-  @ask(:report(Report.of(ours, found)), :awaiting_receipt)
+fn Initiator.report<n>(
+  edit self,
+  exchange: Exchange,
+  ours: Inventory<n>,
+  take found: Difference<n>,
+) -> Progress<n> {
+  @ask(exchange, :report(Report.of(ours, found)), :awaiting_receipt)
   :reconciled(found)
 }
 
-fn Initiator.ask<n>(edit self, take body: Body<n>, stage: Stage) {
-  @request = message.encode(Message { sender: @station, exchange: @exchange, body })
+fn Initiator.ask<n>(edit self, exchange: Exchange, take body: Body<n>, stage: Stage) {
+  @request = message.encode(Message { sender: @station, exchange, body })
+  @exchange = exchange
   @stage = stage
 }

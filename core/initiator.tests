@@ -2,8 +2,11 @@ fn numbered(count: Size) -> Inventory<8> {
   Inventory.of(List.filled_by(count, i => u64(i).be_bytes()))
 }
 
+const nonce = u64(1).le_bytes()
+const fifth = Exchange { number: 5, initiator_nonce: 1, responder_nonce: 2 }
+
 // We have records 0 to 99, and the other station has 20 more.
-fn answer(edit initiator: Initiator, body: Body<8>, exchange: u64 = 5) -> Progress<8> {
+fn answer(edit initiator: Initiator, body: Body<8>, exchange: Exchange = fifth) -> Progress<8> {
   initiator.receive(numbered(100), message.encode(Message { sender: :south, exchange, body }))
 }
 
@@ -18,7 +21,7 @@ fn request_of(initiator: Initiator) -> Body<8> {
 }
 
 test "a table that's too small is a stall, and the next one gives the difference" {
-  var initiator = Initiator.new(:north, numbered(100), 5)
+  var initiator = Initiator.new(:north, numbered(100), 5, nonce)
   expect request_of(initiator) is :estimator(_)
 
   // Some of the records can be peeled from this, but not all.
@@ -37,7 +40,7 @@ test "a table that's too small is a stall, and the next one gives the difference
 }
 
 test "records that don't match the digest are never a success" {
-  var initiator = Initiator.new(:north, numbered(100), 5)
+  var initiator = Initiator.new(:north, numbered(100), 5, nonce)
   wrong = numbered(119).digest()
   expect answer(edit initiator, cells(0, 20, wrong)) is :stalled
   expect answer(edit initiator, :everything(wrong, numbered(120))) fails :unconfirmed
@@ -45,7 +48,7 @@ test "records that don't match the digest are never a success" {
 }
 
 test "all the records, heard a second time, don't give the difference again" {
-  var initiator = Initiator.new(:north, numbered(100), 5)
+  var initiator = Initiator.new(:north, numbered(100), 5, nonce)
   everything: Body<8> = :everything(numbered(120).digest(), numbered(120))
   expect answer(edit initiator, everything) is :reconciled(_)
   expect answer(edit initiator, everything) fails :out_of_turn
@@ -54,11 +57,23 @@ test "all the records, heard a second time, don't give the difference again" {
 }
 
 test "an echo, a request, an early receipt and another exchange's table are refused" {
-  var initiator = Initiator.new(:north, numbered(100), 5)
+  var initiator = Initiator.new(:north, numbered(100), 5, nonce)
   expect initiator.receive(numbered(100), initiator.request else []) fails :own_message
   expect answer(edit initiator, request_of(initiator)) fails :out_of_turn
   expect answer(edit initiator, :receipt) fails :out_of_turn
-  expect answer(edit initiator, cells(0, 20), each(4, 6)) fails :other_exchange(5)
+  other = each(
+    Exchange { ..fifth, number: 4 },
+    Exchange { ..fifth, number: 6 },
+    Exchange { ..fifth, initiator_nonce: 2 },
+  )
+  expect answer(edit initiator, cells(0, 20), other) fails :other_exchange(5)
+}
+
+test "after its first table, it only listens to the responder that sent that" {
+  var initiator = Initiator.new(:north, numbered(100), 5, nonce)
+  expect answer(edit initiator, cells(0, 6)) is :stalled
+  other = Exchange { ..fifth, responder_nonce: each(none, some(3)) }
+  expect answer(edit initiator, cells(1, 20), other) fails :other_exchange(5)
 }
 
 test "each exchange's estimator has a seed of its own" {
@@ -66,7 +81,7 @@ test "each exchange's estimator has a seed of its own" {
   var seeds = Set<u64>()
   for exchange in exchanges {
     :estimator(sketch) =
-      request_of(Initiator.new(:north, numbered(10), exchange)) else panic("no estimator")
+      request_of(Initiator.new(:north, numbered(10), exchange, nonce)) else panic("no estimator")
     seeds.add(sketch.seed)
   }
 

@@ -4,6 +4,8 @@
 //   1 byte    the sender: 0 for north, and 1 for south
 //   varint    the size of a record
 //   8 bytes   the exchange's number
+//   8 bytes   the initiator's nonce
+//   1 byte    1 if the responder's nonce follows (8 bytes), or else 0
 //   1 byte    the kind of body
 //   the body
 //   8 bytes   the CRC-64 of all that came before
@@ -23,17 +25,18 @@ import crc
 import cursor { Cursor }
 import leb128
 import ./estimator { Estimator }
+import ./exchange { Exchange }
 import ./iblt { Cell, Table }
 import ./inventory { Digest, Inventory }
 import ./refusal { Refusal }
 import ./report { Report }
 
-const version: u8 = 2
+const version: u8 = 3
 const checksum_size = 8
 
 pub type Station = north | south
 
-pub data Message<n> { sender: Station, exchange: u64, body: Body<n> }
+pub data Message<n> { sender: Station, exchange: Exchange, body: Body<n> }
 
 // The first table is attempt 0. A digest is of the sender's whole inventory.
 pub type Body<n> =
@@ -64,7 +67,7 @@ pub spec fn is_from(bytes: [u8], station: Station) -> Bool {
 pub spec fn carries(bytes: [u8], digest: Digest?) -> Bool {
   opaque
   bytes.size >= 8
-    and body_carries(after(after_varint(after(bytes[..bytes.size - 8], 2)), 8), digest)
+    and body_carries(after_exchange(after_varint(after(bytes[..bytes.size - 8], 2))), digest)
 }
 
 spec fn body_carries(body: [u8], digest: Digest?) -> Bool {
@@ -80,6 +83,10 @@ spec fn after(bytes: [u8], count: Int) -> [u8] { bytes[count.clamp(0, bytes.size
 
 spec fn after_varint(bytes: [u8]) -> [u8] { after(bytes, leb128.end(bytes, 0)) }
 
+spec fn after_exchange(bytes: [u8]) -> [u8] {
+  after(bytes, if bytes.get(16) == some(1) { 25 } else { 17 })
+}
+
 // A message carries just one digest, so the one that's read is the one that was written.
 pub proof fn carries_one(bytes: [u8], a: Digest?, b: Digest?) {
   claim if carries(bytes, a) and carries(bytes, b) { a == b }
@@ -91,10 +98,17 @@ pub fn encode<n>(message: Message<n>) -> List<u8> {
 
   var out: List<u8> = [version, u8(Int(message.sender))]
   leb128.put(edit out, u64(n))
-  out.put_le64(message.exchange)
+  put_exchange(edit out, message.exchange)
   put_body(edit out, message.body)
   out.put_le64(crc.crc64(0, out))
   out
+}
+
+fn put_exchange(edit out: List<u8>, exchange: Exchange) {
+  out.put_le64(exchange.number)
+  out.put_le64(exchange.initiator_nonce)
+  out.push(if exchange.responder_nonce is none { 0 } else { 1 })
+  if exchange.responder_nonce is some(nonce) { out.put_le64(nonce) }
 }
 
 fn put_body<n>(edit out: List<u8>, body: Body<n>) {
@@ -177,7 +191,17 @@ fn read_message<n>(edit input: Cursor) -> Message<n> {
   sender = Station.all.get(input.u8()) else fail Refusal.malformed
   record_size = input.varint_size()
   if record_size != n { fail Refusal.other_record_size(record_size) }
-  Message { sender, exchange: input.le64(), body: read_body<n>(edit input) }
+  Message { sender, exchange: read_exchange(edit input), body: read_body<n>(edit input) }
+}
+
+fn read_exchange(edit input: Cursor) -> Exchange {
+  number = input.le64()
+  initiator_nonce = input.le64()
+  match input.u8() {
+    0 => Exchange { number, initiator_nonce }
+    1 => Exchange { number, initiator_nonce, responder_nonce: input.le64() }
+    else => fail Refusal.malformed
+  }
 }
 
 fn read_body<n>(edit input: Cursor) -> Body<n> {

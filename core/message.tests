@@ -1,5 +1,7 @@
 const pair = Inventory<2>.of([[1, 2], [3, 4]])
 
+const seventh = Exchange { number: 7, initiator_nonce: 8, responder_nonce: 9 }
+
 fn small_table() -> Table<2> {
   var result = Table<2>.new(5, 2)
   result.toggle_all(pair.records)
@@ -17,13 +19,17 @@ fn samples() -> List<Message<2>> {
     :receipt,
   ]
 
-  bodies.map(body => Message { sender: :south, exchange: 77, body })
+  bodies.map(body => Message { sender: :south, exchange: seventh, body })
 }
 
 fn sealed(contents: [u8]) -> List<u8> { concat([contents, crc.crc64(0, contents).le_bytes()]) }
 
-// A message from south, of exchange 7, for records of 2 bytes.
-fn with_header(body: [u8]) -> List<u8> { sealed(concat([[2, 1, 2, 7, 0, 0, 0, 0, 0, 0, 0], body])) }
+// A message from south, of the seventh exchange, for records of 2 bytes.
+fn with_header(body: [u8]) -> List<u8> { sealed(concat([[3, 1, 2], seventh_bytes(), body])) }
+
+fn seventh_bytes() -> List<u8> {
+  [7, 0, 0, 0, 0, 0, 0, 0, 8, 0, 0, 0, 0, 0, 0, 0, 1, 9, 0, 0, 0, 0, 0, 0, 0]
+}
 
 test "the format, worked by hand" {
   digest = [u8(9); 32]
@@ -42,10 +48,11 @@ test "the format, worked by hand" {
   ]
 
   for (body, bytes) in cases {
-    expect encode(Message { sender: :south, exchange: 7, body }) == with_header(bytes)
+    expect encode(Message { sender: :south, exchange: seventh, body }) == with_header(bytes)
   }
 
-  expect encode(samples()[0]).size == 12_828
+  opening = Message { ..samples()[0], exchange: Exchange { ..seventh, responder_nonce: none } }
+  expect encode(opening).size == 12_837
 }
 
 test "every kind of message reads back" {
@@ -103,11 +110,17 @@ test "impossible kinds and counts are refused" {
 }
 
 test "there's no third station" {
-  expect decode<2>(sealed([2, 2, 2, 7, 0, 0, 0, 0, 0, 0, 0, 6])) fails :malformed
+  expect decode<2>(sealed(concat([[3, 2, 2], seventh_bytes(), [6]]))) fails :malformed
+}
+
+test "the responder's nonce is either there or not" {
+  expect decode<2>(sealed(concat([[3, 1, 2], seventh_bytes()[..16], [0, 6]]))).body is :receipt
+  expect decode<2>(sealed(concat([[3, 1, 2], seventh_bytes()[..16], [2, 6]]))) fails :malformed
 }
 
 test "a station that's set up differently is told apart from noise" {
-  expect decode<2>(sealed([3])) fails :other_version(3)
+  expect decode<2>(sealed([4])) fails :other_version(4)
+  expect decode<2>(sealed([2])) fails :other_version(2)
   expect decode<2>(sealed([1])) fails :other_version(1)
   expect decode<2>(sealed([0])) fails :other_version(0)
   expect decode<3>(with_header([6])) fails :other_record_size(2)
@@ -117,7 +130,7 @@ test "a station that's set up differently is told apart from noise" {
 
 test "any message reads back" (
   sender: Station,
-  exchange: u64,
+  exchange: Exchange,
   attempt: u64,
   seed: u64,
   digest: Digest,
@@ -145,7 +158,7 @@ test "any message reads back" (
 test "a long message is garbled wherever it's damaged" {
   bytes = encode(Message {
     sender: :south,
-    exchange: 1,
+    exchange: seventh,
     body: :cells(0, pair.digest(), Table<2>.new(1, 5000)),
   })
 

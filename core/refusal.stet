@@ -18,7 +18,7 @@ Refusal is Shown {
       :other_version(version) => "the other station uses version {version} of the format"
       :other_record_size(size) => "the other station's records are {size} bytes long"
       :own_message => "the message is our own, or both stations have the same name"
-      :other_exchange(current) => "the message isn't part of exchange {current}"
+      :other_exchange(current) => "the message isn't part of the current exchange, number {current}"
       :out_of_turn => "the message is a late copy, or is for the station's other role"
       :unconfirmed => "the records don't match the other station's digest"
     }

@@ -5,6 +5,7 @@ must only panic explicitly
 
 import splitmix
 import ./difference { Difference }
+import ./exchange { Exchange }
 import ./iblt { Table }
 import ./inventory { Inventory }
 import ./message { Body, Message, Station }
@@ -12,21 +13,33 @@ import ./refusal { Refusal }
 import ./sizing { Width }
 
 // Serves one other station, for any number of exchanges, and remembers only the newest.
-pub type Responder { station: Station, pub readonly last_exchange: u64?, stage: Stage }
-  where last_exchange is not none or stage is :idle
+// `serving` is that exchange, unless it was from before a restart.
+pub type Responder {
+  station: Station,
+  nonce: u64,
+  pub readonly last_exchange: u64?,
+  serving: Exchange?,
+  stage: Stage,
+}
+  claim (@serving is none) == (@stage is :idle)
+  claim if @serving is some(exchange) {
+    exchange.number == @last_exchange and exchange.responder_nonce == @nonce
+  }
 
 type Stage = idle | offered(attempt: u64, width: Width) | finished
 
 // `message` is to be sent back. Just one reply in an exchange has a `difference`.
 pub data Reply<n> { message: List<u8>, difference: Difference<n>? }
 
-// `station` is our own name. After a restart, pass the old Responder's `last_exchange`, so that
-// late copies of its messages aren't taken for news.
-pub fn Responder.new(station: Station, last_exchange: u64? = none) -> Responder {
-  claim result.station == station and result.last_exchange == last_exchange
-  claim result.stage is :idle
+// `station` is our own name, and `nonce` is 8 random bytes, drawn for this call alone. After a
+// restart, pass the old Responder's `last_exchange`, so that late requests don't get tables.
+pub fn Responder.new(station: Station, nonce: [u8], last_exchange: u64? = none) -> Responder {
+  require nonce.size == 8
 
-  Responder { station, last_exchange, stage: :idle }
+  claim result.station == station and result.last_exchange == last_exchange
+  claim result.nonce == nonce.load_le64(0) and result.stage is :idle
+
+  Responder { station, nonce: nonce.load_le64(0), last_exchange, serving: none, stage: :idle }
 }
 
 // Answers a message from an Initiator. If it's refused, send nothing and go on listening.
@@ -50,10 +63,10 @@ pub fn Responder.receive<n>(edit self, ours: Inventory<n>, bytes: [u8]) -> Reply
   }
 
   // Old exchanges stay closed, and each gives its difference just once.
-  claim if succeeds { @last_exchange == message.decode<n>(bytes).exchange }
+  claim if succeeds { @last_exchange == message.decode<n>(bytes).exchange.number }
 
   claim if succeeds and old @last_exchange is some(last) {
-    heard = message.decode<n>(bytes).exchange
+    heard = message.decode<n>(bytes).exchange.number
     heard > last or (heard == last and old @stage is not :idle)
   }
 
@@ -64,11 +77,11 @@ pub fn Responder.receive<n>(edit self, ours: Inventory<n>, bytes: [u8]) -> Reply
 
   // Until then, each reply is the table that the stage describes, and each new one is larger.
   claim if succeeds and @stage is :offered(attempt, width) {
-    @last_exchange is some(last)
+    @serving is some(served)
       and result.message == message.encode(Message {
         sender: @station,
-        exchange: last,
-        body: offering(ours, last, attempt, width),
+        exchange: served,
+        body: offering(ours, served, attempt, width),
       })
   }
 
@@ -91,15 +104,24 @@ pub fn Responder.receive<n>(edit self, ours: Inventory<n>, bytes: [u8]) -> Reply
 
   Message { sender, exchange, body } = message.decode<n>(bytes)
   if sender == @station { fail :own_message }
-  is_newer = @last_exchange.map(last => exchange > last) else true
+  is_newer = @last_exchange.map(last => exchange.number > last) else true
   is_opening = is_newer and body is :estimator(_)
-  if not is_opening and @last_exchange is some(last) and exchange != last {
+  if not is_opening and @last_exchange is some(last) and exchange.number != last {
     fail :other_exchange(last)
   }
 
+  // Only an estimator can be without our nonce, since it's sent before any answer of ours.
+  named = if body is :estimator(_) {
+    Exchange { ..exchange, responder_nonce: @nonce }
+  } else {
+    exchange
+  }
+
+  if not is_opening and named != @serving { fail :out_of_turn }
+
   match (body, @stage) {
     (:estimator(sketch), stage) if is_opening or stage is :offered(0, _) => {
-      @offer(ours, exchange, 0, sizing.first_width(sketch.compare(ours.records)))
+      @offer(ours, named, 0, sizing.first_width(sketch.compare(ours.records)))
     }
     (:retry(wanted), :offered(attempt, width)) if wanted == attempt => {
       @offer(ours, exchange, attempt, width)
@@ -126,22 +148,23 @@ pub fn Responder.receive<n>(edit self, ours: Inventory<n>, bytes: [u8]) -> Reply
 fn Responder.offer<n>(
   edit self,
   ours: Inventory<n>,
-  exchange: u64,
+  exchange: Exchange,
   attempt: u64,
   width: Width,
 ) -> Reply<n> {
-  @last_exchange = exchange
+  @last_exchange = exchange.number
+  @serving = exchange
   @stage = :offered(attempt, width)
   body = offering(ours, exchange, attempt, width)
   Reply { message: @encode(exchange, body), difference: none }
 }
 
-fn Responder.encode<n>(self, exchange: u64, take body: Body<n>) -> List<u8> {
+fn Responder.encode<n>(self, exchange: Exchange, take body: Body<n>) -> List<u8> {
   message.encode(Message { sender: @station, exchange, body })
 }
 
 // Returns a table of our records, or the records themselves if that's no larger.
-fn offering<n>(ours: Inventory<n>, exchange: u64, attempt: u64, width: Width) -> Body<n> {
+fn offering<n>(ours: Inventory<n>, exchange: Exchange, attempt: u64, width: Width) -> Body<n> {
   claim message.digest_of(result) == ours.digest()
   claim if sizing.is_table_smaller(width, ours.records) {
     result is :cells(number, _, contents)
@@ -158,9 +181,9 @@ fn offering<n>(ours: Inventory<n>, exchange: u64, attempt: u64, width: Width) ->
   :cells(attempt, ours.digest(), contents)
 }
 
-fn table_seed(exchange: u64, attempt: u64) -> u64 { splitmix.mix(exchange) ^ attempt }
+fn table_seed(exchange: Exchange, attempt: u64) -> u64 { splitmix.mix(exchange.seed()) ^ attempt }
 
 // No two attempts in an exchange have the same seed.
-pub proof fn seeds_are_fresh(exchange: u64, attempt: u64, other: u64) {
+pub proof fn seeds_are_fresh(exchange: Exchange, attempt: u64, other: u64) {
   claim if other != attempt { table_seed(exchange, other) != table_seed(exchange, attempt) }
 }

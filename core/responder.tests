@@ -6,7 +6,9 @@ fn numbered(count: Size) -> Inventory<8> {
 }
 
 // We have records 0 to 299, and the other station lacks the last ten.
-fn ask(edit responder: Responder, exchange: u64, body: Body<8>) -> Reply<8> {
+fn ask(edit responder: Responder, number: u64, body: Body<8>) -> Reply<8> {
+  responder_nonce = if body is :estimator(_) { none } else { some(responder.nonce) }
+  exchange = Exchange { number, initiator_nonce: 1, responder_nonce }
   responder.receive(numbered(300), message.encode(Message { sender: :north, exchange, body }))
 }
 
@@ -21,7 +23,7 @@ fn true_report() -> Body<8> { report_of([290, 0, 0, 0, 0, 0, 0, 0, 0, 0]) }
 fn body_of(reply: Reply<8>) -> Body<8> { message.decode<8>(reply.message).body }
 
 test "each retry gets a larger table with a new seed, until the records are smaller" {
-  var responder = Responder.new(:south), sizes = List<Int>(), seeds = Set<u64>()
+  var responder = Responder.new(:south, Random.bytes(8)), sizes = List<Int>(), seeds = Set<u64>()
   var body = body_of(ask(edit responder, 5, opening()))
   while body is :cells(attempt, digest, contents) {
     expect attempt == u64(sizes.size) and digest == numbered(300).digest()
@@ -40,7 +42,7 @@ test "each retry gets a larger table with a new seed, until the records are smal
 }
 
 test "a repeated request gets the same answer, but an overtaken one gets none" {
-  var responder = Responder.new(:south)
+  var responder = Responder.new(:south, Random.bytes(8))
   first = ask(edit responder, 5, opening()).message
   expect ask(edit responder, 5, opening()).message == first
   second = ask(edit responder, 5, :retry(1)).message
@@ -52,7 +54,7 @@ test "a repeated request gets the same answer, but an overtaken one gets none" {
 }
 
 test "a report gives the difference once, and a receipt each time" {
-  var responder = Responder.new(:south)
+  var responder = Responder.new(:south, Random.bytes(8))
   _ = ask(edit responder, 5, opening())
   expect ask(edit responder, 5, report_of([290])) fails :unconfirmed
   first = ask(edit responder, 5, true_report())
@@ -63,7 +65,7 @@ test "a report gives the difference once, and a receipt each time" {
 }
 
 test "only an estimator starts an exchange, and only a newer one" {
-  var responder = Responder.new(:south)
+  var responder = Responder.new(:south, Random.bytes(8))
   expect ask(edit responder, 0, true_report()) fails :out_of_turn
   _ = ask(edit responder, 0, opening())
   expect ask(edit responder, 1, true_report()) fails :other_exchange(0)
@@ -75,7 +77,7 @@ test "only an estimator starts an exchange, and only a newer one" {
 }
 
 test "a station that has restarted can go on refusing old exchanges" {
-  var responder = Responder.new(:south, last_exchange: 5)
+  var responder = Responder.new(:south, Random.bytes(8), last_exchange: 5)
   expect ask(edit responder, 4, opening()) fails :other_exchange(5)
   expect ask(edit responder, 5, each(opening(), :retry(1), true_report())) fails :out_of_turn
   expect body_of(ask(edit responder, each(6, 7), opening())) is :cells(0, _, _)
@@ -88,7 +90,7 @@ fn seed_of(reply: Reply<8>) -> u64 {
 
 test "no two tables have the same seed, in one exchange or in different ones" {
   exchanges = Set.of(List.filled_by(20, i => u64(i)) + List.filled_by(64, bit => u64(1) << bit))
-  var responder = Responder.new(:south), seeds = Set<u64>()
+  var responder = Responder.new(:south, Random.bytes(8)), seeds = Set<u64>()
   for exchange in exchanges {
     for request in [opening(), :retry(1), :retry(2)] {
       seeds.add(seed_of(ask(edit responder, exchange, request)))
@@ -99,10 +101,12 @@ test "no two tables have the same seed, in one exchange or in different ones" {
 }
 
 // Restarts a station as Responder.new says to.
-fn restarted(responder: Responder) -> Responder { Responder.new(:south, responder.last_exchange) }
+fn restarted(responder: Responder) -> Responder {
+  Responder.new(:south, Random.bytes(8), responder.last_exchange)
+}
 
 test "restarts with no exchange between them don't shut the next one out" {
-  var responder = Responder.new(:south)
+  var responder = Responder.new(:south, Random.bytes(8))
   _ = ask(edit responder, 5, opening())
   for _ in 0..2 { responder = restarted(responder) }
   expect body_of(ask(edit responder, 6, opening())) is :cells(0, _, _)
@@ -115,7 +119,7 @@ type Events = List<Event> where it.size <= 20
 test "however often it restarts, a newer exchange is served, and one that's over is refused" (
   events: Events,
 ) {
-  var responder = Responder.new(:south), served = List<u64>(), current: u64? = none
+  var responder = Responder.new(:south, Random.bytes(8)), served = List<u64>(), current: u64? = none
   for event in events {
     exchange: u64 = match event {
       :open(number) => number

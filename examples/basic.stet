@@ -8,7 +8,8 @@ fn crates(first: Int, last: Int) -> Inventory<8> {
 
 fn main() {
   var north = crates(1, 10_000), south = crates(4, 10_002)
-  var initiator = Initiator.new(:north, north, exchange: 1), responder = Responder.new(:south)
+  var initiator = Initiator.new(:north, north, exchange: 1, nonce: Random.bytes(8))
+  var responder = Responder.new(:south, nonce: Random.bytes(8))
 
   // On a real link, send the request again if it gets no answer, or one that's refused.
   while initiator.request is some(request) {

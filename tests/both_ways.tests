@@ -18,13 +18,13 @@ type Base {
 }
 
 fn Base.new(station: Station, ours: Inventory<8>, theirs: Inventory<8>) -> Base {
-  initiator = Initiator.new(station, ours, 1)
-  Base { station, ours, theirs, initiator, responder: Responder.new(station) }
+  initiator = Initiator.new(station, ours, 1, Random.bytes(8))
+  Base { station, ours, theirs, initiator, responder: Responder.new(station, Random.bytes(8)) }
 }
 
 fn Base.start_again(edit self) {
   @exchange += 1
-  @initiator = Initiator.new(@station, @ours, @exchange)
+  @initiator = Initiator.new(@station, @ours, @exchange, Random.bytes(8))
 }
 
 fn Base.expect_exact(self, found: Difference<8>) {

@@ -4,7 +4,7 @@ import crc
 import reconcile { Initiator, Inventory, Responder }
 import ../radio { Outcome, Radio, Weather }
 
-const estimator_bytes = 12_828
+const estimator_bytes = 12_837
 const storm = Weather { loss: 0.2, garbling: 0.2, echo: 0.5 }
 
 // Serial numbers make records as regular as they can be, which a weak hash would stumble on.
@@ -95,13 +95,29 @@ test "records that stall in one exchange don't in the others" {
 // Only the estimator's seed can change the size of the first table.
 test "an estimate that's off in one exchange is off differently in the next" {
   (north, south) = (Inventory.of(numbered<8>(0, 2000)), Inventory.of(numbered<8>(150, 2150)))
-  var responder = Responder.new(:south), sizes = Set<Int>()
+  var responder = Responder.new(:south, Random.bytes(8)), sizes = Set<Int>()
   for exchange in 0..20 {
-    request = Initiator.new(:north, north, u64(exchange)).request else []
+    request = Initiator.new(:north, north, u64(exchange), Random.bytes(8)).request else []
     sizes.add(responder.receive(south, request).message.size)
   }
 
   expect sizes.size >= 8
+}
+
+test "stations that always use the same number get new seeds too" {
+  (north, south) = (Inventory.of(numbered<8>(0, 100)), Inventory.of(numbered<8>(3, 102)))
+  var estimators = Set<List<u8>>(), tables = Set<List<u8>>()
+  for _ in 0..20 {
+    var responder = Responder.new(:south, Random.bytes(8))
+    request = Initiator.new(:north, north, 1, Random.bytes(8)).request else []
+    reply = responder.receive(south, request).message
+
+    // These bytes are all cells, with none of the header or the checksum.
+    estimators.add(copy request[100..request.size - 8])
+    tables.add(copy reply[100..reply.size - 8])
+  }
+
+  expect estimators.size == 20 and tables.size == 20
 }
 
 fn traffic(size: Int, differences: Int) -> Int {
@@ -119,7 +135,8 @@ test "traffic follows the differences, and not the size of the inventories" {
 
 test "a station can take the records it lacks before the exchange has finished" {
   var north = Inventory.of(numbered<8>(0, 200)), south = Inventory.of(numbered<8>(3, 204))
-  var initiator = Initiator.new(:north, north, 1), responder = Responder.new(:south)
+  var initiator = Initiator.new(:north, north, 1, Random.bytes(8))
+  var responder = Responder.new(:south, Random.bytes(8))
   offer = responder.receive(south, initiator.request else [])
   :reconciled(found) = initiator.receive(north, offer.message) else panic("it stalled")
   north = north.union(found.missing_here)
@@ -132,7 +149,8 @@ test "a station can take the records it lacks before the exchange has finished" 
 
 test "a report is refused if a shared record has gone since the table was sent" {
   (north, south) = (Inventory.of(numbered<8>(0, 200)), Inventory.of(numbered<8>(3, 204)))
-  var initiator = Initiator.new(:north, north, 1), responder = Responder.new(:south)
+  var initiator = Initiator.new(:north, north, 1, Random.bytes(8))
+  var responder = Responder.new(:south, Random.bytes(8))
   offer = responder.receive(south, initiator.request else [])
   expect initiator.receive(north, offer.message) is :reconciled(_)
   changed = south.without(Inventory.of(numbered<8>(100, 101)))
@@ -142,7 +160,8 @@ test "a report is refused if a shared record has gone since the table was sent" 
 // A report only points at the responder's own records, so it fits whichever are in those places.
 test "a report that still fits a changed inventory gives the difference as it is now" {
   (north, south) = (Inventory.of(numbered<8>(0, 200)), Inventory.of(numbered<8>(0, 201)))
-  var initiator = Initiator.new(:north, north, 1), responder = Responder.new(:south)
+  var initiator = Initiator.new(:north, north, 1, Random.bytes(8))
+  var responder = Responder.new(:south, Random.bytes(8))
   offer = responder.receive(south, initiator.request else [])
   expect initiator.receive(north, offer.message) is :reconciled(found)
     and found.missing_here.records == numbered<8>(200, 201)
@@ -154,11 +173,13 @@ test "a report that still fits a changed inventory gives the difference as it is
 
 test "a station that both starts and answers exchanges isn't reconciled with its own echo" {
   north = Inventory.of(numbered<8>(0, 200))
-  var initiator = Initiator.new(:north, north, 1), responder = Responder.new(:north)
+  var initiator = Initiator.new(:north, north, 1, Random.bytes(8))
+  var responder = Responder.new(:north, Random.bytes(8))
   expect responder.receive(north, initiator.request else []) fails :own_message
 
   // South starts an exchange with the same number, and north's answer to it comes back.
-  request = Initiator.new(:south, Inventory.of(numbered<8>(3, 204)), 1).request else []
+  request =
+    Initiator.new(:south, Inventory.of(numbered<8>(3, 204)), 1, Random.bytes(8)).request else []
   expect initiator.receive(north, responder.receive(north, request).message) fails :own_message
 }
 
@@ -180,7 +201,8 @@ test "damage that the checksum misses still can't give a wrong answer" (
   size = if is_small { 10 } else { 200 }
   (ours, theirs) = (numbered<8>(0, size), numbered<8>(3, size + 4))
   (north, south) = (Inventory.of(ours), Inventory.of(theirs))
-  var initiator = Initiator.new(:north, north, 1), responder = Responder.new(:south)
+  var initiator = Initiator.new(:north, north, 1, Random.bytes(8))
+  var responder = Responder.new(:south, Random.bytes(8))
   for round in 0..10 {
     var request = initiator.request else break
     if turn == 2 * round { request = slipped_past_checksum(request, at, change) }

@@ -9,6 +9,9 @@ pub fn records(first: Int, last: Int) -> Inventory<8> {
 
 pub const nothing = Inventory<8>.of([])
 
+// A station's nonces only have to differ from each other, so these are as alike as can be.
+fn nonce(count: Size) -> [u8; 8] { u64(count).le_bytes() }
+
 // What the stations were told in one exchange.
 pub data Told {
   north: List<Difference<8>> = [],
@@ -24,20 +27,20 @@ pub data Pair {
   north: Inventory<8> = records(1, 200),
   south: Inventory<8> = records(1, 201),
   initiator: Initiator? = none,
-  responder: Responder = Responder.new(:south),
+  responder: Responder = Responder.new(:south, nonce(0)),
   restarts: Size = 0,
   sent: List<Sent> = [],
   told: List<Told> = [],
 }
 
 pub fn Pair.start(edit self, number: u64) {
-  @initiator = Initiator.new(:north, @north, number)
+  @initiator = Initiator.new(:north, @north, number, nonce(@told.size))
   @told.push(Told {})
 }
 
 pub fn Pair.restart_south(edit self, saved: u64?) {
-  @responder = Responder.new(:south, saved)
   @restarts += 1
+  @responder = Responder.new(:south, nonce(@restarts), saved)
 }
 
 pub fn Pair.current(self) -> Size { @told.size - 1 }

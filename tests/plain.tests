@@ -28,33 +28,43 @@ fn cells_of(items: [List<u8>], item_size: Size, seed: u64, width: Size) -> List<
   bytes
 }
 
-fn framed(sender: u8, exchange: u64, body: [u8]) -> List<u8> {
-  bytes = concat([[2, sender, 0x82, 0x01], exchange.le_bytes(), body])
+fn framed(sender: u8, exchange: u64, nonces: [u8], body: [u8]) -> List<u8> {
+  bytes = concat([[3, sender, 0x82, 0x01], exchange.le_bytes(), nonces, body])
   concat([bytes, crc.crc64(0, bytes).le_bytes()])
 }
 
-fn plain_estimator(records: [List<u8>], exchange: u64) -> List<u8> {
-  var body = concat([[1], exchange.le_bytes()])
-  hashes = records.map(record => hash(exchange, record))
+fn plain_estimator(records: [List<u8>], exchange: u64, north: u64) -> List<u8> {
+  seed = splitmix.mix(north) ^ exchange
+  var body = concat([[1], seed.le_bytes()])
+  hashes = records.map(record => hash(seed, record))
   for level in 0..20 {
     sample = hashes.filter(hashed => min(hashed.trailing_zeros(), 19) == level)
-    body.extend(cells_of(sample.map(hashed => copy hashed.le_bytes()[4..]), 4, exchange, 20))
+    body.extend(cells_of(sample.map(hashed => copy hashed.le_bytes()[4..]), 4, seed, 20))
   }
 
-  framed(0, exchange, body)
+  framed(0, exchange, concat([north.le_bytes(), [0]]), body)
 }
 
-fn plain_table(records: [List<u8>], exchange: u64, width: Size) -> List<u8> {
-  seed = splitmix.mix(exchange)
+fn plain_table(
+  records: [List<u8>],
+  exchange: u64,
+  north: u64,
+  south: u64,
+  width: Size,
+) -> List<u8> {
+  seed = splitmix.mix(splitmix.mix(north) ^ exchange)
   sizes = concat([u64(record_size).le_bytes(), u64(records.size).le_bytes()])
   digest = sha256.sha256(sizes + records.sorted().join([]))
   var body = concat([[2, 0], digest, seed.le_bytes()])
   leb128.put(edit body, u64(width))
-  framed(1, exchange, body + cells_of(records, record_size, seed, width))
+  nonces = concat([north.le_bytes(), [1], south.le_bytes()])
+  framed(1, exchange, nonces, body + cells_of(records, record_size, seed, width))
 }
 
 test "the estimator and the first table are the plain version's, byte for byte" (
   exchange: u64,
+  north: u64,
+  south: u64,
   seed: u64,
 ) {
   var state = seed
@@ -65,11 +75,16 @@ test "the estimator and the first table are the plain version's, byte for byte" 
   })
 
   records = arrays.map(record => copy record[..])
-  request = Initiator.new(:north, Inventory.of(copy arrays[3..]), exchange).request else []
-  expect request == plain_estimator(records[3..], exchange)
+  request = Initiator.new(
+    :north,
+    Inventory.of(copy arrays[3..]),
+    exchange,
+    north.le_bytes(),
+  ).request else []
+  expect request == plain_estimator(records[3..], exchange, north)
 
-  var responder = Responder.new(:south)
+  var responder = Responder.new(:south, south.le_bytes())
   reply = responder.receive(Inventory.of(arrays), request)
-  width = reply.message[54]  // The responder is free to choose this.
-  expect reply.message == plain_table(records, exchange, width)
+  width = reply.message[71]  // The responder is free to choose this.
+  expect reply.message == plain_table(records, exchange, north, south, width)
 }

@@ -24,8 +24,8 @@ fn Link.new(north: Inventory<8>, south: Inventory<8>) -> Link {
   Link {
     north,
     south,
-    initiator: Initiator.new(:north, south, 1),
-    responder: Responder.new(:south),
+    initiator: Initiator.new(:north, south, 1, Random.bytes(8)),
+    responder: Responder.new(:south, Random.bytes(8)),
   }
 }
 
@@ -67,7 +67,7 @@ fn Link.recent(self, back: u8) -> List<u8> { @sent[@sent.size - 1 - Int(back) % 
 
 fn Link.start_again(edit self) {
   last = @responder.last_exchange else panic("no exchange has begun")
-  @initiator = Initiator.new(:north, @south, last + 1)
+  @initiator = Initiator.new(:north, @south, last + 1, Random.bytes(8))
   @answers.clear()
   @reports.clear()
   @take_turn()

@@ -4,7 +4,7 @@ import reconcile { Inventory }
 import splitmix
 import ../radio { Radio }
 
-const estimator_bytes = 12_828
+const estimator_bytes = 12_837
 
 // The records that only the initiator has, and that only the responder has.
 data Split { north: Size, south: Size }
@@ -58,5 +58,5 @@ test "holding more in common costs nothing but a second byte for each gap" {
 
 test "if there's nothing in common, each record is sent just once" {
   split = each(splits_of(10) + splits_of(3000))
-  expect mean_traffic(0, split, exchanges: 2) <= 130 + 32 * split.north + 33 * split.south
+  expect mean_traffic(0, split, exchanges: 2) <= 181 + 32 * split.north + 33 * split.south
 }
