@@ -1,6 +1,6 @@
 // Power cuts, wrong clocks and recounts, one at a time. North holds 1 to 200, and south 1 to 201.
 
-import ./pair { Pair, records }
+import ./pair { Pair, Sent, records }
 
 test "an exchange whose number was used before isn't given the earlier one's answer" {
   var pair = Pair {}
@@ -19,4 +19,54 @@ test "a responder that has lost its number is given no difference by old message
   pair.restart_south(none)
   for message in pair.sent_by(:north) { _ = pair.south_hears(message) }
   expect pair.now().south.size == 1
+}
+
+test "a recount after the table was sent gives south no difference" {
+  var pair = Pair {}
+  pair.start(1)
+  pair.take_turn()
+  expect pair.now().north is [found] and found.missing_here == records(201, 201)
+  pair.recount_south(201, 999)
+  report = pair.ask()
+  _ = pair.south_hears(report)
+  expect pair.now().south == []
+}
+
+// South answers the same estimator before and after a recount.
+fn Pair.answer_twice(edit self) -> (Sent, Sent) {
+  @start(1)
+  estimator = @ask()
+  first = @south_hears(estimator) else panic("there's no first table")
+  @recount_south(201, 999)
+  (first, @south_hears(estimator) else panic("there's no second table"))
+}
+
+test "a report of the table from before a recount gives south no difference" {
+  var pair = Pair {}
+  (first, _) = pair.answer_twice()
+  expect pair.north_hears(first) and pair.now().north.size == 1
+  report = pair.ask()
+  _ = pair.south_hears(report)
+  expect pair.now().south == []
+}
+
+test "a report of the table from after a recount finishes the exchange" {
+  var pair = Pair {}
+  (_, second) = pair.answer_twice()
+  expect pair.north_hears(second)
+  pair.go_on()
+  pair.expect_north_lacks(records(999, 999))
+}
+
+test "a recount that's been undone is no change, and one after the difference doesn't matter" {
+  var pair = Pair {}
+  pair.start(1)
+  pair.take_turn()
+  pair.recount_south(201, 999)
+  pair.recount_south(999, 201)
+  report = pair.ask()
+  _ = pair.south_hears(report)
+  pair.recount_south(201, 999)
+  pair.go_on()
+  pair.expect_north_lacks(records(201, 201))
 }
