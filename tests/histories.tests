@@ -33,6 +33,7 @@ type Step =
   | wipe_south
   | recount_north(Stock)
   | recount_south(Stock)
+  | recount_midway(Stock)
 
 type Steps = List<Step> where it.size <= 30
 
@@ -52,7 +53,15 @@ fn History.north_hears(edit self, message: Sent) {
 
   // North only ever acts on what south made for this very exchange.
   expect message.sender == :south and message.exchange == @pair.current()
-  if @pair.now().north != before.north { @offer[message.exchange] = message }
+  told = @pair.now()
+  if told.north != before.north {
+    @offer[message.exchange] = message
+    expect told.north is [found]
+      and found.missing_here == message.inventory.without(@pair.north)
+      and found.missing_there == @pair.north.without(message.inventory)
+  }
+
+  if told.is_finished { expect told.north.size == 1 and told.south.size == 1 }
 }
 
 fn History.south_hears(edit self, message: Sent) -> Sent? {
@@ -64,6 +73,11 @@ fn History.south_hears(edit self, message: Sent) -> Sent? {
     // last restarted.
     expect told.south.size == 1
     expect @offer[message.exchange].restarts == @pair.restarts
+
+    // It's the one that north was given, seen from the other side.
+    expect @offer[message.exchange].inventory == @pair.south
+    expect told.south[0].missing_here == told.north[0].missing_there
+    expect told.south[0].missing_there == told.north[0].missing_here
   }
 
   answer
@@ -100,10 +114,17 @@ fn History.take_step(edit self, step: Step) {
     :wipe_south => @pair.restart_south(none)
     :recount_north(stock) => @pair.north = stock.inventory()
     :recount_south(stock) => @pair.south = stock.inventory()
+    :recount_midway(stock) => {
+      @take_turn()
+      @pair.south = stock.inventory()
+      @take_turn()
+    }
   }
 }
 
-test "whatever has been lost, no late message passes for a new one" (steps: Steps) {
+test "whatever is lost or changed, no late message passes for a new one, and the stations agree" (
+  steps: Steps,
+) {
   var history = History.new()
   for step in steps { history.take_step(step) }
 }

@@ -20,8 +20,9 @@ pub data Told {
 }
 
 // `exchange` is the position in `told` of the exchange that the message was made for, whatever its
-// number was. `restarts` is how often south had restarted by then.
-pub data Sent { sender: Station, bytes: List<u8>, exchange: Size, restarts: Size }
+// number was. `restarts` is how often south had restarted by then, and `inventory` is what the
+// sender held.
+pub data Sent { sender: Station, bytes: List<u8>, exchange: Size, restarts: Size, inventory: Inventory<8> }
 
 pub data Pair {
   north: Inventory<8> = records(1, 200),
@@ -55,7 +56,8 @@ pub fn Pair.ask(edit self) -> Sent {
 }
 
 fn Pair.send(edit self, sender: Station, bytes: [u8], exchange: Size) -> Sent {
-  message = Sent { sender, bytes, exchange, restarts: @restarts }
+  inventory = if sender == :north { @north } else { @south }
+  message = Sent { sender, bytes, exchange, restarts: @restarts, inventory }
   @sent.push(message)
   message
 }
