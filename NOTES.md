@@ -4,10 +4,6 @@
 - **Can a station be trusted to number its exchanges?** That's left to the caller. One number from a
   clock that's far ahead shuts out later exchanges, in silence, until the Responder is made anew. The
   responder could instead answer with the number that it expects.
-- **Should any change to the responder's inventory end the exchange?** It only does if the report no
-  longer fits. If a record that only the responder has is replaced in mid-exchange, the initiator
-  can get the old one, while the responder is told that the new one is lacking. Putting the table's
-  digest in the report would catch that, for 32 bytes.
 
 ## What must always hold
 1. When we're told that it worked, we're told exactly the records that each station lacks, and the
@@ -23,6 +19,9 @@
 7. No late message passes for a new one, whatever happened to our clocks and counters. A station is
    only given a difference, or told that an exchange finished, by messages that the other made for
    this very exchange.
+8. When an exchange finishes, each station was given a difference in that exchange, and they're the
+   same one, seen from each side. The responder is only given one if its inventory is the one that
+   the initiator's was worked out against.
 
 ## Other rules
 - A repeated record counts once.

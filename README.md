@@ -52,10 +52,11 @@ fn main() {
   from a clock or a counter. They're what keeps a late message from passing for a new one, which it
   then does only once in 2^64 times.
 - Save the Responder's `last_exchange`, and give it to `Responder.new` after a restart.
-- Hold an inventory still until its station has the difference. A difference is about the other
-  inventory as it was when its message was made, and a change since then isn't always noticed.
+- A difference is about the other inventory as it was when its message was made. Hold the responder's
+  still until it has its difference, since it's given none if that isn't the inventory that the
+  initiator compared with. A change that's been undone is no change.
 - Start a new exchange when you tire of repeating a request. A responder refuses the report if it
-  has restarted, or if the report no longer fits its inventory.
+  has restarted, or if its inventory has changed.
 - A message is accepted or refused whole. If long ones seldom get through, send them in packets
   that your link repeats.
 - Nothing is encrypted or signed. The checks are against noise, and not against an impostor.

@@ -95,7 +95,7 @@ pub fn Initiator.receive<n>(edit self, ours: Inventory<n>, bytes: [u8]) -> Progr
     (:cells(attempt, digest, contents), :awaiting_table(wanted)) if attempt == wanted => {
       // A wrong digest means that some cell passed for a single record, so that's a stall too.
       if subtract_and_confirm(ours, contents, digest) is some(found) {
-        return @report(exchange, ours, found)
+        return @report(exchange, ours, found, digest)
       }
 
       next = attempt.checked_add(1) else panic("2^64 tables have stalled")
@@ -104,7 +104,8 @@ pub fn Initiator.receive<n>(edit self, ours: Inventory<n>, bytes: [u8]) -> Progr
     }
     (:everything(digest, theirs), :awaiting_table(_)) => {
       differing = ours.symmetric_difference(theirs)
-      @report(exchange, ours, difference.confirm(ours, differing, digest) else fail :unconfirmed)
+      found = difference.confirm(ours, differing, digest) else fail :unconfirmed
+      @report(exchange, ours, found, digest)
     }
     (:receipt, :awaiting_receipt) => {
       @stage = :finished
@@ -129,8 +130,9 @@ fn Initiator.report<n>(
   exchange: Exchange,
   ours: Inventory<n>,
   take found: Difference<n>,
+  basis: Digest,
 ) -> Progress<n> {
-  @ask(exchange, :report(Report.of(ours, found)), :awaiting_receipt)
+  @ask(exchange, :report(Report.of(ours, found, basis)), :awaiting_receipt)
   :reconciled(found)
 }
 

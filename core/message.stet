@@ -14,7 +14,8 @@
 //   2 cells       the attempt (varint), the digest, the seed (8 bytes), the width (varint), the cells
 //   3 everything  the digest, and the records
 //   4 retry       the attempt that's wanted (varint)
-//   5 report      the digest, the records, the number of gaps (varint), and a varint for each
+//   5 report      the digest, the digest in the table that was decoded, the records, the number of
+//                 gaps (varint), and a varint for each
 //   6 receipt     nothing
 //
 // A cell is its sum and then its check (4 bytes). Records follow their number, which is a varint.
@@ -140,6 +141,7 @@ fn put_body<n>(edit out: List<u8>, body: Body<n>) {
     :report(findings) => {
       out.push(5)
       out.extend(findings.digest)
+      out.extend(findings.basis)
       put_records(edit out, findings.records)
       leb128.put(edit out, u64(findings.gaps.size))
       for gap in findings.gaps { leb128.put(edit out, gap) }
@@ -250,10 +252,11 @@ fn read_table<n>(edit input: Cursor, seed: u64, width: Size) -> Table<n> {
 
 fn read_report<n>(edit input: Cursor) -> Report<n> {
   digest = read_array<32>(edit input)
+  basis = read_array<32>(edit input)
   records = read_records<n>(edit input)
   var gaps = List<u64>()
   for _ in 0..input.varint_size() { gaps.push(input.varint()) }
-  Report { digest, records, gaps }
+  Report { digest, basis, records, gaps }
 }
 
 fn read_records<n>(edit input: Cursor) -> Inventory<n> {

@@ -15,7 +15,7 @@ fn samples() -> List<Message<2>> {
     :cells(300, pair.digest(), small_table()),
     :everything(pair.digest(), pair),
     :retry(u64.max_value()),
-    :report(Report { digest: pair.digest(), records: pair, gaps: [0, 1000] }),
+    :report(Report { digest: pair.digest(), basis: [4; 32], records: pair, gaps: [0, 1000] }),
     :receipt,
   ]
 
@@ -32,7 +32,7 @@ fn seventh_bytes() -> List<u8> {
 }
 
 test "the format, worked by hand" {
-  digest = [u8(9); 32]
+  (digest, basis) = ([u8(9); 32], [u8(10); 32])
   cell = Cell<2> { sum: [5, 6], check: 0x0403_0201 }
   contents = Table { seed: 8, cells: List.filled(4, cell) }
   cells = List.filled_by(24, i => u8([5, 6, 1, 2, 3, 4][i % 6]))
@@ -41,8 +41,8 @@ test "the format, worked by hand" {
     (:everything(digest, pair), concat([[3], digest, [2, 1, 2, 3, 4]])),
     (:retry(300), [4, 0xac, 2]),
     (
-      :report(Report { digest, records: pair, gaps: [6] }),
-      concat([[5], digest, [2, 1, 2, 3, 4, 1, 6]]),
+      :report(Report { digest, basis, records: pair, gaps: [6] }),
+      concat([[5], digest, basis, [2, 1, 2, 3, 4, 1, 6]]),
     ),
     (:receipt, [6]),
   ]
@@ -103,7 +103,7 @@ test "impossible kinds and counts are refused" {
     concat([[2, 0], digest, seed, [0]]),
     concat([[2, 0], digest, seed, huge]),
     concat([[3], digest, huge]),
-    concat([[5], digest, [0], huge]),
+    concat([[5], digest, digest, [0], huge]),
   ]
 
   for body in bodies { expect decode<2>(with_header(body)) fails :malformed }
@@ -134,6 +134,7 @@ test "any message reads back" (
   attempt: u64,
   seed: u64,
   digest: Digest,
+  basis: Digest,
   records: List<[u8; 3]>,
   gaps: List<u64>,
   width: u8,
@@ -146,7 +147,7 @@ test "any message reads back" (
     :cells(attempt, digest, contents),
     :everything(digest, inventory),
     :retry(attempt),
-    :report(Report { digest, records: inventory, gaps }),
+    :report(Report { digest, basis, records: inventory, gaps }),
   ]
 
   for body in bodies {

@@ -5,12 +5,13 @@ must only panic explicitly
 import ./difference { Difference }
 import ./inventory { Digest, Inventory }
 
-// `digest` is of the sender's whole inventory, and `records` are those that the receiver lacks. The
-// receiver already holds the ones that the sender lacks, so they're only pointed at: each gap is
-// how many of the receiver's records to pass over, in order, to reach the next.
-pub data Report<n> { digest: Digest, records: Inventory<n>, gaps: List<u64> }
+// `digest` is of the sender's whole inventory, and `basis` is the digest of the receiver's that it
+// was compared with. `records` are those that the receiver lacks. The receiver already holds the
+// ones that the sender lacks, so they're only pointed at: each gap is how many of the receiver's
+// records to pass over, in order, to reach the next.
+pub data Report<n> { digest: Digest, basis: Digest, records: Inventory<n>, gaps: List<u64> }
 
-pub fn Report.of(ours: Inventory<n>, found: Difference<n>) -> Report<n> {
+pub fn Report.of(ours: Inventory<n>, found: Difference<n>, basis: Digest) -> Report<n> {
   // The records that are passed over are the ones that both stations have.
   common = ours.without(found.missing_there)
   var gaps = List<u64>(), rest = common.records[..]
@@ -20,7 +21,7 @@ pub fn Report.of(ours: Inventory<n>, found: Difference<n>) -> Report<n> {
     rest = rest[gap..]
   }
 
-  Report { digest: ours.digest(), records: found.missing_there, gaps }
+  Report { digest: ours.digest(), basis, records: found.missing_there, gaps }
 }
 
 // Returns the difference as the receiver sees it, or none if the digest doesn't bear it out.

@@ -2,7 +2,7 @@ fn inventory_of(bytes: [u8]) -> Inventory<1> { Inventory.of(bytes.map(byte => [b
 
 fn report_from(sender: Inventory<1>, receiver: Inventory<1>) -> Report<1> {
   found = difference.confirm(sender, sender.symmetric_difference(receiver), receiver.digest())
-  Report.of(sender, found else panic("the true difference wasn't confirmed"))
+  Report.of(sender, found else panic("the true difference wasn't confirmed"), receiver.digest())
 }
 
 test "a report, worked by hand" {

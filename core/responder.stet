@@ -132,6 +132,8 @@ pub fn Responder.receive<n>(edit self, ours: Inventory<n>, bytes: [u8]) -> Reply
       @offer(ours, exchange, wanted, if can_grow { sizing.next_width(width) } else { width })
     }
     (:report(findings), :offered(_, _)) => {
+      // The report only points at our records, so it could fit others that have taken their places.
+      if findings.basis != ours.digest() { fail :unconfirmed }
       found = findings.confirm(ours) else fail :unconfirmed
       @stage = :finished
       Reply { message: @encode<n>(exchange, :receipt), difference: found }

@@ -15,7 +15,12 @@ fn ask(edit responder: Responder, number: u64, body: Body<8>) -> Reply<8> {
 fn opening() -> Body<8> { :estimator(Estimator.of(1, numbered(290).records)) }
 
 fn report_of(gaps: [u64]) -> Body<8> {
-  :report(Report { digest: numbered(290).digest(), records: numbered(0), gaps: copy gaps })
+  :report(Report {
+    digest: numbered(290).digest(),
+    basis: numbered(300).digest(),
+    records: numbered(0),
+    gaps: copy gaps,
+  })
 }
 
 fn true_report() -> Body<8> { report_of([290, 0, 0, 0, 0, 0, 0, 0, 0, 0]) }

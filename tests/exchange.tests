@@ -157,20 +157,6 @@ test "a report is refused if a shared record has gone since the table was sent" 
   expect responder.receive(changed, initiator.request else []) fails :unconfirmed
 }
 
-// A report only points at the responder's own records, so it fits whichever are in those places.
-test "a report that still fits a changed inventory gives the difference as it is now" {
-  (north, south) = (Inventory.of(numbered<8>(0, 200)), Inventory.of(numbered<8>(0, 201)))
-  var initiator = Initiator.new(:north, north, 1, Random.bytes(8))
-  var responder = Responder.new(:south, Random.bytes(8))
-  offer = responder.receive(south, initiator.request else [])
-  expect initiator.receive(north, offer.message) is :reconciled(found)
-    and found.missing_here.records == numbered<8>(200, 201)
-
-  replacement = Inventory.of(numbered<8>(999, 1000))
-  reply = responder.receive(north.union(replacement), initiator.request else [])
-  expect reply.difference?.missing_there == replacement
-}
-
 test "a station that both starts and answers exchanges isn't reconciled with its own echo" {
   north = Inventory.of(numbered<8>(0, 200))
   var initiator = Initiator.new(:north, north, 1, Random.bytes(8))

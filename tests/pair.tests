@@ -22,7 +22,13 @@ pub data Told {
 // `exchange` is the position in `told` of the exchange that the message was made for, whatever its
 // number was. `restarts` is how often south had restarted by then, and `inventory` is what the
 // sender held.
-pub data Sent { sender: Station, bytes: List<u8>, exchange: Size, restarts: Size, inventory: Inventory<8> }
+pub data Sent {
+  sender: Station,
+  bytes: List<u8>,
+  exchange: Size,
+  restarts: Size,
+  inventory: Inventory<8>,
+}
 
 pub data Pair {
   north: Inventory<8> = records(1, 200),

@@ -58,5 +58,5 @@ test "holding more in common costs nothing but a second byte for each gap" {
 
 test "if there's nothing in common, each record is sent just once" {
   split = each(splits_of(10) + splits_of(3000))
-  expect mean_traffic(0, split, exchanges: 2) <= 181 + 32 * split.north + 33 * split.south
+  expect mean_traffic(0, split, exchanges: 2) <= 213 + 32 * split.north + 33 * split.south
 }
