@@ -1,6 +1,6 @@
 // Power cuts, wrong clocks and recounts, one at a time. North holds 1 to 200, and south 1 to 201.
 
-import ./pair { Pair, Sent, records }
+import ./pair { Pair, Sent, nothing, records }
 
 test "an exchange whose number was used before isn't given the earlier one's answer" {
   var pair = Pair {}
@@ -10,6 +10,8 @@ test "an exchange whose number was used before isn't given the earlier one's ans
   pair.start(7)
   for message in pair.sent_by(:south) { _ = pair.north_hears(message) }
   expect pair.now().north == [] and pair.has_request()
+  pair.go_on()
+  pair.expect_north_lacks(records(300, 300))
 }
 
 test "a responder that has lost its number is given no difference by old messages" {
@@ -19,6 +21,8 @@ test "a responder that has lost its number is given no difference by old message
   pair.restart_south(none)
   for message in pair.sent_by(:north) { _ = pair.south_hears(message) }
   expect pair.now().south.size == 1
+  pair.run(1)
+  pair.expect_north_lacks(nothing)
 }
 
 test "a recount after the table was sent gives south no difference" {
@@ -69,4 +73,42 @@ test "a recount that's been undone is no change, and one after the difference do
   pair.recount_south(201, 999)
   pair.go_on()
   pair.expect_north_lacks(records(201, 201))
+}
+
+test "after a clock that was far ahead, low and repeated numbers cost one more estimator" {
+  var pair = Pair { north: records(1, 201) }
+  for number in [u64(8), 4_000_000_000, 1_800_000_000, 1, 1] {
+    pair.run(number)
+    pair.expect_north_lacks(nothing)
+    expect pair.bytes_sent() <= if number is 8 | 4_000_000_000 { 13_200 } else { 26_228 }
+  }
+}
+
+// Both stations hear every message so far, and then the answers to those. Returns the answers.
+fn Pair.hear_all_again(edit self) -> List<Sent> {
+  var answers = List<Sent>()
+  for message in copy @sent {
+    _ = @north_hears(message)
+    if @south_hears(message) is some(answer) { answers.push(answer) }
+  }
+
+  for answer in answers { _ = @north_hears(answer) }
+  answers
+}
+
+test "an exchange with too low a number finishes, though every message keeps coming back" {
+  var pair = Pair {}, answers = List<Sent>()
+  pair.run(500)
+  pair.start(1)
+  for _ in 0..5 {
+    if not pair.has_request() { break }
+    request = pair.ask()
+    answer = pair.south_hears(request) else panic("the request got no answer")
+    answers += pair.hear_all_again()
+    _ = pair.north_hears(answer)
+    answers += pair.hear_all_again()
+  }
+
+  pair.expect_north_lacks(records(201, 201))
+  expect answers.all(answer => answer.exchange == pair.current() or answer.bytes.size <= 100)
 }

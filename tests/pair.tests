@@ -114,6 +114,11 @@ pub fn Pair.sent_by(self, sender: Station) -> List<Sent> {
   @sent.filter(message => message.sender == sender)
 }
 
+// What has been sent for the current exchange, in both directions.
+pub fn Pair.bytes_sent(self) -> Int {
+  @sent.sum(message => if message.exchange == @current() { message.bytes.size } else { 0 })
+}
+
 pub fn Pair.recount_south(edit self, was: Int, now: Int) {
   @south = @south.without(records(was, was)).union(records(now, now))
 }
