@@ -6,7 +6,8 @@ import ./pair { Pair, Sent, records }
 // With so few numbers, they're often repeated or out of order.
 type Number = u64 where it < 3
 
-// A change to or from `many` stalls a table that was sized before it, and `few` are sent whole.
+// A change to or from `many` stalls a table that was sized before it, and `few` are sent whole,
+// though in more bytes than a short answer has.
 type Stock = common | one_more | another | many | few
 
 fn Stock.inventory(self) -> Inventory<8> {
@@ -15,7 +16,7 @@ fn Stock.inventory(self) -> Inventory<8> {
     :one_more => records(1, 61)
     :another => records(1, 60).union(records(999, 999))
     :many => records(1, 80)
-    :few => records(1, 3)
+    :few => records(1, 6)
   }
 }
 
@@ -37,8 +38,19 @@ type Step =
 
 type Steps = List<Step> where it.size <= 30
 
-// `offer` is the message that gave north its difference, in each exchange where one has.
-type History { pair: Pair, offer: Map<Int, Sent> = Map() }
+type History {
+  pair: Pair,
+
+  // The message that gave north its difference, in each exchange where one has.
+  offer: Map<Int, Sent> = Map(),
+
+  // The exchanges that south has heard of, the one that it last sent a table in, and the messages
+  // of those that it has left behind. It can't know those from before it lost what it had saved.
+  heard: Set<Int> = Set(),
+  serving: Int? = none,
+  left_behind: Set<List<u8>> = Set(),
+  first_known: Int = 0,
+}
 
 fn History.new() -> History {
   var pair = Pair { north: Stock.common.inventory(), south: Stock.one_more.inventory() }
@@ -66,7 +78,14 @@ fn History.north_hears(edit self, message: Sent) {
 
 fn History.south_hears(edit self, message: Sent) -> Sent? {
   before = @pair.told[message.exchange]
+  responder = @pair.responder
   answer = @pair.south_hears(message)
+  is_table = answer is some(sent) and sent.bytes.size > 100
+  if message.sender == :south { expect answer is none }
+  if @left_behind.has(message.bytes) { expect not is_table and @pair.responder == responder }
+  if message.sender == :north { @heard.add(message.exchange) }
+  if is_table and @serving != message.exchange { @serve(message.exchange) }
+
   told = @pair.told[message.exchange]
   if told.south != before.south {
     // South is given just one difference in an exchange, and only for what it has said since it
@@ -81,6 +100,20 @@ fn History.south_hears(edit self, message: Sent) -> Sent? {
   }
 
   answer
+}
+
+fn History.serve(edit self, exchange: Int?) {
+  for message in @pair.sent {
+    is_left = if exchange is none {
+      message.exchange == @serving
+    } else {
+      message.exchange != exchange and @heard.has(message.exchange)
+    }
+
+    if is_left and message.exchange >= @first_known { @left_behind.add(message.bytes) }
+  }
+
+  @serving = exchange
 }
 
 fn History.take_turn(edit self) {
@@ -98,7 +131,7 @@ fn History.take_step(edit self, step: Step) {
     :start(number) => @pair.start(number)
     :run(number) => {
       @pair.start(number)
-      for _ in 0..3 { @take_turn() }
+      for _ in 0..4 { @take_turn() }
     }
     :take_turn => @take_turn()
     :lose_request => if @pair.has_request() { _ = @pair.ask() }
@@ -110,8 +143,15 @@ fn History.take_step(edit self, step: Step) {
     :echo_to_south(back) => _ = @south_hears(@recent(back))
     :replay_to_north => for message in @pair.sent_by(:south) { @north_hears(message) }
     :replay_to_south => for message in @pair.sent_by(:north) { _ = @south_hears(message) }
-    :restart_south => @pair.restart_south(@pair.responder.last_exchange)
-    :wipe_south => @pair.restart_south(none)
+    :restart_south => {
+      @pair.restart_south(@pair.responder.last_exchange)
+      @serve(none)
+    }
+    :wipe_south => {
+      @pair.restart_south(none)
+      @left_behind = Set()
+      @first_known = @pair.told.size
+    }
     :recount_north(stock) => @pair.north = stock.inventory()
     :recount_south(stock) => @pair.south = stock.inventory()
     :recount_midway(stock) => {
@@ -127,4 +167,21 @@ test "whatever is lost or changed, no late message passes for a new one, and the
 ) {
   var history = History.new()
   for step in steps { history.take_step(step) }
+}
+
+test "after any history, an exchange with any number finishes, for at most one more estimator" (
+  steps: Steps,
+  number: Number,
+) {
+  var history = History.new()
+  for step in steps { history.take_step(step) }
+  history.pair.start(number)
+  for _ in 0..30 { history.take_turn() }
+  expect history.pair.now().is_finished
+
+  // Only these come before south's first table.
+  sent = history.pair.sent.filter(message => message.exchange == history.pair.current())
+  first_table = sent.find_where(message => message.sender == :south and message.bytes.size > 100)
+  opening = sent[..first_table else panic("there's no table")]
+  expect opening.sum(message => message.bytes.size) <= 2 * sent[0].bytes.size + 200
 }
