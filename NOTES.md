@@ -1,9 +1,11 @@
 # Notes
 
 ## Open questions
-- **Can a station be trusted to number its exchanges?** That's left to the caller. One number from a
-  clock that's far ahead shuts out later exchanges, in silence, until the Responder is made anew. The
-  responder could instead answer with the number that it expects.
+- **Should an estimator that the responder has never heard be able to end an exchange?** If it's
+  late, from an exchange that was given up, and has a higher number than the one in progress, it
+  looks like a new exchange and takes that one's place. No station gets a wrong answer. The responder
+  could ask for proof that it's new, but then each exchange that follows an unfinished one would
+  cost a second estimator.
 
 ## What must always hold
 1. When we're told that it worked, we're told exactly the records that each station lacks, and the
@@ -28,7 +30,11 @@
 - Records that peel cleanly but don't match the digest count as a stall, and are retried.
 - The responder gives its caller the difference once in an exchange. A repeated report only gets
   another receipt.
-- A newer exchange's estimator ends the one that the responder was serving.
+- An estimator with a higher number ends the exchange that the responder was serving. A late message
+  from an exchange that it has left behind gets at most 100 bytes, never a table, and changes
+  nothing, so long as `last_exchange` was saved.
+- An exchange whose number is too low takes the one after the responder's last. On a clear link that
+  costs at most one more estimator and 200 bytes.
 - Stations whose record sizes or format versions differ refuse each other's messages, and say which.
 - A stuck line's 8 zeros, or 16 bytes of 255, pass the CRC. They're still refused, as malformed and as
   version 255.

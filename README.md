@@ -24,9 +24,10 @@ fn main() {
     if reply.difference is some(found) { south = south.union(found.missing_here) }
 
     match initiator.receive(north, reply.message) {
-      :stalled => {}  // Nothing is known yet, and the next request is for a larger table.
+      :renumbered | :stalled => {}  // Nothing is known yet, and there's a new request.
       :reconciled(found) => north = north.union(found.missing_here)
       :finished => Console.print("they now agree: {north == south}")
+      :failed(obstacle) => Console.print("they have to start again, since {obstacle}")
     }
   }
 }
@@ -36,9 +37,10 @@ fn main() {
 |-|-|
 | `Inventory<n>` | A set of `[u8; n]`: `of`, `records`, `size`, `has`, `digest`, `union`, `without` and `symmetric_difference`. The last three make a pass over it, so change it in batches. |
 | `Station` | `:north` or `:south`, the name by which a station knows its own messages. |
-| `Initiator` | One exchange, at the station that starts it: `new`, `request` and `receive`. |
+| `Initiator` | One exchange, at the station that starts it: `new`, `request`, `number` and `receive`. |
 | `Responder` | Any number of exchanges, at the station that answers: `new`, `last_exchange` and `receive`. |
 | `Difference<n>` | `missing_here`, `missing_there`, and `theirs(ours)`, which rebuilds the other inventory. |
+| `Obstacle` | Why an exchange has `:failed`. The initiator then has no request. |
 | `Refusal` | What either `receive` fails with, such as `:garbled`. |
 
 ## On a real link
@@ -46,12 +48,18 @@ fn main() {
   each an Initiator and a Responder under its own name, and offer every message to both.
 - Catch a `Refusal` and go on listening. If the initiator gets no answer that it accepts, send
   `request` again. Lost, repeated and late messages do no harm.
-- Give each exchange a larger number than the last, from a saved counter or a clock that never goes
-  back.
+- Number each exchange one above the last one's `number()`, or by a clock. A number that's too low,
+  or was used before, is raised for you, at the cost of a second estimator.
 - Give each new Initiator and Responder a nonce of 8 fresh random bytes. Never save one, or make one
   from a clock or a counter. They're what keeps a late message from passing for a new one, which it
   then does only once in 2^64 times.
-- Save the Responder's `last_exchange`, and give it to `Responder.new` after a restart.
+- Save the Responder's `last_exchange` before you send its reply, and give it to `Responder.new`
+  after a restart. If it's lost, no answer is wrong, but a late estimator may get a table and end
+  the exchange in progress.
+- `:failed(:out_of_numbers)` means that the responder has served number 2^64 - 1, which only a wrong
+  number leads to. Its Responder has to be made anew with no `last_exchange`. That needs no
+  operator: have its program do so whenever `last_exchange` is `u64.max_value()` and the link has
+  gone quiet. Then start again from a low number.
 - A difference is about the other inventory as it was when its message was made. Hold the responder's
   still until it has its difference, since it's given none if that isn't the inventory that the
   initiator compared with. A change that's been undone is no change.

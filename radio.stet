@@ -3,7 +3,7 @@
 pub module
 
 import random
-import ./reconcile { Difference, Initiator, Inventory, Responder }
+import ./reconcile { Difference, Initiator, Inventory, Obstacle, Responder }
 
 pub type Chance = F64 where 0.0 <= it <= 1.0
 
@@ -79,7 +79,7 @@ pub fn Radio.reconcile<n>(
   responder_has: Inventory<n>,
   exchange: u64,
   max_requests: Size = 100,
-) -> Outcome<n> fails GaveUp {
+) -> Outcome<n> fails GaveUp | Obstacle {
   require n > 0
 
   // These are new stations, which can only tell that a message is old by its lower number.
@@ -111,7 +111,8 @@ pub fn Radio.reconcile<n>(
       match progress {
         :stalled => stalls += 1
         :reconciled(found) => at_initiator = found
-        :finished => {}
+        :renumbered | :finished => {}
+        :failed(obstacle) => fail obstacle
       }
     }
   }

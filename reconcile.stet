@@ -2,6 +2,8 @@
 //
 //   Initiator                      Responder
 //   a strata estimator        ->
+//                             <-   the last number that it served, if this one's too low
+//   another, with the next    ->
 //                             <-   a table sized to suit, and its inventory's digest
 //   a retry, if that stalled  ->
 //                             <-   a larger table, with a new seed
@@ -17,6 +19,7 @@ import ./core/difference
 import ./core/initiator
 import ./core/inventory
 import ./core/message
+import ./core/obstacle
 import ./core/refusal
 import ./core/responder
 
@@ -37,6 +40,9 @@ pub type Reply<n> = responder.Reply<n>
 
 // The records that each station lacks, confirmed by a digest.
 pub type Difference<n> = difference.Difference<n>
+
+// Why an exchange can't finish.
+pub type Obstacle = obstacle.Obstacle
 
 // Why a message wasn't acted on.
 pub type Refusal = refusal.Refusal

@@ -9,11 +9,12 @@ import ./exchange { Exchange }
 import ./iblt { Table }
 import ./inventory { Digest, Inventory }
 import ./message { Body, Message, Station }
+import ./obstacle { Obstacle }
 import ./refusal { Refusal }
 import ./report { Report }
 
-// One side of one exchange. `request` is the message to send next, or none once both stations have
-// the answer.
+// One side of one exchange. `request` is the message to send next, or none once the exchange has
+// finished or failed.
 pub type Initiator {
   station: Station,
   exchange: Exchange,
@@ -22,14 +23,21 @@ pub type Initiator {
 }
   claim if @request is some(bytes) { message.is_from(bytes, @station) }
 
-type Stage = awaiting_table(attempt: u64) | awaiting_receipt | finished
+type Stage = awaiting_table(attempt: u64) | awaiting_receipt | over
 
-// What an answer led to. After `stalled` nothing is known yet, and the request is for a larger
-// table. After `reconciled` it tells the other station, and `finished` means that it has heard.
-pub type Progress<n> = stalled | reconciled(Difference<n>) | finished
+// What an answer led to. After `renumbered` and `stalled` nothing is known yet, and the request is
+// for a first table or a larger one. After `reconciled` it tells the other station, and `finished`
+// means that it has heard. After `failed` there's no request, and the exchange never will finish.
+pub type Progress<n> =
+  | renumbered
+  | stalled
+  | reconciled(Difference<n>)
+  | finished
+  | failed(Obstacle)
 
-// `station` is our own name. `exchange` has to be larger than any that we've started before, so use
-// a saved counter or the time. `nonce` is 8 random bytes, drawn for this call alone.
+// `station` is our own name, and `nonce` is 8 random bytes, drawn for this call alone. Any number
+// will do for `exchange`, but unless it's above the last one's `number`, it costs a second
+// estimator.
 pub fn Initiator.new<n>(
   station: Station,
   ours: Inventory<n>,
@@ -42,10 +50,17 @@ pub fn Initiator.new<n>(
   claim result.exchange == Exchange { number: exchange, initiator_nonce: nonce.load_le64(0) }
 
   opening = Exchange { number: exchange, initiator_nonce: nonce.load_le64(0) }
-  body: Body<n> = :estimator(Estimator.of(opening.seed(), ours.records))
-  request = message.encode(Message { sender: station, exchange: opening, body })
+  request = estimator_request(station, ours, opening)
   Initiator { station, exchange: opening, stage: :awaiting_table(0), request }
 }
+
+fn estimator_request<n>(sender: Station, ours: Inventory<n>, exchange: Exchange) -> List<u8> {
+  body: Body<n> = :estimator(Estimator.of(exchange.seed(), ours.records))
+  message.encode(Message { sender, exchange, body })
+}
+
+// The exchange's number, which goes up if the other station finds it too low.
+pub fn Initiator.number(self) -> u64 { @exchange.number }
 
 // Acts on an answer from a Responder. If it's refused, the request still stands.
 pub fn Initiator.receive<n>(edit self, ours: Inventory<n>, bytes: [u8]) -> Progress<n>
@@ -68,10 +83,23 @@ pub fn Initiator.receive<n>(edit self, ours: Inventory<n>, bytes: [u8]) -> Progr
   }
 
   // Only this exchange's messages count, and it gives its difference just once.
-  claim (old @exchange).is_answered_by(@exchange)
-  claim if succeeds { message.decode<n>(bytes).exchange == @exchange }
+  claim @exchange.initiator_nonce == old @exchange.initiator_nonce
+  claim if succeeds {
+    (old @exchange).is_answered_by(message.decode<n>(bytes).exchange)
+  }
+
+  claim if succeeds and result is :stalled | :reconciled(_) {
+    @exchange == message.decode<n>(bytes).exchange
+  }
+
   claim if succeeds {
     match result {
+      :renumbered => old @stage is :awaiting_table(0)
+        and @stage is :awaiting_table(0)
+        and message.decode<n>(bytes).body is :too_low(last)
+        and @number() == last + 1
+        and @number() > (old self).number()
+        and @request == estimator_request(@station, ours, @exchange)
       :stalled => old @stage is :awaiting_table(was)
         and @stage is :awaiting_table(attempt)
         and attempt == was + 1
@@ -81,7 +109,8 @@ pub fn Initiator.receive<n>(edit self, ours: Inventory<n>, bytes: [u8]) -> Progr
           body: :retry(attempt),
         })
       :reconciled(_) => old @stage is :awaiting_table(_) and @stage is :awaiting_receipt
-      :finished => old @stage is :awaiting_receipt and @stage is :finished and @request is none
+      :finished => old @stage is :awaiting_receipt and @stage is :over and @request is none
+      :failed(_) => old @stage is not :over and @stage is :over and @request is none
     }
   }
 
@@ -107,11 +136,12 @@ pub fn Initiator.receive<n>(edit self, ours: Inventory<n>, bytes: [u8]) -> Progr
       found = difference.confirm(ours, differing, digest) else fail :unconfirmed
       @report(exchange, ours, found, digest)
     }
-    (:receipt, :awaiting_receipt) => {
-      @stage = :finished
-      @request = none
-      :finished
+    (:too_low(last), :awaiting_table(0)) if last >= exchange.number => {
+      @exchange.number = last.checked_add(1) else return @end<n>(:failed(:out_of_numbers))
+      @request = estimator_request(@station, ours, @exchange)
+      :renumbered
     }
+    (:receipt, :awaiting_receipt) => @end<n>(:finished)
     else => fail :out_of_turn
   }
 }
@@ -140,4 +170,10 @@ fn Initiator.ask<n>(edit self, exchange: Exchange, take body: Body<n>, stage: St
   @request = message.encode(Message { sender: @station, exchange, body })
   @exchange = exchange
   @stage = stage
+}
+
+fn Initiator.end<n>(edit self, take ending: Progress<n>) -> Progress<n> {
+  @request = none
+  @stage = :over
+  ending
 }

@@ -76,6 +76,17 @@ test "after its first table, it only listens to the responder that sent that" {
   expect answer(edit initiator, cells(1, 20), other) fails :other_exchange(5)
 }
 
+test "a number that's too low is raised once, and not after the first table" {
+  var initiator = Initiator.new(:north, numbered(100), 2, nonce)
+  second = Exchange { number: 2, initiator_nonce: 1 }
+  expect answer(edit initiator, :too_low(1), second) fails :out_of_turn
+  expect answer(edit initiator, :too_low(4), second) is :renumbered
+  expect initiator.request == Initiator.new(:north, numbered(100), 5, nonce).request
+  expect answer(edit initiator, :too_low(5), second) fails :other_exchange(5)
+  expect answer(edit initiator, cells(0, each(6, 20))) is :stalled | :reconciled(_)
+  expect answer(edit initiator, :too_low(5)) fails :out_of_turn
+}
+
 test "each exchange's estimator has a seed of its own" {
   exchanges = Set.of(List.filled_by(20, i => u64(i)) + List.filled_by(64, bit => u64(1) << bit))
   var seeds = Set<u64>()

@@ -17,6 +17,7 @@
 //   5 report      the digest, the digest in the table that was decoded, the records, the number of
 //                 gaps (varint), and a varint for each
 //   6 receipt     nothing
+//   7 too low     the last number that the responder served (8 bytes)
 //
 // A cell is its sum and then its check (4 bytes). Records follow their number, which is a varint.
 
@@ -47,6 +48,7 @@ pub type Body<n> =
   | retry(attempt: u64)
   | report(Report<n>)
   | receipt
+  | too_low(last: u64)
 
 // Returns the digest of the sender's inventory, if the message has one.
 pub spec fn Message.digest(self) -> Digest? { digest_of(@body) }
@@ -55,7 +57,7 @@ pub spec fn digest_of<n>(body: Body<n>) -> Digest? {
   match body {
     :cells(_, digest, _) | :everything(digest, _) => digest
     :report(findings) => findings.digest
-    :estimator(_) | :retry(_) | :receipt => none
+    :estimator(_) | :retry(_) | :receipt | :too_low(_) => none
   }
 }
 
@@ -147,6 +149,10 @@ fn put_body<n>(edit out: List<u8>, body: Body<n>) {
       for gap in findings.gaps { leb128.put(edit out, gap) }
     }
     :receipt => out.push(6)
+    :too_low(last) => {
+      out.push(7)
+      out.put_le64(last)
+    }
   }
 }
 
@@ -223,6 +229,7 @@ fn read_body<n>(edit input: Cursor) -> Body<n> {
     4 => :retry(input.varint())
     5 => :report(read_report<n>(edit input))
     6 => :receipt
+    7 => :too_low(input.le64())
     else => fail Refusal.malformed
   }
 }

@@ -17,6 +17,7 @@ fn samples() -> List<Message<2>> {
     :retry(u64.max_value()),
     :report(Report { digest: pair.digest(), basis: [4; 32], records: pair, gaps: [0, 1000] }),
     :receipt,
+    :too_low(u64.max_value()),
   ]
 
   bodies.map(body => Message { sender: :south, exchange: seventh, body })
@@ -45,6 +46,7 @@ test "the format, worked by hand" {
       concat([[5], digest, basis, [2, 1, 2, 3, 4, 1, 6]]),
     ),
     (:receipt, [6]),
+    (:too_low(258), [7, 2, 1, 0, 0, 0, 0, 0, 0]),
   ]
 
   for (body, bytes) in cases {
@@ -100,6 +102,7 @@ test "impossible kinds and counts are refused" {
   bodies: List<List<u8>> = [
     [0],
     [7],
+    [10],
     concat([[2, 0], digest, seed, [0]]),
     concat([[2, 0], digest, seed, huge]),
     concat([[3], digest, huge]),
@@ -147,6 +150,7 @@ test "any message reads back" (
     :cells(attempt, digest, contents),
     :everything(digest, inventory),
     :retry(attempt),
+    :too_low(attempt),
     :report(Report { digest, basis, records: inventory, gaps }),
   ]
 

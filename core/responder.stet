@@ -58,25 +58,26 @@ pub fn Responder.receive<n>(edit self, ours: Inventory<n>, bytes: [u8]) -> Reply
   claim if succeeds { message.is_from(result.message, @station) }
 
   // The only digest that it ever sends is its own inventory's.
+  spec is_served = succeeds and (old self).serves(message.decode<n>(bytes))
   claim if succeeds {
-    message.carries(result.message, if @stage is :finished { none } else { ours.digest() })
+    message.carries(
+      result.message,
+      if is_served and @stage is :offered(_, _) { ours.digest() } else { none },
+    )
   }
 
-  // Old exchanges stay closed, and each gives its difference just once.
-  claim if succeeds { @last_exchange == message.decode<n>(bytes).exchange.number }
+  // Old exchanges stay closed, and don't disturb the current one.
+  claim if is_served { @last_exchange == message.decode<n>(bytes).exchange.number }
+  claim if not is_served { identical(self, old self) }
 
-  claim if succeeds and old @last_exchange is some(last) {
-    heard = message.decode<n>(bytes).exchange.number
-    heard > last or (heard == last and old @stage is not :idle)
-  }
-
+  // Each gives its difference just once.
   claim if @last_exchange == old @last_exchange and old @stage is :finished { @stage is :finished }
   claim if succeeds {
     (result.difference is not none) == (@stage is :finished and old @stage is not :finished)
   }
 
   // Until then, each reply is the table that the stage describes, and each new one is larger.
-  claim if succeeds and @stage is :offered(attempt, width) {
+  claim if is_served and @stage is :offered(attempt, width) {
     @serving is some(served)
       and result.message == message.encode(Message {
         sender: @station,
@@ -85,7 +86,7 @@ pub fn Responder.receive<n>(edit self, ours: Inventory<n>, bytes: [u8]) -> Reply
       })
   }
 
-  claim if succeeds and message.decode<n>(bytes).body is :retry(wanted) {
+  claim if is_served and message.decode<n>(bytes).body is :retry(wanted) {
     old @stage is :offered(was, old_width)
       and @stage is :offered(attempt, width)
       and attempt == wanted
@@ -104,25 +105,20 @@ pub fn Responder.receive<n>(edit self, ours: Inventory<n>, bytes: [u8]) -> Reply
 
   Message { sender, exchange, body } = message.decode<n>(bytes)
   if sender == @station { fail :own_message }
-  is_newer = @last_exchange.map(last => exchange.number > last) else true
-  is_opening = is_newer and body is :estimator(_)
-  if not is_opening and @last_exchange is some(last) and exchange.number != last {
-    fail :other_exchange(last)
-  }
-
-  // Only an estimator can be without our nonce, since it's sent before any answer of ours.
-  named = if body is :estimator(_) {
-    Exchange { ..exchange, responder_nonce: @nonce }
-  } else {
-    exchange
-  }
-
-  if not is_opening and named != @serving { fail :out_of_turn }
-
   match (body, @stage) {
-    (:estimator(sketch), stage) if is_opening or stage is :offered(0, _) => {
-      @offer(ours, named, 0, sizing.first_width(sketch.compare(ours.records)))
+    (:estimator(sketch), stage) => {
+      // This is the one request that's sent before our nonce is known.
+      opened = Exchange { ..exchange, responder_nonce: @nonce }
+      if opened == @serving {
+        if stage is not :offered(0, _) { fail :out_of_turn }
+      } else if @last_exchange is some(last) and exchange.number <= last {
+        // We can't tell a late copy from a new exchange, but only a new one will act on this.
+        return @say<n>(exchange, :too_low(last))
+      }
+
+      @offer(ours, opened, 0, sizing.first_width(sketch.compare(ours.records)))
     }
+    (:retry(_) | :report(_), _) if exchange != @serving => fail :out_of_turn
     (:retry(wanted), :offered(attempt, width)) if wanted == attempt => {
       @offer(ours, exchange, attempt, width)
     }
@@ -136,15 +132,22 @@ pub fn Responder.receive<n>(edit self, ours: Inventory<n>, bytes: [u8]) -> Reply
       if findings.basis != ours.digest() { fail :unconfirmed }
       found = findings.confirm(ours) else fail :unconfirmed
       @stage = :finished
-      Reply { message: @encode<n>(exchange, :receipt), difference: found }
+      Reply { ..@say<n>(exchange, :receipt), difference: found }
     }
 
     // The receipt was lost. The caller has had the difference, and may have acted on it.
-    (:report(_), :finished) => {
-      Reply { message: @encode<n>(exchange, :receipt), difference: none }
-    }
+    (:report(_), :finished) => @say<n>(exchange, :receipt)
     else => fail :out_of_turn
   }
+}
+
+// Whether a request is part of the current exchange, or opens a newer one.
+spec fn Responder.serves<n>(self, heard: Message<n>) -> Bool {
+  if heard.body is not :estimator(_) { return heard.exchange == @serving }
+  last = @last_exchange else return true
+  heard.exchange.number > last
+    or (heard.exchange.number == last
+      and @serving?.initiator_nonce == heard.exchange.initiator_nonce)
 }
 
 fn Responder.offer<n>(
@@ -157,12 +160,11 @@ fn Responder.offer<n>(
   @last_exchange = exchange.number
   @serving = exchange
   @stage = :offered(attempt, width)
-  body = offering(ours, exchange, attempt, width)
-  Reply { message: @encode(exchange, body), difference: none }
+  @say(exchange, offering(ours, exchange, attempt, width))
 }
 
-fn Responder.encode<n>(self, exchange: Exchange, take body: Body<n>) -> List<u8> {
-  message.encode(Message { sender: @station, exchange, body })
+fn Responder.say<n>(self, exchange: Exchange, take body: Body<n>) -> Reply<n> {
+  Reply { message: message.encode(Message { sender: @station, exchange, body }), difference: none }
 }
 
 // Returns a table of our records, or the records themselves if that's no larger.

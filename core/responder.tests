@@ -73,18 +73,18 @@ test "only an estimator starts an exchange, and only a newer one" {
   var responder = Responder.new(:south, Random.bytes(8))
   expect ask(edit responder, 0, true_report()) fails :out_of_turn
   _ = ask(edit responder, 0, opening())
-  expect ask(edit responder, 1, true_report()) fails :other_exchange(0)
+  expect ask(edit responder, 1, true_report()) fails :out_of_turn
   _ = ask(edit responder, 1, opening())
-  expect ask(edit responder, 0, opening()) fails :other_exchange(1)
-  expect ask(edit responder, 0, true_report()) fails :other_exchange(1)
+  expect body_of(ask(edit responder, 0, opening())) == :too_low(1)
+  expect ask(edit responder, 0, true_report()) fails :out_of_turn
   expect ask(edit responder, 1, true_report()).difference is not none
   expect ask(edit responder, 1, opening()) fails :out_of_turn
 }
 
-test "a station that has restarted can go on refusing old exchanges" {
+test "a station that has restarted doesn't reopen old exchanges" {
   var responder = Responder.new(:south, Random.bytes(8), last_exchange: 5)
-  expect ask(edit responder, 4, opening()) fails :other_exchange(5)
-  expect ask(edit responder, 5, each(opening(), :retry(1), true_report())) fails :out_of_turn
+  expect body_of(ask(edit responder, each(4, 5), opening())) == :too_low(5)
+  expect ask(edit responder, 5, each(:retry(1), true_report())) fails :out_of_turn
   expect body_of(ask(edit responder, each(6, 7), opening())) is :cells(0, _, _)
 }
 
@@ -121,7 +121,7 @@ type Number = u64 where it < 4
 type Event = restart | open(Number) | open_largest
 type Events = List<Event> where it.size <= 20
 
-test "however often it restarts, a newer exchange is served, and one that's over is refused" (
+test "however often it restarts, a newer exchange is served, and one that's over is too low" (
   events: Events,
 ) {
   var responder = Responder.new(:south, Random.bytes(8)), served = List<u64>(), current: u64? = none
@@ -141,7 +141,8 @@ test "however often it restarts, a newer exchange is served, and one that's over
       served.push(exchange)
       current = exchange
     } else {
-      expect ask(edit responder, exchange, opening()) fails _
+      expect body_of(ask(edit responder, exchange, opening())) is :too_low(last)
+        and last == served.max()
     }
   }
 }

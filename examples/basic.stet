@@ -20,12 +20,14 @@ fn main() {
     }
 
     match initiator.receive(north, reply.message) {
+      :renumbered => Console.print("the number was too low, so north takes the next one")
       :stalled => Console.print("the table stalled, so north asks for a larger one")
       :reconciled(found) => {
         Console.print("north lacks {found.missing_here.size()} records")
         north = north.union(found.missing_here)
       }
       :finished => Console.print("they now agree: {north == south}")
+      :failed(obstacle) => Console.print("they have to start again, since {obstacle}")
     }
   }
 }

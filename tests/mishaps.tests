@@ -1,6 +1,6 @@
 // Power cuts, wrong clocks and recounts, one at a time. North holds 1 to 200, and south 1 to 201.
 
-import ./pair { Pair, Sent, nothing, records }
+import ./pair { Pair, Sent, Told, nothing, records }
 
 test "an exchange whose number was used before isn't given the earlier one's answer" {
   var pair = Pair {}
@@ -111,4 +111,27 @@ test "an exchange with too low a number finishes, though every message keeps com
 
   pair.expect_north_lacks(records(201, 201))
   expect answers.all(answer => answer.exchange == pair.current() or answer.bytes.size <= 100)
+}
+
+test "north can count on from the number that it was raised to" {
+  var pair = Pair {}
+  pair.run(500)
+  pair.run(1)
+  expect pair.initiator?.number() == 501
+  pair.run(502)
+  expect pair.initiator?.number() == 502
+}
+
+test "after the largest number north is told so at once, and a new responder gets them going" {
+  var pair = Pair {}
+  pair.run(u64.max_value())
+  pair.expect_north_lacks(records(201, 201))
+  pair.start(each(1, u64.max_value()))
+  pair.take_turn()
+  expect pair.now() == Told { obstacle: :out_of_numbers } and not pair.has_request()
+
+  expect pair.responder.last_exchange == u64.max_value()
+  pair.restart_south(none)
+  pair.run(1)
+  pair.expect_north_lacks(records(201, 201))
 }

@@ -1,6 +1,6 @@
 // Two stations, and a record of all that they've said and been told. North starts each exchange.
 
-import reconcile { Difference, Initiator, Inventory, Responder, Station }
+import reconcile { Difference, Initiator, Inventory, Obstacle, Responder, Station }
 
 // The records from `first` to `last`, including both.
 pub fn records(first: Int, last: Int) -> Inventory<8> {
@@ -17,6 +17,7 @@ pub data Told {
   north: List<Difference<8>> = [],
   south: List<Difference<8>> = [],
   is_finished: Bool = false,
+  obstacle: Obstacle? = none,
 }
 
 // `exchange` is the position in `told` of the exchange that the message was made for, whatever its
@@ -81,9 +82,10 @@ pub fn Pair.north_hears(edit self, message: Sent) -> Bool {
   progress = initiator.receive(@north, message.bytes) catch _ { return false }
   edit told = @told[@told.size - 1]
   match progress {
-    :stalled => {}
+    :renumbered | :stalled => {}
     :reconciled(found) => told.north.push(found)
     :finished => told.is_finished = true
+    :failed(obstacle) => told.obstacle = obstacle
   }
 
   true

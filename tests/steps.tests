@@ -41,6 +41,7 @@ fn Link.tell_initiator(edit self, message: [u8]) {
     :stalled => @stalls += 1
     :reconciled(found) => @answers.push(found)
     :finished => {}
+    :renumbered | :failed(_) => panic("neither station has lost anything")
   }
 }
 
