@@ -25,15 +25,25 @@ test "a responder that has lost its number is given no difference by old message
   pair.expect_north_lacks(nothing)
 }
 
-test "a recount after the table was sent gives south no difference" {
+test "a recount after the table was sent gives south no difference, and north is told" {
   var pair = Pair {}
   pair.start(1)
   pair.take_turn()
   expect pair.now().north is [found] and found.missing_here == records(201, 201)
   pair.recount_south(201, 999)
   report = pair.ask()
-  _ = pair.south_hears(report)
-  expect pair.now().south == []
+  expect pair.south_hears(report) is some(lost) and lost.bytes.size <= 100
+  pair.take_turn()
+  pair.expect_failed()
+  pair.run(2)
+  pair.expect_north_lacks(records(999, 999))
+}
+
+// North has been told why the exchange can't finish, and south was given no difference.
+fn Pair.expect_failed(self) {
+  told = @now()
+  expect told.obstacle is not none and not told.is_finished and not @has_request()
+  expect told.south == []
 }
 
 // South answers the same estimator before and after a recount.
@@ -49,9 +59,8 @@ test "a report of the table from before a recount gives south no difference" {
   var pair = Pair {}
   (first, _) = pair.answer_twice()
   expect pair.north_hears(first) and pair.now().north.size == 1
-  report = pair.ask()
-  _ = pair.south_hears(report)
-  expect pair.now().south == []
+  pair.take_turn()
+  pair.expect_failed()
 }
 
 test "a report of the table from after a recount finishes the exchange" {
@@ -133,5 +142,16 @@ test "after the largest number north is told so at once, and a new responder get
   expect pair.responder.last_exchange == u64.max_value()
   pair.restart_south(none)
   pair.run(1)
+  pair.expect_north_lacks(records(201, 201))
+}
+
+test "if south restarts before it hears the report, north is told" {
+  var pair = Pair {}
+  pair.start(1)
+  pair.take_turn()
+  pair.restart_south(pair.responder.last_exchange)
+  pair.take_turn()
+  pair.expect_failed()
+  pair.run(2)
   pair.expect_north_lacks(records(201, 201))
 }
