@@ -185,3 +185,13 @@ test "after any history, an exchange with any number finishes, for at most one m
   opening = sent[..first_table else panic("there's no table")]
   expect opening.sum(message => message.bytes.size) <= 2 * sent[0].bytes.size + 200
 }
+
+test "after any history, a clear link finishes the exchange, or tells north why it can't" (
+  steps: Steps,
+) {
+  var history = History.new()
+  for step in steps { history.take_step(step) }
+  for _ in 0..30 { history.take_turn() }
+  told = history.pair.now()
+  expect not history.pair.has_request() and told.is_finished == (told.obstacle is none)
+}
