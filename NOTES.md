@@ -3,9 +3,13 @@
 ## Open questions
 - **Should an estimator that the responder has never heard be able to end an exchange?** If it's
   late, from an exchange that was given up, and has a higher number than the one in progress, it
-  looks like a new exchange and takes that one's place. No station gets a wrong answer. The responder
+  looks like a new exchange and takes that one's place. No station gets a wrong answer, and the
+  initiator goes ahead with a new number or is told that its exchange was forgotten. The responder
   could ask for proof that it's new, but then each exchange that follows an unfinished one would
   cost a second estimator.
+- **Can a recount be undone after the responder has refused the report for it?** It's taken to be
+  too late, since the initiator may already have been told that the exchange can't finish. So a
+  repeated report gets the same answer. A change that's undone before the report is heard is no change.
 
 ## What must always hold
 1. When we're told that it worked, we're told exactly the records that each station lacks, and the
@@ -24,6 +28,7 @@
 8. When an exchange finishes, each station was given a difference in that exchange, and they're the
    same one, seen from each side. The responder is only given one if its inventory is the one that
    the initiator's was worked out against.
+9. If messages get through, every exchange finishes or tells its initiator why it can't.
 
 ## Other rules
 - A repeated record counts once.
@@ -35,6 +40,10 @@
   nothing, so long as `last_exchange` was saved.
 - An exchange whose number is too low takes the one after the responder's last. On a clear link that
   costs at most one more estimator and 200 bytes.
+- When an exchange can't finish, the responder says so in at most 100 bytes, each time it's asked.
+- An exchange goes ahead by itself if the responder restarts before the initiator has heard a table.
+- Garbled messages and a station's own echoes get no answer. Nor does a request of the current
+  exchange that a later one has overtaken.
 - Stations whose record sizes or format versions differ refuse each other's messages, and say which.
 - A stuck line's 8 zeros, or 16 bytes of 255, pass the CRC. They're still refused, as malformed and as
   version 255.

@@ -63,8 +63,11 @@ fn main() {
 - A difference is about the other inventory as it was when its message was made. Hold the responder's
   still until it has its difference, since it's given none if that isn't the inventory that the
   initiator compared with. A change that's been undone is no change.
-- Start a new exchange when you tire of repeating a request. A responder refuses the report if it
-  has restarted, or if its inventory has changed.
+- Start a new exchange after `:failed(:inventory_changed)`, or after `:failed(:forgotten)`, which
+  means that the responder has restarted or gone on to another exchange. A difference that the
+  initiator already has was right when the table was made. The responder has been given none if its
+  inventory changed, but may have had it before it forgot.
+- Keep one Initiator at a station, and drop it when you start the next.
 - A message is accepted or refused whole. If long ones seldom get through, send them in packets
   that your link repeats.
 - Nothing is encrypted or signed. The checks are against noise, and not against an impostor.

@@ -8,7 +8,7 @@
 //   a retry, if that stalled  ->
 //                             <-   a larger table, with a new seed
 //   a report of what differs  ->
-//                             <-   a receipt
+//                             <-   a receipt, or why the exchange can't finish
 //
 // Neither side does any input or output, or changes an inventory. examples/basic.stet shows the
 // loop that carries their messages.

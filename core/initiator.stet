@@ -142,6 +142,8 @@ pub fn Initiator.receive<n>(edit self, ours: Inventory<n>, bytes: [u8]) -> Progr
       :renumbered
     }
     (:receipt, :awaiting_receipt) => @end<n>(:finished)
+    (:changed, :awaiting_receipt) => @end<n>(:failed(:inventory_changed))
+    (:forgotten, :awaiting_table(_) | :awaiting_receipt) => @end<n>(:failed(:forgotten))
     else => fail :out_of_turn
   }
 }

@@ -87,6 +87,17 @@ test "a number that's too low is raised once, and not after the first table" {
   expect answer(edit initiator, :too_low(5)) fails :out_of_turn
 }
 
+test "an exchange that has failed stays failed" {
+  var initiator = Initiator.new(:north, numbered(100), 5, nonce)
+  expect answer(edit initiator, cells(0, 20)) is :reconciled(_)
+  expect answer(edit initiator, each(:changed, :forgotten)) is :failed(_)
+  expect answer(
+    edit initiator,
+    each(:receipt, :changed, :forgotten, cells(0, 20)),
+  ) fails :out_of_turn
+  expect initiator.request is none
+}
+
 test "each exchange's estimator has a seed of its own" {
   exchanges = Set.of(List.filled_by(20, i => u64(i)) + List.filled_by(64, bit => u64(1) << bit))
   var seeds = Set<u64>()

@@ -18,6 +18,8 @@
 //                 gaps (varint), and a varint for each
 //   6 receipt     nothing
 //   7 too low     the last number that the responder served (8 bytes)
+//   8 changed     nothing
+//   9 forgotten   nothing
 //
 // A cell is its sum and then its check (4 bytes). Records follow their number, which is a varint.
 
@@ -49,6 +51,8 @@ pub type Body<n> =
   | report(Report<n>)
   | receipt
   | too_low(last: u64)
+  | changed
+  | forgotten
 
 // Returns the digest of the sender's inventory, if the message has one.
 pub spec fn Message.digest(self) -> Digest? { digest_of(@body) }
@@ -57,7 +61,7 @@ pub spec fn digest_of<n>(body: Body<n>) -> Digest? {
   match body {
     :cells(_, digest, _) | :everything(digest, _) => digest
     :report(findings) => findings.digest
-    :estimator(_) | :retry(_) | :receipt | :too_low(_) => none
+    :estimator(_) | :retry(_) | :receipt | :too_low(_) | :changed | :forgotten => none
   }
 }
 
@@ -153,6 +157,8 @@ fn put_body<n>(edit out: List<u8>, body: Body<n>) {
       out.push(7)
       out.put_le64(last)
     }
+    :changed => out.push(8)
+    :forgotten => out.push(9)
   }
 }
 
@@ -230,6 +236,8 @@ fn read_body<n>(edit input: Cursor) -> Body<n> {
     5 => :report(read_report<n>(edit input))
     6 => :receipt
     7 => :too_low(input.le64())
+    8 => :changed
+    9 => :forgotten
     else => fail Refusal.malformed
   }
 }

@@ -18,6 +18,8 @@ fn samples() -> List<Message<2>> {
     :report(Report { digest: pair.digest(), basis: [4; 32], records: pair, gaps: [0, 1000] }),
     :receipt,
     :too_low(u64.max_value()),
+    :changed,
+    :forgotten,
   ]
 
   bodies.map(body => Message { sender: :south, exchange: seventh, body })
@@ -47,6 +49,8 @@ test "the format, worked by hand" {
     ),
     (:receipt, [6]),
     (:too_low(258), [7, 2, 1, 0, 0, 0, 0, 0, 0]),
+    (:changed, [8]),
+    (:forgotten, [9]),
   ]
 
   for (body, bytes) in cases {

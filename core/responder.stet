@@ -26,7 +26,8 @@ pub type Responder {
     exchange.number == @last_exchange and exchange.responder_nonce == @nonce
   }
 
-type Stage = idle | offered(attempt: u64, width: Width) | finished
+// Once it has said that its inventory `changed`, the initiator may have given up, so that's final.
+type Stage = idle | offered(attempt: u64, width: Width) | changed | finished
 
 // `message` is to be sent back. Just one reply in an exchange has a `difference`.
 pub data Reply<n> { message: List<u8>, difference: Difference<n>? }
@@ -71,7 +72,10 @@ pub fn Responder.receive<n>(edit self, ours: Inventory<n>, bytes: [u8]) -> Reply
   claim if not is_served { identical(self, old self) }
 
   // Each gives its difference just once.
-  claim if @last_exchange == old @last_exchange and old @stage is :finished { @stage is :finished }
+  claim if @last_exchange == old @last_exchange and old @stage is :changed | :finished {
+    @stage == old @stage
+  }
+
   claim if succeeds {
     (result.difference is not none) == (@stage is :finished and old @stage is not :finished)
   }
@@ -100,7 +104,7 @@ pub fn Responder.receive<n>(edit self, ours: Inventory<n>, bytes: [u8]) -> Reply
 
   // No late copy can take it back to an earlier table, which would leave the next retry refused.
   claim if @last_exchange == old @last_exchange and old @stage is :offered(was, _) {
-    @stage is :finished or (@stage is :offered(attempt, _) and attempt >= was)
+    @stage is :changed | :finished or (@stage is :offered(attempt, _) and attempt >= was)
   }
 
   Message { sender, exchange, body } = message.decode<n>(bytes)
@@ -118,7 +122,7 @@ pub fn Responder.receive<n>(edit self, ours: Inventory<n>, bytes: [u8]) -> Reply
 
       @offer(ours, opened, 0, sizing.first_width(sketch.compare(ours.records)))
     }
-    (:retry(_) | :report(_), _) if exchange != @serving => fail :out_of_turn
+    (:retry(_) | :report(_), _) if exchange != @serving => @say<n>(exchange, :forgotten)
     (:retry(wanted), :offered(attempt, width)) if wanted == attempt => {
       @offer(ours, exchange, attempt, width)
     }
@@ -129,11 +133,16 @@ pub fn Responder.receive<n>(edit self, ours: Inventory<n>, bytes: [u8]) -> Reply
     }
     (:report(findings), :offered(_, _)) => {
       // The report only points at our records, so it could fit others that have taken their places.
-      if findings.basis != ours.digest() { fail :unconfirmed }
+      if findings.basis != ours.digest() {
+        @stage = :changed
+        return @say<n>(exchange, :changed)
+      }
+
       found = findings.confirm(ours) else fail :unconfirmed
       @stage = :finished
       Reply { ..@say<n>(exchange, :receipt), difference: found }
     }
+    (:report(_), :changed) => @say<n>(exchange, :changed)
 
     // The receipt was lost. The caller has had the difference, and may have acted on it.
     (:report(_), :finished) => @say<n>(exchange, :receipt)

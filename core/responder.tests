@@ -71,12 +71,12 @@ test "a report gives the difference once, and a receipt each time" {
 
 test "only an estimator starts an exchange, and only a newer one" {
   var responder = Responder.new(:south, Random.bytes(8))
-  expect ask(edit responder, 0, true_report()) fails :out_of_turn
+  expect body_of(ask(edit responder, 0, true_report())) == :forgotten
   _ = ask(edit responder, 0, opening())
-  expect ask(edit responder, 1, true_report()) fails :out_of_turn
+  expect body_of(ask(edit responder, 1, true_report())) == :forgotten
   _ = ask(edit responder, 1, opening())
   expect body_of(ask(edit responder, 0, opening())) == :too_low(1)
-  expect ask(edit responder, 0, true_report()) fails :out_of_turn
+  expect body_of(ask(edit responder, 0, true_report())) == :forgotten
   expect ask(edit responder, 1, true_report()).difference is not none
   expect ask(edit responder, 1, opening()) fails :out_of_turn
 }
@@ -84,7 +84,7 @@ test "only an estimator starts an exchange, and only a newer one" {
 test "a station that has restarted doesn't reopen old exchanges" {
   var responder = Responder.new(:south, Random.bytes(8), last_exchange: 5)
   expect body_of(ask(edit responder, each(4, 5), opening())) == :too_low(5)
-  expect ask(edit responder, 5, each(:retry(1), true_report())) fails :out_of_turn
+  expect body_of(ask(edit responder, 5, each(:retry(1), true_report()))) == :forgotten
   expect body_of(ask(edit responder, each(6, 7), opening())) is :cells(0, _, _)
 }
 

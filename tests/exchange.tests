@@ -147,14 +147,16 @@ test "a station can take the records it lacks before the exchange has finished" 
   expect north == south and north.records == numbered<8>(0, 204)
 }
 
-test "a report is refused if a shared record has gone since the table was sent" {
+test "the exchange fails if a shared record has gone since the table was sent" {
   (north, south) = (Inventory.of(numbered<8>(0, 200)), Inventory.of(numbered<8>(3, 204)))
   var initiator = Initiator.new(:north, north, 1, Random.bytes(8))
   var responder = Responder.new(:south, Random.bytes(8))
   offer = responder.receive(south, initiator.request else [])
   expect initiator.receive(north, offer.message) is :reconciled(_)
   changed = south.without(Inventory.of(numbered<8>(100, 101)))
-  expect responder.receive(changed, initiator.request else []) fails :unconfirmed
+  reply = responder.receive(changed, initiator.request else [])
+  expect reply.difference is none
+  expect initiator.receive(north, reply.message) is :failed(:inventory_changed)
 }
 
 test "a station that both starts and answers exchanges isn't reconciled with its own echo" {

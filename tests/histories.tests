@@ -50,6 +50,10 @@ type History {
   serving: Int? = none,
   left_behind: Set<List<u8>> = Set(),
   first_known: Int = 0,
+
+  // The exchanges that south has stopped serving, and those that it has heard of after a recount.
+  dropped: Set<Int> = Set(),
+  recounted: Set<Int> = Set(),
 }
 
 fn History.new() -> History {
@@ -74,6 +78,15 @@ fn History.north_hears(edit self, message: Sent) {
   }
 
   if told.is_finished { expect told.north.size == 1 and told.south.size == 1 }
+
+  // It's only told that the exchange can't finish for a reason that's true.
+  match told.obstacle else return {
+    :inventory_changed => expect @recounted.has(message.exchange) and told.south == []
+    :forgotten => expect @dropped.has(message.exchange)
+    :out_of_numbers => panic("these numbers are nowhere near the largest")
+  }
+
+  expect message.bytes.size <= 100 and not told.is_finished and not @pair.has_request()
 }
 
 fn History.south_hears(edit self, message: Sent) -> Sent? {
@@ -84,13 +97,17 @@ fn History.south_hears(edit self, message: Sent) -> Sent? {
   if message.sender == :south { expect answer is none }
   if @left_behind.has(message.bytes) { expect not is_table and @pair.responder == responder }
   if message.sender == :north { @heard.add(message.exchange) }
+  if @offer.get(message.exchange) is some(offer) and offer.inventory != @pair.south {
+    @recounted.add(message.exchange)
+  }
+
   if is_table and @serving != message.exchange { @serve(message.exchange) }
 
   told = @pair.told[message.exchange]
   if told.south != before.south {
     // South is given just one difference in an exchange, and only for what it has said since it
     // last restarted.
-    expect told.south.size == 1
+    expect told.south.size == 1 and told.obstacle is none
     expect @offer[message.exchange].restarts == @pair.restarts
 
     // It's the one that north was given, seen from the other side.
@@ -113,6 +130,7 @@ fn History.serve(edit self, exchange: Int?) {
     if is_left and message.exchange >= @first_known { @left_behind.add(message.bytes) }
   }
 
+  if @serving is some(last) { @dropped.add(last) }
   @serving = exchange
 }
 
@@ -149,6 +167,7 @@ fn History.take_step(edit self, step: Step) {
     }
     :wipe_south => {
       @pair.restart_south(none)
+      @serve(none)
       @left_behind = Set()
       @first_known = @pair.told.size
     }

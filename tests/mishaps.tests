@@ -1,5 +1,6 @@
 // Power cuts, wrong clocks and recounts, one at a time. North holds 1 to 200, and south 1 to 201.
 
+import reconcile { Obstacle }
 import ./pair { Pair, Sent, Told, nothing, records }
 
 test "an exchange whose number was used before isn't given the earlier one's answer" {
@@ -34,15 +35,15 @@ test "a recount after the table was sent gives south no difference, and north is
   report = pair.ask()
   expect pair.south_hears(report) is some(lost) and lost.bytes.size <= 100
   pair.take_turn()
-  pair.expect_failed()
+  pair.expect_failed(:inventory_changed)
   pair.run(2)
   pair.expect_north_lacks(records(999, 999))
 }
 
 // North has been told why the exchange can't finish, and south was given no difference.
-fn Pair.expect_failed(self) {
+fn Pair.expect_failed(self, obstacle: Obstacle) {
   told = @now()
-  expect told.obstacle is not none and not told.is_finished and not @has_request()
+  expect told.obstacle == obstacle and not told.is_finished and not @has_request()
   expect told.south == []
 }
 
@@ -60,7 +61,7 @@ test "a report of the table from before a recount gives south no difference" {
   (first, _) = pair.answer_twice()
   expect pair.north_hears(first) and pair.now().north.size == 1
   pair.take_turn()
-  pair.expect_failed()
+  pair.expect_failed(:inventory_changed)
 }
 
 test "a report of the table from after a recount finishes the exchange" {
@@ -151,7 +152,56 @@ test "if south restarts before it hears the report, north is told" {
   pair.take_turn()
   pair.restart_south(pair.responder.last_exchange)
   pair.take_turn()
-  pair.expect_failed()
+  pair.expect_failed(:forgotten)
   pair.run(2)
+  pair.expect_north_lacks(records(201, 201))
+}
+
+test "if south restarts before north has heard a table, the exchange goes ahead" {
+  var pair = Pair {}
+  pair.start(1)
+  estimator = pair.ask()
+  _ = pair.south_hears(estimator)
+  pair.restart_south(each(pair.responder.last_exchange, none))
+  pair.go_on()
+  pair.expect_north_lacks(records(201, 201))
+}
+
+test "if south loses everything after a stall, a late estimator doesn't leave north waiting" {
+  var pair = Pair {}
+  pair.start(1)
+  pair.north = records(1, 150)
+  for _ in 0..each(1, 2) { pair.take_turn() }
+  pair.restart_south(none)
+  estimator = pair.sent[0]
+  _ = pair.south_hears(estimator)
+  pair.take_turn()
+  pair.expect_failed(:forgotten)
+  expect pair.now().north == []
+}
+
+test "once south has said that its inventory changed, it goes on saying so" {
+  var pair = Pair {}
+  pair.start(1)
+  pair.take_turn()
+  pair.recount_south(201, 999)
+  report = pair.ask()
+  _ = pair.south_hears(report)
+  pair.recount_south(999, 201)
+  pair.take_turn()
+  pair.expect_failed(:inventory_changed)
+}
+
+test "a late estimator that south never heard ends the exchange in progress, and north is told" {
+  var pair = Pair {}
+  pair.start(4_000_000_000)
+  late = pair.ask()
+  pair.run(1)
+  pair.start(2)
+  pair.take_turn()
+  _ = pair.south_hears(late)
+  pair.take_turn()
+  pair.expect_failed(:forgotten)
+  pair.run(3)
   pair.expect_north_lacks(records(201, 201))
 }
