@@ -48,7 +48,7 @@
 - A stuck line's 8 zeros, or 16 bytes of 255, pass the CRC. They're still refused, as malformed and as
   version 255.
 - Stations that are given the same name refuse all of each other's messages.
-- A simulated radio can run exchanges with any numbers. Of what it carried before a run, it echoes
-  only the messages of runs with lower numbers.
+- A simulated radio keeps one responder for all its runs, and may echo anything that it has carried.
+  It starts a new exchange if one is forgotten, and fails with `:out_of_numbers` if they've run out.
 - A record has at least one byte.
 - The hashes and seeds are part of the format, so changing one needs a new version.

@@ -11,16 +11,15 @@ pub type Chance = F64 where 0.0 <= it <= 1.0
 // either station is heard again after it.
 pub data Weather { loss: Chance = 0.0, garbling: Chance = 0.0, echo: Chance = 0.0 }
 
-// `bytes_sent` counts both directions, and messages that were lost.
+// `bytes_sent` counts both directions, and messages that were lost. The responder is kept from one
+// exchange to the next, as a real one is.
 pub type Radio {
   weather: Weather,
   rng: random.Rng,
-  history: List<Sent> = [],
+  responder: Responder,
+  history: List<List<u8>> = [],
   pub readonly bytes_sent: Int = 0,
 }
-
-// `exchange` is only known for the messages that `reconcile` sent.
-data Sent { exchange: u64?, message: List<u8> }
 
 // What each station was told, how many tables stalled, and how many messages were refused.
 pub data Outcome<n> {
@@ -38,21 +37,21 @@ GaveUp is Shown {
 
 // The same seed gives the same faults.
 pub fn Radio.new(weather: Weather = Weather {}, seed: u64 = 0) -> Radio {
-  Radio { weather, rng: random.new(seed) }
+  var rng = random.new(seed)
+  responder = Responder.new(:south, rng.bytes(8))
+  Radio { weather, rng, responder }
 }
 
 // Sends a message, and returns what the other station hears.
-pub fn Radio.carry(edit self, message: [u8]) -> List<List<u8>> { @send(none, message) }
-
-fn Radio.send(edit self, exchange: u64?, message: [u8]) -> List<List<u8>> {
+pub fn Radio.carry(edit self, message: [u8]) -> List<List<u8>> {
   var heard = List<List<u8>>()
   if not @rng.chance(@weather.loss) {
     is_garbled = @rng.chance(@weather.garbling)
     heard.push(if is_garbled { garble(edit @rng, message) } else { copy message })
   }
 
-  if @rng.chance(@weather.echo) and @rng.choice(@history) is some(echo) { heard.push(echo.message) }
-  @history.push(Sent { exchange, message })
+  if @rng.chance(@weather.echo) and @rng.choice(@history) is some(echo) { heard.push(echo) }
+  @history.push(message)
   @bytes_sent += message.size
   heard
 }
@@ -71,8 +70,8 @@ fn garble(edit rng: random.Rng, message: [u8]) -> List<u8> {
   bytes
 }
 
-// Runs a whole exchange, sending each request again until it's answered. Any number will do, and
-// the messages of earlier runs with lower ones may be echoed.
+// Runs a whole exchange, sending each request again until it's answered. Anything that the radio
+// has carried may be echoed. If that makes the responder forget the exchange, a new one is started.
 pub fn Radio.reconcile<n>(
   edit self,
   initiator_has: Inventory<n>,
@@ -82,24 +81,20 @@ pub fn Radio.reconcile<n>(
 ) -> Outcome<n> fails GaveUp | Obstacle {
   require n > 0
 
-  // These are new stations, which can only tell that a message is old by its lower number.
-  @history.retain(sent => sent.exchange is some(earlier) and earlier < exchange)
-
   var initiator = Initiator.new(:north, initiator_has, exchange, @rng.bytes(8))
-  var responder = Responder.new(:south, @rng.bytes(8), last_exchange: exchange.checked_sub(1))
   var at_initiator: Difference<n>? = none, at_responder: Difference<n>? = none
   var stalls = 0, refusals = 0
   for _ in 0..max_requests {
     request = initiator.request else break
     var answers = List<List<u8>>()
-    for heard in @send(exchange, request) {
-      reply = responder.receive(responder_has, heard) catch _ {
+    for heard in @carry(request) {
+      reply = @responder.receive(responder_has, heard) catch _ {
         refusals += 1
         continue
       }
 
       if reply.difference is some(found) { at_responder = found }
-      answers.append(@send(exchange, reply.message))
+      answers.append(@carry(reply.message))
     }
 
     for heard in answers {
@@ -112,6 +107,9 @@ pub fn Radio.reconcile<n>(
         :stalled => stalls += 1
         :reconciled(found) => at_initiator = found
         :renumbered | :finished => {}
+        :failed(:forgotten) => {
+          initiator = Initiator.new(:north, initiator_has, initiator.number(), @rng.bytes(8))
+        }
         :failed(obstacle) => fail obstacle
       }
     }

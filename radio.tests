@@ -29,6 +29,33 @@ test "a radio can be used again with the same exchange number" {
   expect radio.reconcile(north, south, 1).initiator.missing_here == south
 }
 
+test "a number that's too low costs a radio one more estimator" {
+  var radio = Radio.new()
+  inventory = Inventory<1>.of([[1]])
+  _ = radio.reconcile(inventory, inventory, 4_000_000_000)
+  first = radio.bytes_sent
+  _ = radio.reconcile(inventory, inventory, each(1, 4_000_000_000))
+  expect radio.bytes_sent - first == first + 12_837 + 37
+}
+
+test "a radio says when its numbers have run out" {
+  var radio = Radio.new()
+  inventory = Inventory<1>.of([[1]])
+  _ = radio.reconcile(inventory, inventory, u64.max_value())
+  expect radio.reconcile(inventory, inventory, 1) fails :out_of_numbers
+}
+
+test "a run finishes though estimators that the responder never heard keep taking its place" {
+  var radio = Radio.new(Weather { echo: 1.0 }, seed: u64(each(0..10)))
+  (north, south) = (Inventory<1>.of([[1]]), Inventory<1>.of([[2]]))
+  for number in 100..105 {
+    _ = radio.carry(Initiator.new(:north, south, u64(number), Random.bytes(8)).request else [])
+  }
+
+  outcome = radio.reconcile(north, south, 1)
+  expect outcome.initiator.missing_here == south and outcome.responder.missing_here == north
+}
+
 // With so few numbers, they're often repeated or out of order.
 type Number = u64 where it < 3
 

@@ -120,11 +120,18 @@ test "stations that always use the same number get new seeds too" {
   expect estimators.size == 20 and tables.size == 20
 }
 
+// Returns the median of three exchanges, since any one of them may stall by chance.
 fn traffic(size: Int, differences: Int) -> Int {
-  var radio = Radio.new()
+  var radio = Radio.new(), costs = List<Int>()
   half = differences / 2
-  _ = reconcile_exactly(edit radio, numbered<32>(0, size), numbered<32>(half, size + half), 1)
-  radio.bytes_sent - estimator_bytes
+  (north, south) = (numbered<32>(0, size), numbered<32>(half, size + half))
+  for exchange in 0..3 {
+    before = radio.bytes_sent
+    _ = reconcile_exactly(edit radio, north, south, u64(exchange))
+    costs.push(radio.bytes_sent - before - estimator_bytes)
+  }
+
+  costs.sorted()[1]
 }
 
 test "traffic follows the differences, and not the size of the inventories" {

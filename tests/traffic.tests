@@ -47,7 +47,8 @@ test "traffic follows the differences, even if one station lacks them all" {
 
   // A stall more than doubles the cost, so it takes many exchanges to see the mean. There's enough
   // in common that a table is always smaller than the records.
-  expect mean_traffic(100 + 3 * differences, split, exchanges: 40) <= budget
+  exchanges = if differences <= 10 { 160 } else { 40 }
+  expect mean_traffic(100 + 3 * differences, split, exchanges) <= budget
 }
 
 test "holding more in common costs nothing but a second byte for each gap" {
