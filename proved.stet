@@ -5,7 +5,7 @@
 
 import sha256
 import ./core/difference { Difference }
-import ./core/initiator { Initiator }
+import ./core/initiator { Initiator, Progress }
 import ./core/inventory { Inventory }
 import ./core/message
 import ./core/responder { Responder }
@@ -64,6 +64,56 @@ fn carry_report<n>(
   answer
 }
 
+// Whatever either has heard or lost, an initiator only acts on an answer to a request that had its
+// own nonce, and only finishes if the responder has been given a difference in its exchange.
+fn carry_answer<n>(
+  asker: Initiator,
+  edit responder: Responder,
+  edit hearer: Initiator,
+  north: Inventory<n>,
+  south: Inventory<n>,
+) -> Progress<n>? {
+  claim if succeeds and result is some(progress) {
+    hearer.own_nonce() == asker.own_nonce()
+      and (progress is not :finished or responder.has_finished_with(hearer.own_nonce()))
+  }
+
+  reply = responder.receive(south, try asker.request)
+  hearer.receive(north, reply.message)
+}
+
+// Whichever responder hears a report, and whatever it holds by then, it's only given a difference
+// if it has the nonce and the inventory that the decoded table came from.
+fn carry_table_and_report<n>(
+  edit initiator: Initiator,
+  edit offerer: Responder,
+  edit hearer: Responder,
+  north: Inventory<n>,
+  offered: Inventory<n>,
+  held: Inventory<n>,
+  request: [u8],
+) -> Difference<n>? {
+  claim if succeeds and result is not none {
+    hearer.own_nonce() == offerer.own_nonce() and is_same_or_collision(held, offered)
+  }
+
+  reply = offerer.receive(offered, request)
+  if initiator.receive(north, reply.message) is not :reconciled(_) { return none }
+  spec heard = message.decode<n>(reply.message)
+  proof message.carries_one(reply.message, heard.digest(), offered.digest())
+  proof message.carries_one(reply.message, heard.digest(), none)
+  found = try hearer.receive(held, try initiator.request).difference
+  prove held.digest()[..] == offered.digest()[..]
+  proof inventory.spelling_is_unique(held, offered)
+  found
+}
+
+spec fn is_same_or_collision<n>(a: Inventory<n>, b: Inventory<n>) -> Bool {
+  a.records == b.records
+    or (a.spelling() != b.spelling()
+      and sha256.sha256_of(a.spelling()) == sha256.sha256_of(b.spelling()))
+}
+
 // The right guess is always confirmed.
 fn confirm_right_guess<n>(ours: Inventory<n>, theirs: Inventory<n>) -> Difference<n>? {
   claim result is some(found) and found.is_between(ours, theirs)
@@ -100,6 +150,21 @@ fn call_everything<n>() {
   var initiator = Initiator.new(:north, ours, 0, [0; 8]), responder = Responder.new(:south, [0; 8])
   _ = carry_reply(edit initiator, edit responder, ours, ours, []) catch _ { none }
   _ = carry_report(edit initiator, edit responder, ours, ours, []) catch _ { none }
+  var other = Responder.new(:south, [1; 8])
+  asker = Initiator.new(:north, ours, 0, [1; 8])
+  _ = carry_answer(asker, edit responder, edit initiator, ours, ours) catch _ { none }
+  _ = carry_table_and_report(
+    edit initiator,
+    edit responder,
+    edit other,
+    ours,
+    ours,
+    ours,
+    [],
+  ) catch _ {
+    none
+  }
+
   _ = ours.has([0; n])
   _ = confirm_right_guess(ours, ours)
 }

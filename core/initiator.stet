@@ -21,7 +21,9 @@ pub type Initiator {
   stage: Stage,
   pub readonly request: List<u8>?,
 }
-  claim if @request is some(bytes) { message.is_from(bytes, @station) }
+  claim if @request is some(bytes) {
+    message.is_from(bytes, @station) and message.exchange_of(bytes) == @exchange
+  }
 
 type Stage = awaiting_table(attempt: u64) | awaiting_receipt | over
 
@@ -62,6 +64,8 @@ fn estimator_request<n>(sender: Station, ours: Inventory<n>, exchange: Exchange)
 // The exchange's number, which goes up if the other station finds it too low.
 pub fn Initiator.number(self) -> u64 { @exchange.number }
 
+pub spec fn Initiator.own_nonce(self) -> u64 { @exchange.initiator_nonce }
+
 // Acts on an answer from a Responder. If it's refused, the request still stands.
 pub fn Initiator.receive<n>(edit self, ours: Inventory<n>, bytes: [u8]) -> Progress<n>
     fails Refusal {
@@ -80,6 +84,13 @@ pub fn Initiator.receive<n>(edit self, ours: Inventory<n>, bytes: [u8]) -> Progr
   // The report has its own inventory's digest.
   claim if succeeds and result is :reconciled(_) {
     @request is some(request) and message.carries(request, ours.digest())
+  }
+
+  // Its basis is the digest that the difference was confirmed by.
+  claim if succeeds and result is :reconciled(_) {
+    message.decode<n>(bytes).digest() is some(digest)
+      and @request is some(request)
+      and message.basis_of(request) == digest[..]
   }
 
   // Only this exchange's messages count, and it gives its difference just once.
@@ -114,8 +125,16 @@ pub fn Initiator.receive<n>(edit self, ours: Inventory<n>, bytes: [u8]) -> Progr
     }
   }
 
-  // It never stops reporting until the other station has said that it heard.
+  // It never stops asking until the other station has said that it heard, or why it can't go on.
   claim if succeeds and result is :finished { message.decode<n>(bytes).body is :receipt }
+  claim if succeeds and result is :failed(obstacle) {
+    body = message.decode<n>(bytes).body
+    match obstacle {
+      :inventory_changed => body is :changed
+      :forgotten => body is :forgotten
+      :out_of_numbers => body is :too_low(last) and last == u64.max_value()
+    }
+  }
 
   Message { sender, exchange, body } = message.decode<n>(bytes)
   if sender == @station { fail :own_message }

@@ -65,6 +65,10 @@ pub spec fn digest_of<n>(body: Body<n>) -> Digest? {
   }
 }
 
+spec fn is_short<n>(body: Body<n>) -> Bool {
+  body is :receipt | :too_low(_) | :changed | :forgotten
+}
+
 // Whether the bytes name this station as their sender.
 pub spec fn is_from(bytes: [u8], station: Station) -> Bool {
   bytes.size > 1 and bytes[1] == Int(station)
@@ -73,8 +77,38 @@ pub spec fn is_from(bytes: [u8], station: Station) -> Bool {
 // Whether the bytes have this digest where the format puts one, or are of a kind that has none.
 pub spec fn carries(bytes: [u8], digest: Digest?) -> Bool {
   opaque
-  bytes.size >= 8
-    and body_carries(after_exchange(after_varint(after(bytes[..bytes.size - 8], 2))), digest)
+  bytes.size >= 8 and body_carries(after_exchange(from_exchange(bytes)), digest)
+}
+
+// Returns the exchange that the bytes name.
+pub spec fn exchange_of(bytes: [u8]) -> Exchange? {
+  opaque
+  exchange_at(from_exchange(bytes))
+}
+
+spec fn exchange_at(bytes: [u8]) -> Exchange? {
+  number = try bytes.le64(0)
+  initiator_nonce = try bytes.le64(8)
+  if bytes.get(16) != some(1) { return Exchange { number, initiator_nonce } }
+  Exchange { number, initiator_nonce, responder_nonce: try bytes.le64(17) }
+}
+
+// Whether the bytes are a receipt.
+pub spec fn is_receipt(bytes: [u8]) -> Bool {
+  opaque
+  after_exchange(from_exchange(bytes)).first() == some(6)
+}
+
+// Returns the bytes that are where a report has its basis.
+pub spec fn basis_of(bytes: [u8]) -> [u8] {
+  opaque
+  basis_in(after_exchange(from_exchange(bytes)))
+}
+
+spec fn basis_in(body: [u8]) -> [u8] { after(body, 33).first_items(32) }
+
+spec fn from_exchange(bytes: [u8]) -> [u8] {
+  after_varint(after(bytes[..max(bytes.size - 8, 0)], 2))
 }
 
 spec fn body_carries(body: [u8], digest: Digest?) -> Bool {
@@ -102,6 +136,10 @@ pub proof fn carries_one(bytes: [u8], a: Digest?, b: Digest?) {
 pub fn encode<n>(message: Message<n>) -> List<u8> {
   claim is_from(result, message.sender)
   claim carries(result, message.digest())
+  claim exchange_of(result) == message.exchange
+  claim is_receipt(result) == (message.body is :receipt)
+  claim if message.body is :report(findings) { basis_of(result) == findings.basis[..] }
+  claim if is_short(message.body) { result.size <= 100 }
 
   var out: List<u8> = [version, u8(Int(message.sender))]
   leb128.put(edit out, u64(n))
@@ -120,6 +158,9 @@ fn put_exchange(edit out: List<u8>, exchange: Exchange) {
 
 fn put_body<n>(edit out: List<u8>, body: Body<n>) {
   claim (old out).is_prefix_of(out) and body_carries(out[old out.size..], digest_of(body))
+  claim out.size > old out.size and (out[old out.size] == 6) == (body is :receipt)
+  claim if body is :report(findings) { basis_in(out[old out.size..]) == findings.basis[..] }
+  claim if is_short(body) { out.size <= old out.size + 9 }
 
   match body {
     :estimator(sketch) => {
@@ -185,6 +226,9 @@ pub fn decode<n>(bytes: [u8]) -> Message<n> fails Refusal {
   claim if not is_intact(bytes) { fails Refusal.garbled }
   claim if succeeds { is_from(bytes, result.sender) }
   claim if succeeds { carries(bytes, result.digest()) }
+  claim if succeeds { exchange_of(bytes) == result.exchange }
+  claim if succeeds { is_receipt(bytes) == (result.body is :receipt) }
+  claim if succeeds and result.body is :report(findings) { basis_of(bytes) == findings.basis[..] }
 
   end = bytes.size - checksum_size
   if end < 0 or bytes.load_le64(end) != crc.crc64(0, bytes[..end]) { fail :garbled }
@@ -220,6 +264,10 @@ fn read_exchange(edit input: Cursor) -> Exchange {
 
 fn read_body<n>(edit input: Cursor) -> Body<n> {
   claim if succeeds { body_carries(old input.rest, digest_of(result)) }
+  claim if succeeds { (old input.rest.first() == some(6)) == (result is :receipt) }
+  claim if succeeds and result is :report(findings) {
+    basis_in(old input.rest) == findings.basis[..]
+  }
 
   match input.u8() {
     1 => :estimator(read_estimator(edit input))

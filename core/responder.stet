@@ -70,8 +70,32 @@ pub fn Responder.receive<n>(edit self, ours: Inventory<n>, bytes: [u8]) -> Reply
   // Old exchanges stay closed, and don't disturb the current one.
   claim if is_served { @last_exchange == message.decode<n>(bytes).exchange.number }
   claim if not is_served { identical(self, old self) }
+  claim if succeeds and not is_served { result.message.size <= 100 and result.difference is none }
 
-  // Each gives its difference just once.
+  // A reply names the request's exchange, and a table has our nonce.
+  claim @nonce == old @nonce
+  claim if succeeds {
+    asked = message.decode<n>(bytes).exchange
+    message.exchange_of(result.message) == if is_served { @serving } else { some(asked) }
+      and message.exchange_of(result.message) is some(named)
+      and named.number == asked.number
+      and named.initiator_nonce == asked.initiator_nonce
+  }
+
+  // A difference comes from a report of the current exchange, against the inventory as it is now.
+  claim if succeeds and result.difference is not none {
+    heard = message.decode<n>(bytes)
+    heard.exchange == old @serving
+      and heard.body is :report(findings)
+      and findings.basis == ours.digest()
+  }
+
+  // A receipt is only sent once the caller has had the difference.
+  claim if succeeds {
+    message.is_receipt(result.message) == (is_served and @stage is :finished)
+  }
+
+  // Each exchange gives its difference just once, and not after it has said that it can't.
   claim if @last_exchange == old @last_exchange and old @stage is :changed | :finished {
     @stage == old @stage
   }
@@ -150,6 +174,13 @@ pub fn Responder.receive<n>(edit self, ours: Inventory<n>, bytes: [u8]) -> Reply
   }
 }
 
+pub spec fn Responder.own_nonce(self) -> u64 { @nonce }
+
+// Whether its caller has been given a difference in the exchange of the initiator with this nonce.
+pub spec fn Responder.has_finished_with(self, nonce: u64) -> Bool {
+  @stage is :finished and @serving?.initiator_nonce == nonce
+}
+
 // Whether a request is part of the current exchange, or opens a newer one.
 spec fn Responder.serves<n>(self, heard: Message<n>) -> Bool {
   if heard.body is not :estimator(_) { return heard.exchange == @serving }
@@ -166,6 +197,8 @@ fn Responder.offer<n>(
   attempt: u64,
   width: Width,
 ) -> Reply<n> {
+  proved require exchange.responder_nonce == @nonce
+
   @last_exchange = exchange.number
   @serving = exchange
   @stage = :offered(attempt, width)
