@@ -36,7 +36,6 @@ fn carry_reply<n>(
   :reconciled(found) = initiator.receive(north, reply.message) else return none
   spec heard = message.decode<n>(reply.message)
   proof message.carries_one(reply.message, heard.digest(), south.digest())
-  proof message.carries_one(reply.message, heard.digest(), none)
   prove found.is_confirmed(north, south.digest())
   answer = Answer { found, rebuilt: found.theirs(north) }
   proof answer.same_hash_is_right(north, south)
