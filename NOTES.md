@@ -9,7 +9,7 @@
   cost a second estimator.
 - **Can a recount be undone after the responder has refused the report for it?** It's taken to be
   too late, since the initiator may already have been told that the exchange can't finish. So a
-  repeated report gets the same answer. A change that's undone before the report is heard is no change.
+  repeated report gets the same answer. A change that's undone before that is no change.
 
 ## What must always hold
 1. When we're told that it worked, we're told exactly the records that each station lacks, and the
@@ -43,7 +43,8 @@
 - When an exchange can't finish, the responder says so in at most 100 bytes, each time it's asked.
 - An exchange goes ahead by itself if the responder restarts before the initiator has heard a table.
 - Garbled messages and a station's own echoes get no answer. Nor does a request of the current
-  exchange that a later one has overtaken.
+  exchange that a later one has overtaken, or a report whose damage the CRC missed and the digest
+  caught.
 - Stations whose record sizes or format versions differ refuse each other's messages, and say which.
 - A stuck line's 8 zeros, or 16 bytes of 255, pass the CRC. They're still refused, as malformed and as
   version 255.

@@ -47,12 +47,12 @@ fn main() {
 - Call one station `:north` and the other `:south`, for good. If either may start an exchange, give
   each an Initiator and a Responder under its own name, and offer every message to both.
 - Catch a `Refusal` and go on listening. If the initiator gets no answer that it accepts, send
-  `request` again. Lost, repeated and late messages do no harm.
+  `request` again. Lost, repeated and late messages never give a wrong answer. At worst, a late
+  estimator that the responder has never heard, with a higher number, makes it forget the exchange.
 - Number each exchange one above the last one's `number()`, or by a clock. A number that's too low,
   or was used before, is raised for you, at the cost of a second estimator.
 - Give each new Initiator and Responder a nonce of 8 fresh random bytes. Never save one, or make one
-  from a clock or a counter. They're what keeps a late message from passing for a new one, which it
-  then does only once in 2^64 times.
+  from a clock or a counter. A late answer or report then passes for a new one once in 2^64 times.
 - Save the Responder's `last_exchange` before you send its reply, and give it to `Responder.new`
   after a restart. If it's lost, no answer is wrong, but a late estimator may get a table and end
   the exchange in progress.
@@ -60,9 +60,9 @@ fn main() {
   number leads to. Its Responder has to be made anew with no `last_exchange`. That needs no
   operator: have its program do so whenever `last_exchange` is `u64.max_value()` and the link has
   gone quiet. Then start again from a low number.
-- A difference is about the other inventory as it was when its message was made. Hold the responder's
-  still until it has its difference, since it's given none if that isn't the inventory that the
-  initiator compared with. A change that's been undone is no change.
+- A difference is about the other inventory as it was when its message was made. Hold the
+  responder's still until it has its difference, since it's given none if that isn't the inventory
+  that the initiator compared with. A change that's undone before the report is heard is no change.
 - Start a new exchange after `:failed(:inventory_changed)`, or after `:failed(:forgotten)`, which
   means that the responder has restarted or gone on to another exchange. A difference that the
   initiator already has was right when the table was made. The responder has been given none if its
@@ -73,20 +73,21 @@ fn main() {
 - Nothing is encrypted or signed. The checks are against noise, and not against an impostor.
 
 The format is at the top of core/message.stet. `Radio`, in radio.stet, is a simulated link that
-loses, garbles and echoes messages, and runs a whole exchange over it. It keeps what it has carried,
-to echo it, so its memory grows with its traffic.
+loses, garbles and echoes messages, and runs a whole exchange over it. It keeps its responder from run
+to run, and all that it has carried, to echo it, so its memory grows with its traffic.
 
 ## What it costs
 Two inventories of a million 32-byte records, on a clear link. The bytes are for both directions,
-and include the estimator's 12,828. The time is for both stations together, on one core.
+and include the estimator's 12,837. They're from one run, and vary with the estimate by a tenth or
+so. The time is for both stations together, on one core.
 
 | Differences | Bytes | Computing |
 |-:|-:|-:|
-| 0 | 13,108 | 0.4 s |
-| 100 | 20,446 | 0.4 s |
-| 1,000 | 84,081 | 0.5 s |
-| 10,000 | 667,454 | 0.5 s |
-| 100,000 | 6,959,071 | 0.8 s |
+| 0 | 13,200 | 0.4 s |
+| 100 | 20,538 | 0.4 s |
+| 1,000 | 88,925 | 0.4 s |
+| 10,000 | 735,370 | 0.4 s |
+| 100,000 | 7,199,355 | 0.8 s |
 
 There each station lacks half of the differing records. A record that the responder lacks has to be
 sent to it, and so costs more: of 32-byte records, a difference takes about 62 bytes if the
@@ -114,20 +115,32 @@ smaller than the responder's inventory, that's sent instead. To run this demo, i
 - After a stall, the next table is larger, with a seed that no other attempt in the exchange has,
   until the records are sent instead. That it's filled and written out correctly is only tested.
 - Every message names the station that sent it, and a station refuses any that has its own name.
-- Neither station accepts a message from an older exchange, or is given a difference twice in one.
-  A Responder that's restarted with its `last_exchange` accepts only newer ones.
-- Only a receipt finishes the initiator's exchange, and no late message takes the responder back to
-  an earlier attempt.
+- An initiator only acts on an answer to a request that had its own nonce. A responder is only given
+  a difference if it has the nonce of the one that sent the decoded table, and holds the inventory
+  that the table was made from, or else a collision in SHA-256 has been found. That nonces differ is
+  up to you.
+- Only a receipt finishes the initiator's exchange, and one is only sent once the responder has been
+  given a difference in that exchange. Neither station is given a difference twice in one.
+- Unless a request is of the exchange being served, or is an estimator with a higher number, it
+  leaves the responder as it was, and gets at most 100 bytes. That holds after a restart with
+  `last_exchange` too. No late message takes it back to an earlier attempt.
+- An exchange that has failed has no request, and never finishes. The initiator gives the reason
+  that it read. That the responder's reason is true is only tested.
 
 **Checked on every call,** and proved to be: a difference that either station is given is exactly
 how its inventory differs from one that has the digest in the message. From that it's proved, in
 proved.stet, that if the message arrives as the other station sent it, the difference is
 exactly what each of the two lacks, or else a collision in SHA-256 has been found. The check is also
-proved to pass the right records. None of this says that peeling finds them.
+proved to pass the right records. Since the responder's inventory is the one that the table was made
+from, the two stations' differences are the same one. None of this says that peeling finds
+them.
 
 **Only tested,** against plain versions, in simulated storms and at a million records:
 - Good messages read back whole and are accepted, so an exchange finishes, however many tables
   stall and whatever is lost or heard again.
+- After any history of numbers, restarts and recounts, an exchange finishes or its initiator is told
+  why it can't, in at most 100 bytes. A new one then finishes, for at most one more estimator,
+  unless the numbers have run out.
 - Each exchange has its own seeds, for the estimator and for the tables.
 - The estimate, the speed and the traffic, whether each station lacks half of the differing records
   or one lacks them all. Only the formulas for a table's size are proved to be in proportion.

@@ -93,9 +93,12 @@ fn History.south_hears(edit self, message: Sent) -> Sent? {
   before = @pair.told[message.exchange]
   responder = @pair.responder
   answer = @pair.south_hears(message)
-  is_table = answer is some(sent) and sent.bytes.size > 100
   if message.sender == :south { expect answer is none }
+
+  // What south has left behind gets no table, and disturbs nothing.
+  is_table = answer is some(sent) and sent.bytes.size > 100
   if @left_behind.has(message.bytes) { expect not is_table and @pair.responder == responder }
+
   if message.sender == :north { @heard.add(message.exchange) }
   if @offer.get(message.exchange) is some(offer) and offer.inventory != @pair.south {
     @recounted.add(message.exchange)
@@ -119,6 +122,7 @@ fn History.south_hears(edit self, message: Sent) -> Sent? {
   answer
 }
 
+// South leaves its exchange for this one, or for none if it has restarted.
 fn History.serve(edit self, exchange: Int?) {
   for message in @pair.sent {
     is_left = if exchange is none {
