@@ -90,10 +90,12 @@ pub fn Responder.receive<n>(edit self, ours: Inventory<n>, bytes: [u8]) -> Reply
       and findings.basis == ours.digest()
   }
 
-  // A receipt is only sent once the caller has had the difference.
+  // A receipt is only sent once the caller has had this exchange's difference.
   claim if succeeds {
     message.is_receipt(result.message) == (is_served and @stage is :finished)
   }
+
+  claim if @serving != old @serving { @stage is :offered(0, _) }
 
   // Each exchange gives its difference just once, and not after it has said that it can't.
   claim if @last_exchange == old @last_exchange and old @stage is :changed | :finished {
