@@ -1,15 +1,7 @@
 # Notes
 
 ## Open questions
-- **Should an estimator that the responder has never heard be able to end an exchange?** If it's
-  late, from an exchange that was given up, and has a higher number than the one in progress, it
-  looks like a new exchange and takes that one's place. No station gets a wrong answer, and the
-  initiator goes ahead with a new number or is told that its exchange was forgotten. The responder
-  could ask for proof that it's new, but then each exchange that follows an unfinished one would
-  cost a second estimator.
-- **Can a recount be undone after the responder has refused the report for it?** It's taken to be
-  too late, since the initiator may already have been told that the exchange can't finish. So a
-  repeated report gets the same answer. A change that's undone before that is no change.
+None.
 
 ## What must always hold
 1. When we're told that it worked, we're told exactly the records that each station lacks, and the
@@ -28,16 +20,20 @@
 8. When an exchange finishes, each station was given a difference in that exchange, and they're the
    same one, seen from each side. The responder is only given one if its inventory is the one that
    the initiator's was worked out against.
-9. If messages get through, every exchange finishes or tells its initiator why it can't.
+9. If messages get through, or frames keep getting through, however few, every exchange finishes or
+   tells its initiator why it can't.
+10. A station only acts on a message that's whole, and byte for byte one that the other made for
+    this exchange. Frames of different messages are never joined.
 
 ## Other rules
 - A repeated record counts once.
 - Records that peel cleanly but don't match the digest count as a stall, and are retried.
 - The responder gives its caller the difference once in an exchange. A repeated report only gets
   another receipt.
-- An estimator with a higher number ends the exchange that the responder was serving. A late message
-  from an exchange that it has left behind gets at most 100 bytes, never a table, and changes
-  nothing, so long as `last_exchange` was saved.
+- An estimator with a higher number ends the exchange that the responder was serving, even if it's a
+  late one that was never heard. A late message from an exchange that it has left behind gets at
+  most 100 bytes, never a table, and changes nothing, so long as `last_exchange` was saved.
+- A recount can't be undone once the report has been refused for it.
 - An exchange whose number is too low takes the one after the responder's last. On a clear link that
   costs at most one more estimator and 200 bytes.
 - When an exchange can't finish, the responder says so in at most 100 bytes, each time it's asked.
@@ -53,3 +49,29 @@
   It starts a new exchange if one is forgotten, and fails with `:out_of_numbers` if they've run out.
 - A record has at least one byte.
 - The hashes and seeds are part of the format, so changing one needs a new version.
+
+## Other rules, for frames
+- Each station sets the largest frame that it sends, from 64 bytes up, and hears frames of any size.
+- A garbled frame is refused, gets no answer and changes nothing. A station's own echo gets no answer.
+- A frame that arrived isn't sent again, unless the word that it arrived was lost, or the initiator
+  stopped waiting before it came.
+- A station doesn't wait for an answer to each frame. After a silence the initiator sends just one,
+  and the responder only speaks in reply. A fade of any length loses nothing that has arrived.
+- With 256-byte frames on a clear link, an exchange takes at most a fifth more bytes than its whole
+  messages would, plus 500, and at most twice the turns.
+- Any one frame of an estimator counts as hearing its number. So if that's higher, it ends the
+  exchange in progress, and becomes `last_exchange`. Low or reused numbers and restarts then lead to
+  what they would if the whole estimator had been heard.
+- A frame of an exchange that the responder has left behind gets at most one frame, of at most 100
+  bytes, and changes nothing, so long as `last_exchange` was saved.
+- A table is made once, and a recount doesn't change the frames of it that are still to be sent. The
+  initiator is then told that the inventory changed, when its report is heard.
+- If both stations have both roles on one radio, their exchanges don't mix, and no answer is
+  answered by a responder.
+- A station keeps at most one unfinished message for each role, in memory that's in proportion to
+  the frames that it has heard, whatever length they claim.
+- A frame that's offered as a whole message is refused as malformed, and so is the reverse. Frames
+  with another version or record size are refused as messages are.
+- If a message's frames all pass their checks and the message is still refused, it's sent again.
+- A simulated radio has one responder for whole messages and another for frames. That one restarts
+  if a run gives it another frame size.
