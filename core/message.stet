@@ -35,8 +35,8 @@ import ./inventory { Digest, Inventory }
 import ./refusal { Refusal }
 import ./report { Report }
 
-const version: u8 = 3
-const checksum_size = 8
+pub const version: u8 = 3
+pub const checksum_size = 8
 
 pub type Station = north | south
 

@@ -1,0 +1,170 @@
+// The frames that carry messages in pieces, and their bytes. Numbers are as in message.stet.
+//
+//   1 byte    the format's version
+//   1 byte    128, plus 1 if it's from south, plus 2 if it's from a responder, plus 4 times the kind
+//   varint    the size of a record
+//   8 bytes   the exchange's seed, which comes from its number and the initiator's nonce
+//   8 bytes   from an initiator, the exchange's number, and from a responder, its own nonce
+//   varint    the step
+//   4 bytes   the turn
+//   the content
+//   8 bytes   the CRC-64 of all that came before
+//
+//   0 piece       the size of the message (varint), the piece's index (varint), and its bytes
+//   1 probe       the same
+//   2 wanted      the last turn that a piece was heard in (varint), the first piece that's lacking
+//                 (varint), and the runs, as wanted.stet writes them
+//   3 too low     the last number that the responder heard (8 bytes)
+//   4 forgotten   nothing
+//
+// A whole message's second byte is 0 or 1, so neither passes for the other.
+
+must only panic explicitly
+
+import crc
+import cursor { Cursor }
+import leb128
+import ./message { Station, checksum_size, version }
+import ./refusal { Refusal }
+import ./wanted { Wanted }
+
+const min_frame_size = 64
+const frame_mark: u8 = 128
+
+// The most bytes that a station may put in a frame.
+pub type FrameSize = Int where it >= min_frame_size
+
+pub data FrameTooSmall { size: Int }
+
+FrameTooSmall is Shown {
+  fn text(self) -> LogLine {
+    "a frame needs room for {min_frame_size} bytes, and not {@size}"
+  }
+}
+
+pub data Frame { header: Header, content: Content }
+
+// `step` says which request the frame is about: 0 for the estimator, and one more for each after
+// it. An initiator counts its turns from 1 in each step, and a responder names the one that it
+// answers.
+pub data Header { sender: Station, role: Role, seed: u64, step: Size, turn: Turn }
+
+pub type Role = initiator(number: u64) | responder(nonce: u64)
+
+pub type Turn = u32
+
+// A `probe` is a piece that asks for an answer. In `wanted`, `heard` is 0 if no piece has arrived.
+// The last two stand for the messages of the same names, which don't fit in the smallest frame.
+pub type Content =
+  | piece(Piece)
+  | probe(Piece)
+  | wanted(heard: Turn, lacking: Wanted)
+  | too_low(last: u64)
+  | forgotten
+
+pub data Piece { message_size: Size, index: Size, bytes: List<u8> }
+  where 0 < bytes.size <= message_size - index
+
+// What a station's frames have to be like.
+pub data Format { record_size: Size, frame_size: FrameSize }
+
+// How many of a message's bytes go in each piece. It's the same in every turn.
+pub fn Format.piece_size(self, step: Size, message_size: Size) -> Int {
+  claim result > 0
+
+  @frame_size - overhead(@record_size, step) - 2 * varint_size(message_size)
+}
+
+// The bytes of a frame that aren't its content.
+fn overhead(record_size: Size, step: Size) -> Int {
+  2 + varint_size(record_size) + 16 + varint_size(step) + 4 + checksum_size
+}
+
+fn varint_size(number: Size) -> Int { (70 - (u64(number) | 1).leading_zeros()) / 7 }
+
+// If all the runs of a `wanted` don't fit, the last ones are left out.
+pub fn Format.encode(self, frame: Frame) -> List<u8> {
+  Frame { header, content } = frame
+  (role, mark) = match header.role {
+    :initiator(number) => (0, number)
+    :responder(nonce) => (1, nonce)
+  }
+
+  var out: List<u8> = [version, frame_mark + u8(Int(header.sender) + 2 * role + 4 * kind(content))]
+  leb128.put(edit out, u64(@record_size))
+  out.put_le64(header.seed)
+  out.put_le64(mark)
+  leb128.put(edit out, u64(header.step))
+  out.put_le32(header.turn)
+  match content {
+    :piece(piece) | :probe(piece) => {
+      leb128.put(edit out, u64(piece.message_size))
+      leb128.put(edit out, u64(piece.index))
+      out.extend(piece.bytes)
+    }
+    :wanted(heard, lacking) => {
+      leb128.put(edit out, heard)
+      leb128.put(edit out, u64(lacking.first))
+      out.extend(wanted.write_runs(lacking.runs, @frame_size - out.size - checksum_size))
+    }
+    :too_low(last) => out.put_le64(last)
+    :forgotten => {}
+  }
+
+  out.put_le64(crc.crc64(0, out))
+  out
+}
+
+table kind(content: Content) -> Int {
+  :piece(_)     => 0
+  :probe(_)     => 1
+  :wanted(_, _) => 2
+  :too_low(_)   => 3
+  :forgotten    => 4
+}
+
+pub fn decode(record_size: Size, bytes: [u8]) -> Frame fails Refusal {
+  end = bytes.size - checksum_size
+  if end < 0 or bytes.load_le64(end) != crc.crc64(0, bytes[..end]) { fail :garbled }
+  var input = cursor.new(bytes[..end])
+  frame = read_frame(edit input, record_size) catch cursor.Error(_) { fail Refusal.malformed }
+  if not input.is_at_end() { fail :malformed }
+  frame
+}
+
+fn read_frame(edit input: Cursor, record_size: Size) -> Frame {
+  their_version = input.u8()
+  if their_version != version { fail Refusal.other_version(their_version) }
+  flags = input.u8().checked_sub(frame_mark) else fail Refusal.malformed
+  their_record_size = input.varint_size()
+  if their_record_size != record_size { fail Refusal.other_record_size(their_record_size) }
+
+  sender: Station = if flags % 2 == 0 { :north } else { :south }
+  seed = input.le64()
+  role: Role = if flags % 4 < 2 { :initiator(input.le64()) } else { :responder(input.le64()) }
+  header = Header { sender, role, seed, step: input.varint_size(), turn: input.le32() }
+  Frame { header, content: read_content(edit input, flags / 4) }
+}
+
+fn read_content(edit input: Cursor, kind_read: u8) -> Content {
+  match kind_read {
+    0 => :piece(read_piece(edit input))
+    1 => :probe(read_piece(edit input))
+    2 => {
+      heard = u32.of(input.varint()) else fail Refusal.malformed
+      first = input.varint_size()
+      :wanted(heard, Wanted { first, runs: wanted.read_runs(input.bytes(input.remaining())) })
+    }
+    3 => :too_low(input.le64())
+    4 => :forgotten
+    else => fail Refusal.malformed
+  }
+}
+
+fn read_piece(edit input: Cursor) -> Piece {
+  message_size = input.varint_size()
+  index = input.varint_size()
+  bytes = input.bytes(input.remaining())
+  if not (0 < bytes.size <= message_size - index) { fail Refusal.malformed }
+  Piece { message_size, index, bytes }
+}
