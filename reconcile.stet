@@ -16,10 +16,14 @@
 pub module
 
 import ./core/difference
+import ./core/frame
+import ./core/framed_initiator
+import ./core/framed_responder
 import ./core/initiator
 import ./core/inventory
 import ./core/message
 import ./core/obstacle
+import ./core/pieces
 import ./core/refusal
 import ./core/responder
 
@@ -38,11 +42,22 @@ pub type Progress<n> = initiator.Progress<n>
 pub type Responder = responder.Responder
 pub type Reply<n> = responder.Reply<n>
 
+// The same two stations, for a link that carries short frames and damages some of them.
+pub type FramedInitiator = framed_initiator.FramedInitiator
+pub type FramedResponder = framed_responder.FramedResponder
+pub type FramedReply<n> = framed_responder.FramedReply<n>
+
+// How much of a message has arrived in frames.
+pub type Arrival = pieces.Arrival
+
+// What a framed station's `new` fails with, if it's given a size below 64.
+pub type FrameTooSmall = frame.FrameTooSmall
+
 // The records that each station lacks, confirmed by a digest.
 pub type Difference<n> = difference.Difference<n>
 
 // Why an exchange can't finish.
 pub type Obstacle = obstacle.Obstacle
 
-// Why a message wasn't acted on.
+// Why a message or a frame wasn't acted on.
 pub type Refusal = refusal.Refusal

@@ -16,8 +16,8 @@ import ./report { Report }
 // One side of one exchange. `request` is the message to send next, or none once the exchange has
 // finished or failed.
 pub type Initiator {
-  station: Station,
-  exchange: Exchange,
+  internal readonly station: Station,
+  internal readonly exchange: Exchange,
   stage: Stage,
   pub readonly request: List<u8>?,
 }

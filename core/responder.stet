@@ -15,8 +15,8 @@ import ./sizing { Width }
 // Serves one other station, for any number of exchanges, and remembers only the newest.
 // `serving` is that exchange, unless it was from before a restart.
 pub type Responder {
-  station: Station,
-  nonce: u64,
+  internal readonly station: Station,
+  internal readonly nonce: u64,
   pub readonly last_exchange: u64?,
   serving: Exchange?,
   stage: Stage,

@@ -1,0 +1,109 @@
+// An Initiator whose messages go in frames. It sends all the pieces of a request in one turn, and
+// the responder says nothing until it has them all.
+
+must only panic explicitly
+
+import ./frame { Content, Format, Frame, FrameSize, FrameTooSmall, Header, Turn }
+import ./initiator { Initiator, Progress }
+import ./inventory { Inventory }
+import ./message { Station }
+import ./pieces { Arrival, Assembly, Cut }
+import ./refusal { Refusal }
+import ./wanted { Wanted }
+
+// One side of one exchange. `step` and `turn` are as in a frame's header.
+pub type FramedInitiator {
+  initiator: Initiator,
+  format: Format,
+  step: Size = 0,
+  turn: Turn = 0,
+  answer: Assembly = Assembly.new(),
+  outbox: List<List<u8>> = [],
+}
+
+// `frame_size` is the most bytes that it may put in a frame. The rest are as for an Initiator.
+pub fn FramedInitiator.new<n>(
+  station: Station,
+  ours: Inventory<n>,
+  exchange: u64,
+  nonce: [u8],
+  frame_size: Int,
+) -> FramedInitiator fails FrameTooSmall {
+  require nonce.size == 8
+
+  size = FrameSize.of(frame_size) else fail FrameTooSmall { size: frame_size }
+  var framed = FramedInitiator {
+    initiator: Initiator.new(station, ours, exchange, nonce),
+    format: Format { record_size: n, frame_size: size },
+  }
+
+  framed.begin_step(0)
+  framed
+}
+
+// The exchange's number, which goes up if the other station finds it too low.
+pub fn FramedInitiator.number(self) -> u64 { @initiator.number() }
+
+// Whether the exchange has finished or failed. There's then nothing more to send.
+pub fn FramedInitiator.is_over(self) -> Bool { @initiator.request is none }
+
+// How much of the answer has arrived, or none if no answer is partly here.
+pub fn FramedInitiator.arriving(self) -> Arrival? { @answer.arrival() }
+
+// Returns the frames to send now, as one turn. Each is only given once, so often there are none.
+pub fn FramedInitiator.take_frames(edit self) -> List<List<u8>> { replace(edit @outbox, []) }
+
+// Acts on a frame from a FramedResponder. If that completes an answer, it returns what the answer
+// led to. If it's refused, go on listening.
+pub fn FramedInitiator.receive<n>(edit self, ours: Inventory<n>, bytes: [u8]) -> Progress<n>?
+    fails Refusal {
+  require n > 0
+
+  Frame { header, content } = frame.decode(n, bytes)
+  if header.sender == @initiator.station { fail :own_message }
+  :responder(nonce) = header.role else fail :out_of_turn
+  if header.seed != @initiator.exchange.seed() { fail :other_exchange(@number()) }
+  if header.step != @step or @is_over() { fail :out_of_turn }
+  match take content {
+    :piece(piece) => @act_on(ours, try @answer.add(nonce, header.turn, piece))
+    else => fail :out_of_turn
+  }
+}
+
+fn FramedInitiator.act_on<n>(edit self, ours: Inventory<n>, answer: [u8]) -> Progress<n> {
+  require n > 0
+
+  progress = @initiator.receive(ours, answer)
+  @begin_step(if progress is :renumbered { 0 } else { @step + 1 })
+  progress
+}
+
+fn FramedInitiator.begin_step(edit self, step: Size) {
+  @step = step
+  @turn = 0
+  @answer = Assembly.new()
+  @send_pieces(Wanted {})
+}
+
+fn FramedInitiator.send_pieces(edit self, lacking: Wanted) {
+  @send(@request()?.pieces(lacking).map(piece => Content.piece(piece)) else [])
+}
+
+fn FramedInitiator.request(self) -> Cut? {
+  request = try @initiator.request
+  Cut { message: request, piece_size: @format.piece_size(@step, request.size) }
+}
+
+// Starts a turn, in place of any that the caller hasn't taken.
+fn FramedInitiator.send(edit self, contents: [Content]) {
+  @turn = frame.next_turn(@turn)
+  header = Header {
+    sender: @initiator.station,
+    role: :initiator(@number()),
+    seed: @initiator.exchange.seed(),
+    step: @step,
+    turn: @turn,
+  }
+
+  @outbox = contents.map(content => @format.encode(Frame { header, content }))
+}

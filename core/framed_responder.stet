@@ -1,0 +1,118 @@
+// A Responder whose messages go in frames. It only ever speaks in reply.
+
+must only panic explicitly
+
+import ./difference { Difference }
+import ./frame { Content, Format, Frame, FrameSize, FrameTooSmall, Header, Turn }
+import ./inventory { Inventory }
+import ./message { Station }
+import ./pieces { Arrival, Assembly, Cut }
+import ./refusal { Refusal }
+import ./responder { Responder }
+import ./wanted { Wanted }
+
+// Serves one other station, and keeps only the newest request or its answer. `last_exchange` goes
+// up with the first piece of an estimator. That puts unfinished exchanges in order too, so a late
+// frame of one can't take the place of the next.
+pub type FramedResponder {
+  responder: Responder,
+  frame_size: FrameSize,
+  pub readonly last_exchange: u64?,
+  serving: Request?,
+}
+
+// `seed` and `step` are as in a frame's header, and `turn` is the last that has been heard.
+type Request { seed: u64, step: Size, turn: Turn = 0, stage: Stage = :hearing(Assembly.new()) }
+
+// An answer is made just once, so that its pieces fit together whatever the inventory has become.
+type Stage = hearing(Assembly) | answered(message: List<u8>)
+
+// `frames` are to be sent back, as one turn. Just one reply in an exchange has a `difference`.
+pub data FramedReply<n> { frames: List<List<u8>>, difference: Difference<n>? }
+
+// `frame_size` is the most bytes that it may put in a frame. The rest are as for a Responder.
+pub fn FramedResponder.new(
+  station: Station,
+  nonce: [u8],
+  frame_size: Int,
+  last_exchange: u64? = none,
+) -> FramedResponder fails FrameTooSmall {
+  require nonce.size == 8
+
+  FramedResponder {
+    responder: Responder.new(station, nonce, last_exchange),
+    frame_size: FrameSize.of(frame_size) else fail FrameTooSmall { size: frame_size },
+    last_exchange,
+    serving: none,
+  }
+}
+
+// How much of a request has arrived, or none if no request is partly here.
+pub fn FramedResponder.arriving(self) -> Arrival? {
+  :hearing(assembly) = try @serving?.stage else return none
+  assembly.arrival()
+}
+
+// Acts on a frame from a FramedInitiator. If it's refused, send nothing and go on listening.
+pub fn FramedResponder.receive<n>(edit self, ours: Inventory<n>, bytes: [u8]) -> FramedReply<n>
+    fails Refusal {
+  require n > 0
+
+  Frame { header, content } = frame.decode(n, bytes)
+  if header.sender == @responder.station { fail :own_message }
+  :initiator(number) = header.role else fail :out_of_turn
+  if content is not :piece(_) { fail :out_of_turn }
+
+  if @serving is some(request) and request.seed == header.seed and @last_exchange == number {
+    if header.step != request.step {
+      if header.step - 1 != request.step or request.stage is :hearing(_) { fail :out_of_turn }
+      @serving = Request { seed: header.seed, step: header.step }
+    }
+  } else if header.step > 0 or (@last_exchange is some(last) and number <= last) {
+    fail :out_of_turn
+  } else {
+    @last_exchange = number
+    @serving = Request { seed: header.seed, step: 0 }
+  }
+
+  edit request = @serving else panic("the frame's request is being served")
+  format = Format { record_size: n, frame_size: @frame_size }
+  (contents, difference) = request.hear(edit @responder, ours, format, header.turn, content)
+  @reply(Header { ..header, turn: request.turn }, contents, difference)
+}
+
+// Returns what to send back, and the difference if the frame completes a report.
+fn Request.hear<n>(
+  edit self,
+  edit inner: Responder,
+  ours: Inventory<n>,
+  format: Format,
+  turn: Turn,
+  take content: Content,
+) -> (List<Content>, Difference<n>?) {
+  require n > 0
+
+  :piece(piece) = take content else fail Refusal.out_of_turn
+  :hearing(assembly) = edit @stage else fail Refusal.out_of_turn
+  whole = assembly.add(@seed, turn, piece)
+  @turn = max(@turn, turn)
+  reply = inner.receive(ours, whole else return ([], none))
+  cut = Cut { message: reply.message, piece_size: format.piece_size(@step, reply.message.size) }
+  contents = cut.pieces(Wanted {}).map(each_piece => Content.piece(each_piece))
+  @stage = :answered(reply.message)
+  (contents, reply.difference)
+}
+
+fn FramedResponder.reply<n>(
+  self,
+  asked: Header,
+  contents: [Content],
+  take difference: Difference<n>?,
+) -> FramedReply<n> {
+  format = Format { record_size: n, frame_size: @frame_size }
+  header = Header { ..asked, sender: @responder.station, role: :responder(@responder.nonce) }
+  FramedReply {
+    frames: contents.map(content => format.encode(Frame { header, content })),
+    difference,
+  }
+}

@@ -1,0 +1,155 @@
+// Two stations that talk in frames, and a record of all that they've sent and been told. North
+// starts each exchange.
+
+import reconcile { Difference, FramedInitiator, FramedResponder, Inventory, Obstacle, Station }
+import ../core/frame { Frame }
+
+// The records from `first` to `last`, including both.
+pub fn records(first: Int, last: Int) -> Inventory<32> {
+  Inventory.of(List.filled_by(last - first + 1, i => {
+    var record = [u8(0); 32]
+    record[24..].copy_from(u64(first + i).be_bytes())
+    record
+  }))
+}
+
+// A station's nonces only have to differ from each other, so these are as alike as can be.
+fn nonce(count: Size) -> [u8; 8] { u64(count).le_bytes() }
+
+// What the stations were told in one exchange.
+pub data Told {
+  north: List<Difference<32>> = [],
+  south: List<Difference<32>> = [],
+  is_finished: Bool = false,
+  obstacle: Obstacle? = none,
+}
+
+// `exchange` is the position in `told` of the exchange that the frame was made for.
+pub data Sent { sender: Station, bytes: List<u8>, exchange: Size }
+
+pub fn Sent.frame(self) -> Frame {
+  frame.decode(32, @bytes) catch _ { panic("it isn't a frame") }
+}
+
+// Tells a piece from every other, in whichever turn it's sent. It's none for other frames.
+pub fn Sent.piece_id(self) -> Text? {
+  Frame { header, content } = @frame()
+  :piece(piece) | :probe(piece) = content else return none
+  "{header.role} {header.seed} {header.step} {piece.index}"
+}
+
+pub data Link {
+  north: Inventory<32>,
+  south: Inventory<32>,
+  north_size: Int,
+  south_size: Int,
+  responder: FramedResponder,
+  initiator: FramedInitiator? = none,
+  restarts: Size = 0,
+  sent: List<Sent> = [],
+  told: List<Told> = [],
+  turns: Int = 0,
+  waits: Int = 0,
+}
+
+pub fn Link.new(
+  north: Inventory<32> = records(1, 10_000),
+  south: Inventory<32> = records(501, 10_500),
+  north_size: Int = 256,
+  south_size: Int = 256,
+) -> Link {
+  responder = FramedResponder.new(:south, nonce(0), south_size)
+  Link { north, south, north_size, south_size, responder }
+}
+
+pub fn Link.start(edit self, number: u64) {
+  @initiator = FramedInitiator.new(:north, @north, number, nonce(@told.size), @north_size)
+  @told.push(Told {})
+}
+
+pub fn Link.current(self) -> Size { @told.size - 1 }
+
+pub fn Link.now(self) -> Told { @told[@current()] }
+
+pub fn Link.is_over(self) -> Bool { @initiator?.is_over() == true }
+
+pub fn Link.bytes_sent(self) -> Int { @sent.sum(sent => sent.bytes.size) }
+
+// Returns north's next turn, which nobody has heard yet.
+pub fn Link.north_speaks(edit self) -> List<Sent> {
+  edit initiator = @initiator else panic("north hasn't started an exchange")
+  frames = initiator.take_frames()
+  @send(:north, frames, @current())
+}
+
+fn Link.send(edit self, sender: Station, frames: [List<u8>], exchange: Size) -> List<Sent> {
+  expect frames.all(bytes => bytes.size <= if sender == :north { @north_size } else { @south_size })
+  turn = frames.map(bytes => Sent { sender, bytes, exchange })
+  @sent.extend(turn)
+  if not turn.is_empty() { @turns += 1 }
+  turn
+}
+
+// Returns south's answers, which nobody has heard yet.
+pub fn Link.south_hears(edit self, heard: [Sent]) -> List<Sent> {
+  var answers = List<Sent>()
+  for sent in heard {
+    reply = @responder.receive(@south, sent.bytes) catch _ { continue }
+    expect sent.sender == :north
+    if reply.difference is some(found) { @told[sent.exchange].south.push(found) }
+    answers.append(@send(:south, reply.frames, sent.exchange))
+  }
+
+  answers
+}
+
+pub fn Link.north_hears(edit self, heard: [Sent]) {
+  edit initiator = @initiator else panic("north hasn't started an exchange")
+  current = @told.size - 1
+  for sent in heard {
+    progress = initiator.receive(@north, sent.bytes) catch _ { continue }
+    expect sent.sender == :south and sent.exchange == current
+    match progress else continue {
+      :renumbered | :stalled => {}
+      :reconciled(found) => @told[current].north.push(found)
+      :finished => @told[current].is_finished = true
+      :failed(obstacle) => @told[current].obstacle = obstacle
+    }
+  }
+}
+
+// North's turn is heard. Returns south's, which nobody has heard yet.
+pub fn Link.south_answers(edit self) -> List<Sent> {
+  turn = @north_speaks()
+  @south_hears(turn)
+}
+
+// Runs the exchange to its end, on a clear link.
+pub fn Link.go_on(edit self) {
+  for _ in 0..60 {
+    if @is_over() { return }
+    answers = @south_answers()
+    @north_hears(answers)
+  }
+
+  panic("the exchange didn't end")
+}
+
+pub fn Link.run(edit self, number: u64) {
+  @start(number)
+  @go_on()
+}
+
+// The exchange has finished, and each station was told once just what each of them lacks.
+pub fn Link.expect_lacked(self, by_north: Inventory<32>, by_south: Inventory<32>) {
+  told = @now()
+  expect told.is_finished and told.obstacle is none
+  expect told.north is [found] and (found.missing_here, found.missing_there) == (by_north, by_south)
+  expect told.south is [found] and (found.missing_here, found.missing_there) == (by_south, by_north)
+}
+
+pub fn Link.expect_usual_answer(self) { @expect_lacked(records(10_001, 10_500), records(1, 500)) }
+
+pub fn Link.expect_exact(self) {
+  @expect_lacked(@south.without(@north), @north.without(@south))
+}
