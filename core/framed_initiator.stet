@@ -1,5 +1,9 @@
 // An Initiator whose messages go in frames. It sends all the pieces of a request in one turn, and
-// the responder says nothing until it has them all.
+// the responder says nothing until it has them all. So if any piece of a request or of its answer
+// is lost, there's a silence, and the initiator then says which pieces of the answer it lacks. The
+// responder sends those, or else says which pieces of the request it lacks.
+//
+// Nothing is asked for until the silence, since a frame that's late may still be on its way.
 
 must only panic explicitly
 
@@ -11,12 +15,14 @@ import ./pieces { Arrival, Assembly, Cut }
 import ./refusal { Refusal }
 import ./wanted { Wanted }
 
-// One side of one exchange. `step` and `turn` are as in a frame's header.
+// One side of one exchange. `step` and `turn` are as in a frame's header, and `sent_in` is the turn
+// in which it last chose pieces to send.
 pub type FramedInitiator {
   initiator: Initiator,
   format: Format,
   step: Size = 0,
   turn: Turn = 0,
+  sent_in: Turn = 0,
   answer: Assembly = Assembly.new(),
   outbox: List<List<u8>> = [],
 }
@@ -53,6 +59,13 @@ pub fn FramedInitiator.arriving(self) -> Arrival? { @answer.arrival() }
 // Returns the frames to send now, as one turn. Each is only given once, so often there are none.
 pub fn FramedInitiator.take_frames(edit self) -> List<List<u8>> { replace(edit @outbox, []) }
 
+// Call this when nothing has been heard for longer than an answer would take to begin. Unless the
+// exchange is over, there's then just one frame to send.
+pub fn FramedInitiator.time_out(edit self) {
+  if @is_over() { return }
+  @send([:wanted(@answer.heard, @answer.lacking(@format.frame_size))])
+}
+
 // Acts on a frame from a FramedResponder. If that completes an answer, it returns what the answer
 // led to. If it's refused, go on listening.
 pub fn FramedInitiator.receive<n>(edit self, ours: Inventory<n>, bytes: [u8]) -> Progress<n>?
@@ -66,6 +79,15 @@ pub fn FramedInitiator.receive<n>(edit self, ours: Inventory<n>, bytes: [u8]) ->
   if header.step != @step or @is_over() { fail :out_of_turn }
   match take content {
     :piece(piece) => @act_on(ours, try @answer.add(nonce, header.turn, piece))
+    :wanted(_, lacking) => {
+      // It's out of date if we've sent pieces since, or have heard some of the answer.
+      if header.turn < @sent_in or not frame.is_after(header.turn, @answer.heard) {
+        fail :out_of_turn
+      }
+
+      @send_pieces(lacking)
+      none
+    }
     else => fail :out_of_turn
   }
 }
@@ -81,12 +103,15 @@ fn FramedInitiator.act_on<n>(edit self, ours: Inventory<n>, answer: [u8]) -> Pro
 fn FramedInitiator.begin_step(edit self, step: Size) {
   @step = step
   @turn = 0
-  @answer = Assembly.new()
   @send_pieces(Wanted {})
 }
 
 fn FramedInitiator.send_pieces(edit self, lacking: Wanted) {
   @send(@request()?.pieces(lacking).map(piece => Content.piece(piece)) else [])
+  @sent_in = @turn
+
+  // If part of an answer was here, it was from before the responder restarted.
+  @answer = Assembly.new()
 }
 
 fn FramedInitiator.request(self) -> Cut? {

@@ -8,7 +8,7 @@ import ./inventory { Inventory }
 import ./message { Station }
 import ./pieces { Arrival, Assembly, Cut }
 import ./refusal { Refusal }
-import ./responder { Responder }
+import ./responder { Reply, Responder }
 import ./wanted { Wanted }
 
 // Serves one other station, and keeps only the newest request or its answer. `last_exchange` goes
@@ -61,7 +61,7 @@ pub fn FramedResponder.receive<n>(edit self, ours: Inventory<n>, bytes: [u8]) ->
   Frame { header, content } = frame.decode(n, bytes)
   if header.sender == @responder.station { fail :own_message }
   :initiator(number) = header.role else fail :out_of_turn
-  if content is not :piece(_) { fail :out_of_turn }
+  if content is not :piece(_) | :wanted(_, _) { fail :out_of_turn }
 
   if @serving is some(request) and request.seed == header.seed and @last_exchange == number {
     if header.step != request.step {
@@ -92,15 +92,34 @@ fn Request.hear<n>(
 ) -> (List<Content>, Difference<n>?) {
   require n > 0
 
-  :piece(piece) = take content else fail Refusal.out_of_turn
-  :hearing(assembly) = edit @stage else fail Refusal.out_of_turn
-  whole = assembly.add(@seed, turn, piece)
-  @turn = max(@turn, turn)
-  reply = inner.receive(ours, whole else return ([], none))
-  cut = Cut { message: reply.message, piece_size: format.piece_size(@step, reply.message.size) }
-  contents = cut.pieces(Wanted {}).map(each_piece => Content.piece(each_piece))
-  @stage = :answered(reply.message)
-  (contents, reply.difference)
+  // Each turn is answered once, so an echo can't have pieces sent again.
+  is_new = frame.is_after(turn, @turn)
+  match take content {
+    :piece(piece) => {
+      :hearing(assembly) = edit @stage else fail Refusal.out_of_turn
+      whole = assembly.add(@seed, turn, piece)
+      @turn = max(@turn, turn)
+      Reply { message, difference } = inner.receive(ours, whole else return ([], none))
+      @stage = :answered(message)
+      (@answer(format, Wanted {}), difference)
+    }
+    :wanted(_, lacking) if is_new => {
+      @turn = turn
+      (@answer(format, lacking), none)
+    }
+    else => fail Refusal.out_of_turn
+  }
+}
+
+// Returns the pieces of the answer that the initiator lacks, or what we lack of the request.
+fn Request.answer(self, format: Format, lacking: Wanted) -> List<Content> {
+  match @stage {
+    :hearing(assembly) => [:wanted(assembly.heard, assembly.lacking(format.frame_size))]
+    :answered(message) => {
+      cut = Cut { message, piece_size: format.piece_size(@step, message.size) }
+      cut.pieces(lacking).map(piece => Content.piece(piece))
+    }
+  }
 }
 
 fn FramedResponder.reply<n>(

@@ -8,7 +8,7 @@ test "equal inventories take at most 16,340 bytes and 8 turns" {
   var link = Link.new(south: records(1, 10_000))
   link.run(1)
   link.expect_lacked(records(1, 0), records(1, 0))
-  expect link.bytes_sent() <= 16_340 and link.turns <= 8
+  expect link.bytes_sent() <= 16_340 and link.turns <= 8 and link.waits == 0
 }
 
 test "the stations' sizes may differ, from 64 bytes up" {

@@ -75,10 +75,17 @@ pub fn Link.is_over(self) -> Bool { @initiator?.is_over() == true }
 
 pub fn Link.bytes_sent(self) -> Int { @sent.sum(sent => sent.bytes.size) }
 
-// Returns north's next turn, which nobody has heard yet.
+// Returns north's next turn, which nobody has heard yet. If it has nothing to say, it times out.
 pub fn Link.north_speaks(edit self) -> List<Sent> {
   edit initiator = @initiator else panic("north hasn't started an exchange")
-  frames = initiator.take_frames()
+  var frames = initiator.take_frames()
+  if frames.is_empty() and not initiator.is_over() {
+    initiator.time_out()
+    frames = initiator.take_frames()
+    expect frames.size == 1
+    @waits += 1
+  }
+
   @send(:north, frames, @current())
 }
 
