@@ -4,10 +4,13 @@
 // responder sends those, or else says which pieces of the request it lacks.
 //
 // Nothing is asked for until the silence, since a frame that's late may still be on its way.
+//
+// If none of a turn's pieces arrived, the next one goes as a probe, and is repeated after each
+// silence until it's answered. Otherwise a link could carry every question and none of the pieces.
 
 must only panic explicitly
 
-import ./frame { Content, Format, Frame, FrameSize, FrameTooSmall, Header, Turn }
+import ./frame { Content, Format, Frame, FrameSize, FrameTooSmall, Header, Piece, Turn }
 import ./initiator { Initiator, Progress }
 import ./inventory { Inventory }
 import ./message { Station }
@@ -23,6 +26,7 @@ pub type FramedInitiator {
   step: Size = 0,
   turn: Turn = 0,
   sent_in: Turn = 0,
+  probe: Piece? = none,
   answer: Assembly = Assembly.new(),
   outbox: List<List<u8>> = [],
 }
@@ -63,7 +67,13 @@ pub fn FramedInitiator.take_frames(edit self) -> List<List<u8>> { replace(edit @
 // exchange is over, there's then just one frame to send.
 pub fn FramedInitiator.time_out(edit self) {
   if @is_over() { return }
-  @send([:wanted(@answer.heard, @answer.lacking(@format.frame_size))])
+  content: Content = if @probe is some(piece) and @answer.heard < @sent_in {
+    :probe(piece)
+  } else {
+    :wanted(@answer.heard, @answer.lacking(@format.frame_size))
+  }
+
+  @send([content])
 }
 
 // Acts on a frame from a FramedResponder. If that completes an answer, it returns what the answer
@@ -79,13 +89,13 @@ pub fn FramedInitiator.receive<n>(edit self, ours: Inventory<n>, bytes: [u8]) ->
   if header.step != @step or @is_over() { fail :out_of_turn }
   match take content {
     :piece(piece) => @act_on(ours, try @answer.add(nonce, header.turn, piece))
-    :wanted(_, lacking) => {
+    :wanted(heard, lacking) => {
       // It's out of date if we've sent pieces since, or have heard some of the answer.
       if header.turn < @sent_in or not frame.is_after(header.turn, @answer.heard) {
         fail :out_of_turn
       }
 
-      @send_pieces(lacking)
+      @send_pieces(lacking, is_probing: heard < @sent_in)
       none
     }
     else => fail :out_of_turn
@@ -103,20 +113,27 @@ fn FramedInitiator.act_on<n>(edit self, ours: Inventory<n>, answer: [u8]) -> Pro
 fn FramedInitiator.begin_step(edit self, step: Size) {
   @step = step
   @turn = 0
-  @send_pieces(Wanted {})
+  @send_pieces(Wanted {}, is_probing: false)
 }
 
-fn FramedInitiator.send_pieces(edit self, lacking: Wanted) {
-  @send(@request()?.pieces(lacking).map(piece => Content.piece(piece)) else [])
+fn FramedInitiator.send_pieces(edit self, lacking: Wanted, is_probing: Bool) {
+  var contents = List<Content>()
+  @probe = none
+  if @initiator.request is some(request) {
+    cut = Cut { message: request, piece_size: @format.piece_size(@step, request.size) }
+    if is_probing {
+      @probe = cut.first_piece(lacking)
+      contents = [:probe(cut.first_piece(lacking))]
+    } else {
+      contents = cut.pieces(lacking).map(piece => Content.piece(piece))
+    }
+  }
+
+  @send(contents)
   @sent_in = @turn
 
   // If part of an answer was here, it was from before the responder restarted.
   @answer = Assembly.new()
-}
-
-fn FramedInitiator.request(self) -> Cut? {
-  request = try @initiator.request
-  Cut { message: request, piece_size: @format.piece_size(@step, request.size) }
 }
 
 // Starts a turn, in place of any that the caller hasn't taken.

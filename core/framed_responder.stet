@@ -25,7 +25,8 @@ pub type FramedResponder {
 type Request { seed: u64, step: Size, turn: Turn = 0, stage: Stage = :hearing(Assembly.new()) }
 
 // An answer is made just once, so that its pieces fit together whatever the inventory has become.
-type Stage = hearing(Assembly) | answered(message: List<u8>)
+// `sent_in` is the last turn in which all the pieces that were asked for were sent.
+type Stage = hearing(Assembly) | answered(message: List<u8>, sent_in: Turn)
 
 // `frames` are to be sent back, as one turn. Just one reply in an exchange has a `difference`.
 pub data FramedReply<n> { frames: List<List<u8>>, difference: Difference<n>? }
@@ -61,7 +62,7 @@ pub fn FramedResponder.receive<n>(edit self, ours: Inventory<n>, bytes: [u8]) ->
   Frame { header, content } = frame.decode(n, bytes)
   if header.sender == @responder.station { fail :own_message }
   :initiator(number) = header.role else fail :out_of_turn
-  if content is not :piece(_) | :wanted(_, _) { fail :out_of_turn }
+  if content is :too_low(_) | :forgotten { fail :out_of_turn }
 
   if @serving is some(request) and request.seed == header.seed and @last_exchange == number {
     if header.step != request.step {
@@ -93,30 +94,35 @@ fn Request.hear<n>(
   require n > 0
 
   // Each turn is answered once, so an echo can't have pieces sent again.
-  is_new = frame.is_after(turn, @turn)
-  match take content {
-    :piece(piece) => {
-      :hearing(assembly) = edit @stage else fail Refusal.out_of_turn
-      whole = assembly.add(@seed, turn, piece)
-      @turn = max(@turn, turn)
-      Reply { message, difference } = inner.receive(ours, whole else return ([], none))
-      @stage = :answered(message)
-      (@answer(format, Wanted {}), difference)
+  is_asking = content is not :piece(_) and frame.is_after(turn, @turn)
+  if content is :piece(piece) | :probe(piece) and edit @stage is :hearing(assembly) {
+    whole = assembly.add(@seed, turn, piece)
+    @turn = max(@turn, turn)
+    if whole is some(bytes) {
+      Reply { message, difference } = inner.receive(ours, bytes)
+      @stage = :answered(message, 0)
+      return (@answer(format, 0, Wanted {}), difference)
     }
-    :wanted(_, lacking) if is_new => {
-      @turn = turn
-      (@answer(format, lacking), none)
-    }
-    else => fail Refusal.out_of_turn
+
+    return (if is_asking { @answer(format, 0, Wanted {}) } else { [] }, none)
   }
+
+  if not is_asking { fail Refusal.out_of_turn }
+  @turn = turn
+  :wanted(heard, lacking) = content else return (@answer(format, 0, Wanted {}), none)
+  (@answer(format, heard, lacking), none)
 }
 
 // Returns the pieces of the answer that the initiator lacks, or what we lack of the request.
-fn Request.answer(self, format: Format, lacking: Wanted) -> List<Content> {
-  match @stage {
+fn Request.answer(edit self, format: Format, heard: Turn, lacking: Wanted) -> List<Content> {
+  match edit @stage {
     :hearing(assembly) => [:wanted(assembly.heard, assembly.lacking(format.frame_size))]
-    :answered(message) => {
+    :answered(message, sent_in) => {
       cut = Cut { message, piece_size: format.piece_size(@step, message.size) }
+
+      // If it has heard none of the last lot, they may be on their way, or the link may be dead.
+      if heard < sent_in { return [:piece(cut.first_piece(lacking))] }
+      sent_in = @turn
       cut.pieces(lacking).map(piece => Content.piece(piece))
     }
   }

@@ -39,7 +39,7 @@ test "an exchange between sizes of 64 and 1,000 finishes, through losses, shuffl
   link.expect_usual_answer()
 }
 
-test "a piece that has arrived is never sent again, whatever else is lost, shuffled or repeated" (
+test "a piece that has arrived is only sent again if it was a probe, and all its answer was lost" (
   seed: u64,
   is_small: Bool,
 ) {
@@ -48,10 +48,19 @@ test "a piece that has arrived is never sent again, whatever else is lost, shuff
   var arrived = Set<Text>(), earlier = List<Sent>()
   link.start(1)
   while not link.is_over() {
-    var turn = link.north_speaks()
+    var turn = link.north_speaks(), probe: Text? = none
     for is_north in [true, false] {
       expect not turn.any(sent => sent.piece_id() is some(id) and arrived.has(id))
       heard = thin(edit rng, turn)
+      if not is_north and heard.is_empty() and probe is some(id) { _ = arrived.swap_remove(id) }
+      if is_north {
+        probe = if heard is [sent] and sent.frame().content is :probe(_) {
+          sent.piece_id()
+        } else {
+          none
+        }
+      }
+
       arrived.extend(heard.filter_map(sent => sent.piece_id()))
       earlier.extend(heard)
       repeated = with_echoes(edit rng, heard, earlier)
@@ -88,4 +97,75 @@ test "once the exchange is over, a silence gives nothing to send" {
   edit initiator = link.initiator else panic("it has run")
   initiator.time_out()
   expect initiator.take_frames() == []
+}
+
+test "if the frames of a fade all arrive after it, the rest of the table is still sent once" {
+  var link = Link.new(), late = List<Sent>()
+  link.start(1)
+  table = link.south_answers()
+  link.north_hears(table[..100])
+  for _ in 0..50 { late.append(link.north_speaks()) }
+  answers = link.south_hears(late)
+  expect answers.size == table.size - 100 + 49
+  link.north_hears(answers)
+  link.go_on()
+  link.expect_usual_answer()
+}
+
+test "while south can't be heard, it sends one frame a turn" {
+  var link = Link.new()
+  link.start(1)
+  _ = link.south_answers()
+  for _ in 0..20 { expect link.south_answers().size == 1 }
+  link.go_on()
+  link.expect_usual_answer()
+}
+
+// Lets just one frame through after each gap, in one direction.
+type Sieve { gaps: List<u8>, passed: Size = 0, lost: Size = 0 }
+
+fn Sieve.pass(edit self, turn: [Sent]) -> List<Sent> {
+  var heard = List<Sent>()
+  for sent in turn {
+    if @lost < Int(@gaps[@passed % @gaps.size]) % 12 {
+      @lost += 1
+    } else {
+      heard.push(sent)
+      @passed += 1
+      @lost = 0
+    }
+  }
+
+  heard
+}
+
+type Gaps = List<u8> where 1 <= it.size <= 4
+
+test "however few frames get through, and in whatever rhythm, the exchange finishes" (
+  northward: Gaps,
+  southward: Gaps,
+) {
+  var link = Link.new(records(1, 100), records(11, 120), 2000, 256)
+  var to_south = Sieve { gaps: southward }, to_north = Sieve { gaps: northward }
+  link.start(1)
+  while not link.is_over() {
+    answers = link.south_hears(to_south.pass(link.north_speaks()))
+    link.north_hears(to_north.pass(answers))
+    expect link.turns <= 20_000
+  }
+
+  link.expect_exact()
+}
+
+test "an exchange finishes though each answer comes after north has stopped waiting for it" {
+  var link = Link.new(records(1, 300), records(21, 330)), rng = random.new(each(0..5))
+  var on_the_way = List.filled(each(1, 5), List<Sent>())
+  link.start(1)
+  while not link.is_over() {
+    on_the_way.push(link.south_hears(thin(edit rng, link.north_speaks())))
+    link.north_hears(thin(edit rng, on_the_way.remove(0)))
+    expect link.turns <= 1000
+  }
+
+  link.expect_exact()
 }

@@ -1,0 +1,23 @@
+import ./framed_responder { FramedResponder }
+
+test "a fade that outlasts the count of turns doesn't end the exchange" {
+  (north, south) = (Inventory<1>.of([[1]]), Inventory<1>.of([[2]]))
+  var framed = FramedInitiator.new(:north, north, 1, [0; 8], 64)
+  var responder = FramedResponder.new(:south, [0; 8], 64)
+  framed.turn = u32.max_value() - 2
+  for round in 0..100 {
+    // Only the first half of each turn gets through, and one in three is lost.
+    framed.time_out()
+    for _ in 0..2 {
+      frames = framed.take_frames()
+      for bytes in frames[..if round % 3 == 0 { 0 } else { frames.size.ceil_div(2) }] {
+        answers = responder.receive(south, bytes).frames catch _ { continue }
+        if answers is [first, ..] {
+          _ = framed.receive(north, first) catch _ { none }
+        }
+      }
+    }
+  }
+
+  expect framed.is_over()
+}
