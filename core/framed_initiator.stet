@@ -13,7 +13,7 @@ must only panic explicitly
 import ./frame { Content, Format, Frame, FrameSize, FrameTooSmall, Header, Piece, Turn }
 import ./initiator { Initiator, Progress }
 import ./inventory { Inventory }
-import ./message { Station }
+import ./message { Body, Message, Station }
 import ./pieces { Arrival, Assembly, Cut }
 import ./refusal { Refusal }
 import ./wanted { Wanted }
@@ -98,8 +98,15 @@ pub fn FramedInitiator.receive<n>(edit self, ours: Inventory<n>, bytes: [u8]) ->
       @send_pieces(lacking, is_probing: heard < @sent_in)
       none
     }
-    else => fail :out_of_turn
+    :too_low(last) => @act_on(ours, @as_message<n>(header.sender, :too_low(last)))
+    :forgotten => @act_on(ours, @as_message<n>(header.sender, :forgotten))
+    :probe(_) => fail :out_of_turn
   }
+}
+
+// Returns the message that one of this exchange's frames stands for.
+fn FramedInitiator.as_message<n>(self, sender: Station, take body: Body<n>) -> List<u8> {
+  message.encode(Message { sender, exchange: @initiator.exchange, body })
 }
 
 fn FramedInitiator.act_on<n>(edit self, ours: Inventory<n>, answer: [u8]) -> Progress<n> {

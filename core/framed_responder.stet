@@ -65,12 +65,22 @@ pub fn FramedResponder.receive<n>(edit self, ours: Inventory<n>, bytes: [u8]) ->
   if content is :too_low(_) | :forgotten { fail :out_of_turn }
 
   if @serving is some(request) and request.seed == header.seed and @last_exchange == number {
-    if header.step != request.step {
-      if header.step - 1 != request.step or request.stage is :hearing(_) { fail :out_of_turn }
+    if header.step < request.step { fail :out_of_turn }
+    if header.step > request.step {
+      // Unless we answered the request before this one, that was done before a restart.
+      if header.step - 1 > request.step or request.stage is :hearing(_) {
+        return @turn_away<n>(header, content, :forgotten)
+      }
+
       @serving = Request { seed: header.seed, step: header.step }
     }
-  } else if header.step > 0 or (@last_exchange is some(last) and number <= last) {
-    fail :out_of_turn
+  } else if header.step > 0 {
+    return @turn_away<n>(header, content, :forgotten)
+  } else if @last_exchange is some(last) and number <= last {
+    return @turn_away<n>(header, content, :too_low(last))
+  } else if content is :wanted(_, _) {
+    // Only a piece of an estimator may end the exchange in progress.
+    return @turn_away<n>(header, content, :wanted(0, Wanted {}))
   } else {
     @last_exchange = number
     @serving = Request { seed: header.seed, step: 0 }
@@ -126,6 +136,18 @@ fn Request.answer(edit self, format: Format, heard: Turn, lacking: Wanted) -> Li
       cut.pieces(lacking).map(piece => Content.piece(piece))
     }
   }
+}
+
+// Answers a frame that isn't of the request being served. Of a whole turn of pieces, just the first
+// is answered.
+fn FramedResponder.turn_away<n>(
+  self,
+  asked: Header,
+  content: Content,
+  take notice: Content,
+) -> FramedReply<n> {
+  if content is :piece(piece) and piece.index > 0 { fail Refusal.out_of_turn }
+  @reply<n>(asked, [notice], none)
 }
 
 fn FramedResponder.reply<n>(

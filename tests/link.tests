@@ -67,6 +67,15 @@ pub fn Link.start(edit self, number: u64) {
   @told.push(Told {})
 }
 
+pub fn Link.restart_south(edit self, saved: u64?) {
+  @restarts += 1
+  @responder = FramedResponder.new(:south, nonce(@restarts), @south_size, saved)
+}
+
+pub fn Link.recount_south(edit self, was: Int, now: Int) {
+  @south = @south.without(records(was, was)).union(records(now, now))
+}
+
 pub fn Link.current(self) -> Size { @told.size - 1 }
 
 pub fn Link.now(self) -> Told { @told[@current()] }

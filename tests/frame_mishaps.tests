@@ -1,0 +1,163 @@
+// Power cuts, wrong numbers, recounts and late frames, halfway through a message. Unless a test
+// says otherwise, north holds 1 to 10,000, and south holds 501 to 10,500.
+
+import random
+import reconcile { Obstacle }
+import ./link { Link, Sent, Told, records }
+
+fn small_link() -> Link { Link.new(records(1, 300), records(21, 330)) }
+
+fn Link.hear_part_of_estimator(edit self, count: Size) {
+  turn = @north_speaks()
+  expect @south_hears(turn[..count]) == []
+}
+
+fn Link.hear_part_of_table(edit self, count: Size) {
+  table = @south_answers()
+  @north_hears(table[..count])
+}
+
+fn Link.expect_failed(self, obstacle: Obstacle) {
+  expect @now().obstacle == obstacle and not @now().is_finished and @now().south == []
+}
+
+test "after a recount halfway through the table, south is given nothing, and north is told why" {
+  var link = Link.new()
+  link.start(1)
+  link.hear_part_of_table(100)
+  link.recount_south(10_500, 99_999)
+  link.go_on()
+  link.expect_failed(:inventory_changed)
+  link.run(2)
+  link.expect_exact()
+}
+
+test "a recount halfway through the estimator, or one that's undone, does no harm" {
+  var link = small_link()
+  link.start(1)
+  link.hear_part_of_estimator(30)
+  link.recount_south(330, 999)
+  lacking = link.south_answers()
+  link.north_hears(lacking)
+  link.hear_part_of_table(3)
+  link.recount_south(999, 330)
+  answers = link.south_answers()
+  link.recount_south(330, 999)
+  link.north_hears(answers)
+  link.go_on()
+  link.expect_exact()
+}
+
+test "if south restarts halfway through the estimator or the table, the exchange goes ahead" {
+  var link = Link.new()
+  link.start(1)
+  if each(true, false) { link.hear_part_of_estimator(30) } else { link.hear_part_of_table(100) }
+  link.restart_south(each(link.responder.last_exchange, none))
+  link.go_on()
+  link.expect_usual_answer()
+}
+
+test "a table from before south lost everything isn't joined to the new one, nor holds it up" {
+  var link = small_link()
+  link.start(1)
+  old_table = link.south_answers()
+  link.north_hears(old_table[..3])
+  link.restart_south(none)
+  link.recount_south(330, 999)
+  while not link.is_over() {
+    for sent in link.south_answers() { link.north_hears([sent] + old_table[1..]) }
+    expect link.turns < 30
+  }
+
+  link.expect_exact()
+}
+
+test "if south restarts halfway through the report, north is told" {
+  var link = Link.new()
+  link.start(1)
+  table = link.south_answers()
+  link.north_hears(table)
+  report = link.north_speaks()
+  _ = link.south_hears(report[..10])
+  link.restart_south(each(link.responder.last_exchange, none))
+  if each(true, false) { _ = link.south_hears(copy link.sent[..each(1, 59)]) }
+  link.go_on()
+  link.expect_failed(:forgotten)
+}
+
+test "a low or reused number is raised, with no silence, whether or not the last one finished" {
+  var link = small_link()
+  link.start(500)
+  if each(true, false) { link.go_on() } else { link.hear_part_of_estimator(1) }
+  link.run(each(1, 500))
+  link.expect_exact()
+  expect link.initiator?.number() == 501 and link.waits == 0
+}
+
+test "after the largest number north is told so, and a new responder gets them going" {
+  var link = small_link()
+  link.run(u64.max_value())
+  link.expect_exact()
+  link.run(each(1, u64.max_value()))
+  expect link.now() == Told { obstacle: :out_of_numbers }
+  expect link.responder.last_exchange == u64.max_value()
+  link.restart_south(none)
+  link.run(1)
+  link.expect_exact()
+}
+
+// Both stations hear one of the late frames, and north hears any answer.
+fn Link.hear_late(edit self, edit rng: random.Rng, late: [Sent]) {
+  sent = rng.choice(late) else panic("there are no late frames")
+  @north_hears([sent])
+  answers = @south_hears([sent])
+  expect answers is [] or (answers is [answer] and answer.bytes.size <= 100)
+  @north_hears(answers)
+}
+
+test "frames of an earlier exchange with the same number cost the new one nothing" {
+  var link = Link.new(), rng = random.new(each(0..3))
+  link.start(7)
+  match each(0..3) {
+    0 => link.go_on()
+    1 => link.hear_part_of_table(100)
+    else => link.hear_part_of_estimator(30)
+  }
+
+  // South is still serving it at first, so the rest of its estimator would get a table.
+  late = copy link.sent[..if link.responder.arriving() is none { link.sent.size } else { 30 }]
+  before = link.sent.size
+  link.recount_south(10_500, 99_999)
+  link.start(7)
+  while not link.is_over() {
+    var answers = List<Sent>()
+    for sent in link.north_speaks() {
+      answers.append(link.south_hears([sent]))
+      link.hear_late(edit rng, late)
+    }
+
+    for sent in answers {
+      link.north_hears([sent])
+      link.hear_late(edit rng, late)
+    }
+
+    expect link.waits == 0
+  }
+
+  link.expect_lacked(records(10_001, 10_499).union(records(99_999, 99_999)), records(1, 500))
+  ids = link.sent[before..].filter_map(sent => sent.piece_id())
+  expect Set.of(ids).size == ids.size
+}
+
+test "a piece of a late estimator that south never heard ends the exchange, but a question doesn't" {
+  var link = small_link()
+  link.start(4_000_000_000)
+  (estimator, question) = (link.north_speaks(), link.north_speaks())
+  link.start(2)
+  table = link.south_answers()
+  link.north_hears(table)
+  is_piece = each(true, false)
+  _ = link.south_hears(if is_piece { estimator[7..8] } else { question })
+  link.go_on()
+  if is_piece { link.expect_failed(:forgotten) } else { link.expect_exact() }
+}
