@@ -35,7 +35,7 @@ pub fn Cut.first_piece(self, lacking: Wanted) -> Piece {
 pub data Arrival { bytes_heard: Size, size: Size }
 
 // The pieces that have arrived of one message, which is known by its `source` and its `size`.
-// `heard` is the last turn that they came in, and `first` is the first piece that's lacking. It
+// They came in the turns from `began` to `heard`, and `first` is the first piece that's lacking. It
 // holds nothing for a piece that hasn't arrived, so a false size or index can't claim memory.
 pub type Assembly {
   source: u64 = 0,
@@ -43,6 +43,7 @@ pub type Assembly {
   pieces: SortedMap<Size, List<u8>> = SortedMap.new(),
   bytes_heard: Size = 0,
   first: Size = 0,
+  began: Turn = 0,
   pub readonly heard: Turn = 0,
 }
 
@@ -53,12 +54,13 @@ pub fn Assembly.arrival(self) -> Arrival? {
 }
 
 // Returns the message if this is its last piece, and is then empty again. A piece of another
-// message takes this one's place if it's from a later turn, and is otherwise refused.
+// message takes this one's place if it's from a later turn than this one began in, and is otherwise
+// refused.
 pub fn Assembly.add(edit self, source: u64, turn: Turn, take piece: Piece) -> List<u8>?
     fails Refusal {
   if not @can_join(source, piece) {
-    if not @pieces.is_empty() and not frame.is_after(turn, @heard) { fail :out_of_turn }
-    self = Assembly { source, size: piece.message_size }
+    if not @pieces.is_empty() and not frame.is_after(turn, @began) { fail :out_of_turn }
+    self = Assembly { source, size: piece.message_size, began: turn }
   }
 
   @heard = max(@heard, turn)

@@ -1,8 +1,12 @@
 // Exchanges in frames. Unless a test says otherwise, north holds 1 to 10,000, south holds 501 to
 // 10,500, and frames are of at most 256 bytes.
 
-import reconcile { Arrival, FrameTooSmall, FramedInitiator, FramedResponder, Initiator, Responder }
-import ./link { Link, records }
+import crc
+import reconcile {
+  Arrival, FrameTooSmall, FramedInitiator, FramedResponder, Initiator, Inventory, Responder,
+}
+import ../core/frame { Format, Piece }
+import ./link { Link, Sent, records }
 
 test "equal inventories take at most 16,340 bytes and 8 turns" {
   var link = Link.new(south: records(1, 10_000))
@@ -64,4 +68,52 @@ test "a frame that's garbled, echoed or taken for a whole message is refused, an
   answer = whole_responder.receive(link.south, request).message
   expect initiator.receive(link.north, answer) fails :malformed
   expect initiator == old_initiator and responder == old_responder
+}
+
+// The messages that take several frames.
+type Long = estimator | table | report
+
+// Changes a frame, and gives it a good checksum.
+fn forged(sent: Sent, change: fn(edit Piece)) -> Sent {
+  var changed = sent.frame()
+  :piece(piece) = edit changed.content else panic("it isn't a piece")
+  change(edit piece)
+  Sent { ..sent, bytes: Format { record_size: 32, frame_size: 1000 }.encode(changed) }
+}
+
+test "damage that a frame's checksum misses gives no wrong answer, and the exchange finishes" {
+  var link = Link.new(records(1, 300), records(21, 330))
+  link.start(1)
+  (kind, at, target) = (each(0..4), each(0, 2), each(Long.all))
+  if target == :report {
+    table = link.south_answers()
+    link.north_hears(table)
+  }
+
+  var turn = if target == :table { link.south_answers() } else { link.north_speaks() }
+  turn[at] = forged(turn[at], piece => match kind {
+    0 => piece.bytes[0] ^= 1
+    1 => piece.message_size = 1 << 56
+    2 => piece.index += 1
+    else => piece.bytes.truncate(5)
+  })
+
+  answers = if target == :table { turn } else { link.south_hears(turn) }
+  link.north_hears(answers)
+  link.go_on()
+  link.expect_exact()
+}
+
+test "a frame of another version or record size is refused, saying which" {
+  var initiator = FramedInitiator.new(:north, records(1, 1), 1, [0; 8], 256)
+  var responder = FramedResponder.new(:south, [0; 8], 256)
+  bytes = initiator.take_frames()[0]
+  shorter = Inventory<8>.of([])
+  expect responder.receive(shorter, bytes) fails :other_record_size(32)
+  expect initiator.receive(shorter, bytes) fails :other_record_size(32)
+
+  var newer = concat([[4], bytes[1..bytes.size - 8]])
+  newer.put_le64(crc.crc64(0, newer))
+  expect responder.receive(records(1, 1), newer) fails :other_version(4)
+  expect initiator.receive(records(1, 1), newer) fails :other_version(4)
 }
