@@ -3,25 +3,37 @@
 pub module
 
 import random
-import ./reconcile { Difference, Initiator, Inventory, Obstacle, Responder }
+import ./reconcile {
+  Difference, FrameTooSmall, FramedInitiator, FramedResponder, Initiator, Inventory, Obstacle,
+  Progress, Responder,
+}
 
 pub type Chance = F64 where 0.0 <= it <= 1.0
 
-// The chance, for each message, that it's lost, that it's garbled, and that an earlier one from
-// either station is heard again after it.
-pub data Weather { loss: Chance = 0.0, garbling: Chance = 0.0, echo: Chance = 0.0 }
+// The chance, for each message or frame, that it's lost, that it's garbled, and that an earlier one
+// from either station is heard again after it. `bit_flip` is the chance for each of its bits.
+pub data Weather {
+  loss: Chance = 0.0,
+  garbling: Chance = 0.0,
+  echo: Chance = 0.0,
+  bit_flip: Chance = 0.0,
+}
 
-// `bytes_sent` counts both directions, and messages that were lost. The responder is kept from one
-// exchange to the next, as a real one is.
+// `bytes_sent` and `turns` count both directions, and what was lost. A turn is all that a station
+// sends before it listens again. Each responder is kept from one exchange to the next, as a real
+// one is, and the one for frames is kept with its frame size.
 pub type Radio {
   weather: Weather,
   rng: random.Rng,
   responder: Responder,
+  framed: (FramedResponder, Int)? = none,
   history: List<List<u8>> = [],
   pub readonly bytes_sent: Int = 0,
+  pub readonly turns: Int = 0,
 }
 
-// What each station was told, how many tables stalled, and how many messages were refused.
+// What each station was told, how many tables stalled, and how many messages or frames were
+// refused.
 pub data Outcome<n> {
   initiator: Difference<n>,
   responder: Difference<n>,
@@ -51,9 +63,30 @@ pub fn Radio.carry(edit self, message: [u8]) -> List<List<u8>> {
   }
 
   if @rng.chance(@weather.echo) and @rng.choice(@history) is some(echo) { heard.push(echo) }
+  for edit bytes in heard { flip_bits(edit @rng, edit bytes, @weather.bit_flip) }
   @history.push(message)
   @bytes_sent += message.size
   heard
+}
+
+// Sends a turn's frames, and returns what the other station hears.
+fn Radio.carry_turn(edit self, frames: [List<u8>]) -> List<List<u8>> {
+  if not frames.is_empty() { @turns += 1 }
+  var heard = List<List<u8>>()
+  for frame in frames { heard.append(@carry(frame)) }
+  heard
+}
+
+// It draws the distance to each bit that's flipped, which is much faster than a draw for every bit.
+fn flip_bits(edit rng: random.Rng, edit bytes: [u8], chance: Chance) {
+  if 1.0 - chance == 1.0 { return }
+  var bit = 0
+  while bit < 8 * bytes.size {
+    distance = (1.0 - rng.float()).ln() / (1.0 - chance).ln()
+    bit += distance.floor().to_int(0, 8 * bytes.size - bit - 1) else return
+    bytes[bit / 8] ^= u8(1) << (bit % 8)
+    bit += 1
+  }
 }
 
 // Flips a bit, drowns up to 64 bytes in static, or cuts the message short.
@@ -82,44 +115,130 @@ pub fn Radio.reconcile<n>(
   require n > 0
 
   var initiator = Initiator.new(:north, initiator_has, exchange, @rng.bytes(8))
-  var at_initiator: Difference<n>? = none, at_responder: Difference<n>? = none
-  var stalls = 0, refusals = 0
+  var told = Told<n> {}
   for _ in 0..max_requests {
     request = initiator.request else break
-    var answers = List<List<u8>>()
+    var answers = List<List<u8>>(), has_answered = false
     for heard in @carry(request) {
       reply = @responder.receive(responder_has, heard) catch _ {
-        refusals += 1
+        told.refusals += 1
         continue
       }
 
-      if reply.difference is some(found) { at_responder = found }
+      if reply.difference is some(found) { told.responder = found }
       answers.append(@carry(reply.message))
+      has_answered = true
     }
 
+    @turns += if has_answered { 2 } else { 1 }
     for heard in answers {
       progress = initiator.receive(initiator_has, heard) catch _ {
-        refusals += 1
+        told.refusals += 1
         continue
       }
 
-      match progress {
-        :stalled => stalls += 1
-        :reconciled(found) => at_initiator = found
-        :renumbered | :finished => {}
-        :failed(:forgotten) => {
-          initiator = Initiator.new(:north, initiator_has, initiator.number(), @rng.bytes(8))
-        }
-        :failed(obstacle) => fail obstacle
+      if progress is :failed(:forgotten) {
+        initiator = Initiator.new(:north, initiator_has, initiator.number(), @rng.bytes(8))
+      } else {
+        told.add(progress)
       }
     }
   }
 
   if initiator.request is not none { fail GaveUp { requests: max_requests } }
+  told.outcome()
+}
+
+// Does the same in frames. Each of the initiator's turns counts as a request, and it times out
+// whenever it has heard all that's coming and has nothing to send.
+pub fn Radio.reconcile_in_frames<n>(
+  edit self,
+  initiator_has: Inventory<n>,
+  responder_has: Inventory<n>,
+  exchange: u64,
+  initiator_frame_size: Int = 256,
+  responder_frame_size: Int = 256,
+  max_requests: Size = 100_000,
+) -> Outcome<n> fails GaveUp | Obstacle | FrameTooSmall {
+  require n > 0
+
+  var initiator =
+    FramedInitiator.new(:north, initiator_has, exchange, @rng.bytes(8), initiator_frame_size)
+  if @framed?.1 != responder_frame_size {
+    saved = @framed?.0.last_exchange
+    @framed = (
+      FramedResponder.new(:south, @rng.bytes(8), responder_frame_size, saved),
+      responder_frame_size,
+    )
+  }
+
+  var told = Told<n> {}
+  for _ in 0..max_requests {
+    if initiator.is_over() { break }
+    var frames = initiator.take_frames()
+    if frames.is_empty() {
+      initiator.time_out()
+      frames = initiator.take_frames()
+    }
+
+    var answers = List<List<u8>>()
+    for heard in @carry_turn(frames) {
+      edit framed = @framed else panic("the responder was made above")
+      reply = framed.0.receive(responder_has, heard) catch _ {
+        told.refusals += 1
+        continue
+      }
+
+      if reply.difference is some(found) { told.responder = found }
+      answers.append(reply.frames)
+    }
+
+    for heard in @carry_turn(answers) {
+      progress = initiator.receive(initiator_has, heard) catch _ {
+        told.refusals += 1
+        continue
+      }
+
+      if progress is some(:failed(:forgotten)) {
+        initiator = FramedInitiator.new(
+          :north,
+          initiator_has,
+          initiator.number(),
+          @rng.bytes(8),
+          initiator_frame_size,
+        )
+      } else {
+        told.add(progress else continue)
+      }
+    }
+  }
+
+  if not initiator.is_over() { fail GaveUp { requests: max_requests } }
+  told.outcome()
+}
+
+// What the stations have been told so far in a run.
+type Told<n> {
+  initiator: Difference<n>? = none,
+  responder: Difference<n>? = none,
+  stalls: Int = 0,
+  refusals: Int = 0,
+}
+
+fn Told.add(edit self, take progress: Progress<n>) {
+  match take progress {
+    :stalled => @stalls += 1
+    :reconciled(found) => @initiator = found
+    :renumbered | :finished => {}
+    :failed(obstacle) => fail obstacle
+  }
+}
+
+fn Told.outcome(take self) -> Outcome<n> {
   Outcome {
-    initiator: at_initiator else panic("the initiator finished without a difference"),
-    responder: at_responder else panic("the responder sent a receipt without a difference"),
-    stalls,
-    refusals,
+    initiator: @initiator else panic("the initiator finished without a difference"),
+    responder: @responder else panic("the responder sent a receipt without a difference"),
+    stalls: @stalls,
+    refusals: @refusals,
   }
 }

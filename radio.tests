@@ -86,3 +86,67 @@ test "each run's outcome is about its own inventories, whatever the radio has ca
     expect outcome.responder.missing_there == only_south
   }
 }
+
+test "each bit is flipped with the chance that's given" {
+  zeros = List.filled(10_000, u8(0))
+  for (chance, low, high) in [
+    (0.0, 0, 0),
+    (0.01, 700, 900),
+    (0.5, 39_500, 40_500),
+    (1.0, 80_000, 80_000),
+  ] {
+    var radio = Radio.new(Weather { bit_flip: chance })
+    expect radio.carry(zeros) is [heard]
+      and low <= heard.sum(byte => Int(byte.count_ones())) <= high
+  }
+}
+
+test "a radio counts turns, whether or not they're heard" {
+  inventory = Inventory<1>.of([[1]])
+  var clear = Radio.new(), dead = Radio.new(Weather { loss: 1.0 })
+  _ = clear.reconcile(inventory, inventory, 1)
+  expect clear.turns == 4
+  _ = clear.reconcile_in_frames(inventory, inventory, 1)
+  expect clear.turns == 8
+  expect dead.reconcile_in_frames(inventory, inventory, 1, max_requests: 5) fails GaveUp {
+    requests: 5,
+  }
+
+  expect dead.turns == 5 and dead.bytes_sent > 12_837
+}
+
+test "a radio refuses a small frame, and keeps its last number when the size changes" {
+  var radio = Radio.new()
+  inventory = Inventory<1>.of([[1]])
+  expect radio.reconcile_in_frames(inventory, inventory, 1, 63, 64) fails FrameTooSmall { size: 63 }
+  expect radio.reconcile_in_frames(inventory, inventory, 1, 64, 63) fails FrameTooSmall { size: 63 }
+  _ = radio.reconcile_in_frames(inventory, inventory, u64.max_value())
+  expect radio.reconcile_in_frames(inventory, inventory, 1, 64, each(64, 256)) fails :out_of_numbers
+}
+
+test "each run in frames is about its own inventories, in any weather" (runs: Runs, seed: u64) {
+  var radio = Radio.new(Weather { loss: 0.3, garbling: 0.1, echo: 0.5, bit_flip: 0.000_01 }, seed)
+  for run in runs {
+    (north, south) = (Inventory.of(run.north), Inventory.of(run.south))
+
+    // This leaves an exchange unfinished, with frames that were never heard.
+    max_requests = if run.is_by_hand { 1 } else { 1000 }
+    outcome = radio.reconcile_in_frames(
+      north,
+      south,
+      run.exchange,
+      2000,
+      64,
+      max_requests,
+    ) catch _ {
+      expect run.is_by_hand
+      continue
+    }
+
+    (only_north, only_south) = (north.without(south), south.without(north))
+    expect (outcome.initiator.missing_here, outcome.initiator.missing_there)
+      == (only_south, only_north)
+    expect (outcome.responder.missing_here, outcome.responder.missing_there)
+      == (only_north, only_south)
+  }
+}
