@@ -73,8 +73,11 @@ pub data Piece { message_size: Size, index: Size, bytes: List<u8> }
 // What a station's frames have to be like.
 pub data Format { record_size: Size, frame_size: FrameSize }
 
+// No list is longer than this.
+pub type MessageSize = Size where it <= 1 << 48
+
 // How many of a message's bytes go in each piece. It's the same in every turn.
-pub fn Format.piece_size(self, step: Size, message_size: Size) -> Int {
+pub fn Format.piece_size(self, step: Size, message_size: MessageSize) -> Int {
   claim result > 0
 
   @frame_size - overhead(@record_size, step) - 2 * varint_size(message_size)
@@ -87,8 +90,20 @@ fn overhead(record_size: Size, step: Size) -> Int {
 
 fn varint_size(number: Size) -> Int { (70 - (u64(number) | 1).leading_zeros()) / 7 }
 
+// Whether the bytes are marked as a frame, with this station as their sender.
+pub spec fn is_frame_from(bytes: [u8], station: Station) -> Bool {
+  bytes.size > 1 and bytes[1] >= 128 and bytes[1] % 2 == Int(station)
+}
+
+pub spec fn Content.is_short(self) -> Bool {
+  self is :too_low(_) | :forgotten or (self is :wanted(_, lacking) and lacking.runs.is_empty())
+}
+
 // If all the runs of a `wanted` don't fit, the last ones are left out.
 pub fn Format.encode(self, frame: Frame) -> List<u8> {
+  claim is_frame_from(result, frame.header.sender)
+  claim if frame.content.is_short() { result.size <= 100 }
+
   Frame { header, content } = frame
   (role, mark) = match header.role {
     :initiator(number) => (0, number)
@@ -129,6 +144,10 @@ table kind(content: Content) -> Int {
 }
 
 pub fn decode(record_size: Size, bytes: [u8]) -> Frame fails Refusal {
+  claim never panics
+  claim if not message.is_intact(bytes) { fails Refusal.garbled }
+  claim if succeeds { is_frame_from(bytes, result.header.sender) }
+
   end = bytes.size - checksum_size
   if end < 0 or bytes.load_le64(end) != crc.crc64(0, bytes[..end]) { fail :garbled }
   var input = cursor.new(bytes[..end])

@@ -48,7 +48,7 @@ test "a full piece and any list of what's lacking fit, whatever the numbers in t
   header: Header,
   record_size: Size,
   extra: u8,
-  message_size: Size,
+  message_size: MessageSize,
   heard: Turn,
   lacking: Wanted,
 ) {

@@ -66,6 +66,9 @@ pub fn FramedInitiator.take_frames(edit self) -> List<List<u8>> { replace(edit @
 // Call this when nothing has been heard for longer than an answer would take to begin. Unless the
 // exchange is over, there's then just one frame to send.
 pub fn FramedInitiator.time_out(edit self) {
+  claim @is_over() or @outbox.size == 1
+  claim identical(self, FramedInitiator { ..old self, turn: @turn, outbox: @outbox })
+
   if @is_over() { return }
   content: Content = if @probe is some(piece) and @answer.heard < @sent_in {
     :probe(piece)
@@ -81,6 +84,28 @@ pub fn FramedInitiator.time_out(edit self) {
 pub fn FramedInitiator.receive<n>(edit self, ours: Inventory<n>, bytes: [u8]) -> Progress<n>?
     fails Refusal {
   require n > 0
+
+  claim if not message.is_intact(bytes) { fails Refusal.garbled and identical(self, old self) }
+
+  // An echo, a whole message, a request or another exchange's frame is refused, and changes
+  // nothing.
+  claim if not frame.is_frame_from(bytes, :north) and not frame.is_frame_from(bytes, :south) {
+    fails and identical(self, old self)
+  }
+
+  claim if frame.is_frame_from(bytes, old @initiator.station) {
+    fails and identical(self, old self)
+  }
+
+  claim if succeeds or not identical(self, old self) {
+    header = frame.decode(n, bytes).header
+    header.role is :responder(_)
+      and header.seed == old @initiator.exchange.seed()
+      and header.step == old @step
+  }
+
+  // Until it's told of an answer, the exchange is where it was.
+  claim if fails or result is none { identical(@initiator, old @initiator) }
 
   Frame { header, content } = frame.decode(n, bytes)
   if header.sender == @initiator.station { fail :own_message }
@@ -113,7 +138,8 @@ fn FramedInitiator.act_on<n>(edit self, ours: Inventory<n>, answer: [u8]) -> Pro
   require n > 0
 
   progress = @initiator.receive(ours, answer)
-  @begin_step(if progress is :renumbered { 0 } else { @step + 1 })
+  next = Size.of(@step + 1) else panic("2^56 tables have stalled")
+  @begin_step(if progress is :renumbered { 0 } else { next })
   progress
 }
 

@@ -26,7 +26,9 @@ type Request { seed: u64, step: Size, turn: Turn = 0, stage: Stage = :hearing(As
 
 // An answer is made just once, so that its pieces fit together whatever the inventory has become.
 // `sent_in` is the last turn in which all the pieces that were asked for were sent.
-type Stage = hearing(Assembly) | answered(message: List<u8>, sent_in: Turn)
+type Stage = hearing(Assembly) | answered(message: Answer, sent_in: Turn)
+
+type Answer = List<u8> where it.size > 0
 
 // `frames` are to be sent back, as one turn. Just one reply in an exchange has a `difference`.
 pub data FramedReply<n> { frames: List<List<u8>>, difference: Difference<n>? }
@@ -59,6 +61,27 @@ pub fn FramedResponder.receive<n>(edit self, ours: Inventory<n>, bytes: [u8]) ->
     fails Refusal {
   require n > 0
 
+  claim if not message.is_intact(bytes) { fails Refusal.garbled and identical(self, old self) }
+
+  // An echo, a whole message or an answer is refused, and changes nothing.
+  claim if not frame.is_frame_from(bytes, :north) and not frame.is_frame_from(bytes, :south) {
+    fails and identical(self, old self)
+  }
+
+  claim if frame.is_frame_from(bytes, old @responder.station) {
+    fails and identical(self, old self)
+  }
+
+  claim if succeeds { frame.decode(n, bytes).header.role is :initiator(_) }
+
+  // Old exchanges stay closed, and don't disturb the current one.
+  claim if not identical(self, old self) { (old self).serves(frame.decode(n, bytes)) }
+  claim if succeeds and not (old self).serves(frame.decode(n, bytes)) {
+    result.frames is [answer] and answer.size <= 100 and result.difference is none
+  }
+
+  claim if old @last_exchange is some(was) { @last_exchange is some(last) and last >= was }
+
   Frame { header, content } = frame.decode(n, bytes)
   if header.sender == @responder.station { fail :own_message }
   :initiator(number) = header.role else fail :out_of_turn
@@ -90,6 +113,16 @@ pub fn FramedResponder.receive<n>(edit self, ours: Inventory<n>, bytes: [u8]) ->
   format = Format { record_size: n, frame_size: @frame_size }
   (contents, difference) = request.hear(edit @responder, ours, format, header.turn, content)
   @reply(Header { ..header, turn: request.turn }, contents, difference)
+}
+
+// Whether a frame is part of the current exchange, or is a piece of a newer one's estimator.
+spec fn FramedResponder.serves(self, heard: Frame) -> Bool {
+  :initiator(number) = heard.header.role else return false
+  if @last_exchange is some(last) and number <= last {
+    return number == last and @serving?.seed == heard.header.seed
+  }
+
+  heard.header.step == 0 and heard.content is :piece(_) | :probe(_)
 }
 
 // Returns what to send back, and the difference if the frame completes a report.

@@ -38,6 +38,8 @@ pub fn Wanted.among(self, count: Size) -> List<Size> {
 pub fn write_runs(runs: [Run], room: Int) -> List<u8> {
   require room > 0
 
+  claim if runs.is_empty() { result.is_empty() }
+
   var out = bits.Writer.new()
   for run in fitting(runs, room) {
     out.unary(u32(low_bits(run)))
