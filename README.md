@@ -39,6 +39,7 @@ fn main() {
 | `Station` | `:north` or `:south`, the name by which a station knows its own messages. |
 | `Initiator` | One exchange, at the station that starts it: `new`, `request`, `number` and `receive`. |
 | `Responder` | Any number of exchanges, at the station that answers: `new`, `last_exchange` and `receive`. |
+| `FramedInitiator`, `FramedResponder` | The same two, for a radio that carries short frames. See "In frames", below. |
 | `Difference<n>` | `missing_here`, `missing_there`, and `theirs(ours)`, which rebuilds the other inventory. |
 | `Obstacle` | Why an exchange has `:failed`. The initiator then has no request. |
 | `Refusal` | What either `receive` fails with, such as `:garbled`. |
@@ -68,13 +69,75 @@ fn main() {
   initiator already has was right when the table was made. The responder has been given none if its
   inventory changed, but may have had it before it forgot.
 - Keep one Initiator at a station, and drop it when you start the next.
-- A message is accepted or refused whole. If long ones seldom get through, send them in packets
-  that your link repeats.
+- A message is accepted or refused whole. If long ones seldom get through, use frames.
 - Nothing is encrypted or signed. The checks are against noise, and not against an impostor.
 
 The format is at the top of core/message.stet. `Radio`, in radio.stet, is a simulated link that
-loses, garbles and echoes messages, and runs a whole exchange over it. It keeps its responder from run
-to run, and all that it has carried, to echo it, so its memory grows with its traffic.
+loses, garbles and echoes what it carries, and flips each bit with a given chance. It runs an exchange
+by `reconcile` or `reconcile_in_frames`, and counts `bytes_sent` and `turns`. It keeps its responder
+from run to run, and all that it has carried, to echo it, so its memory grows with its traffic.
+
+## In frames
+On a noisy radio, one bad bit needn't cost a whole message. These stations cut their messages into
+frames, and only send again the ones that were lost. You're told the same differences and failures,
+and all of "On a real link" still applies, except that you never send anything twice yourself. This
+is the loop of examples/frames.stet:
+
+```stet
+var initiator = FramedInitiator.new(:north, north, 1, Random.bytes(8), frame_size: 256)
+var responder = FramedResponder.new(:south, Random.bytes(8), frame_size: 256)
+while not initiator.is_over() {
+  var turn = initiator.take_frames()
+  if turn.is_empty() {
+    // On a real link, north first goes on listening until it has been quiet for a while.
+    initiator.time_out()
+    turn = initiator.take_frames()
+  }
+
+  var answers = List<List<u8>>()
+  for frame in turn.flat_map(sent => radio.carry(sent)) {
+    reply = responder.receive(south, frame) catch _ { continue }
+    if reply.difference is some(found) { south = south.union(found.missing_here) }
+    answers.append(reply.frames)
+  }
+
+  for frame in answers.flat_map(sent => radio.carry(sent)) {
+    progress = initiator.receive(north, frame) catch _ { continue }
+    match progress else continue {
+      :renumbered | :stalled => {}
+      :reconciled(found) => north = north.union(found.missing_here)
+      :finished => Console.print("they now agree: {north == south}")
+      :failed(obstacle) => Console.print("they have to start again, since {obstacle}")
+    }
+  }
+}
+```
+
+- `frame_size` is the largest frame that a station sends. Below 64, `new` fails with `FrameTooSmall`.
+  The two stations' sizes may differ, but both have to use frames.
+- Hand over every frame that's heard, in any order. Send the initiator's `take_frames()` and a
+  reply's `frames` as soon as the other station has stopped. Most frames lead to none.
+- Call `time_out` when nothing has been heard for longer than an answer takes to begin. There's then
+  one frame to take. A turn that lost any frame ends in such a silence, so don't make it needlessly
+  long. If it's too short, frames that were still on their way may be sent twice.
+- Either station's `arriving()` gives the `bytes_heard` and the `size` of a message that's partly here.
+- The responder's `last_exchange` goes up with the first frame that's heard of an estimator. Save it
+  whenever it changes.
+
+The format is at the top of core/frame.stet. A frame of 256 bytes carries about 218 of a message, and
+one of 64 about 26. Here is what 1,000 differences among 10,000 records of 32 bytes cost, as the
+median of nine exchanges. Whole messages take about 90,000 bytes and 4 turns on a clear link.
+
+| Bad bits | In frames of 64 | Of 128 | Of 256 |
+|-|-:|-:|-:|
+| None | 214,711 bytes, 4 turns | 125,678 bytes, 4 turns | 104,419 bytes, 4 turns |
+| 1 in 100,000 | 216,119 bytes, 12 turns | 127,186 bytes, 9 turns | 106,859 bytes, 12 turns |
+| 1 in 10,000 | 225,704 bytes, 25 turns | 141,468 bytes, 24 turns | 124,307 bytes, 25 turns |
+| 1 in 1,000 | 361,256 bytes, 171 turns | 347,334 bytes, 139 turns | 845,739 bytes, 464 turns |
+
+examples/noise.stet prints those. A million records that the responder lacks, in frames of 256 at 1
+in 10,000, take 46 MB, 395 turns and half a second of computing. What's lacking is said in one frame
+a turn, so a very long message takes more turns in small frames: 8,370 for that one in frames of 64.
 
 ## What it costs
 Two inventories of a million 32-byte records, on a clear link. The bytes are for both directions,
@@ -127,6 +190,18 @@ smaller than the responder's inventory, that's sent instead. To run this demo, i
 - An exchange that has failed has no request, and never finishes. The initiator gives the reason
   that it read. That the responder's reason is true is only tested.
 
+**Proved of frames,** for records of 8 and 32 bytes:
+- A frame whose CRC-64 is wrong is refused as garbled. That, a station's own echo and a whole message
+  get no answer and change nothing. No bytes can make the frame reader panic.
+- An initiator is only changed by a responder's frame that has its exchange's seed and is about its
+  current request. A responder never answers a responder.
+- Unless a frame is of the exchange being served, or is a piece of an estimator with a higher number,
+  it leaves the responder as it was, and gets at most one frame, of at most 100 bytes.
+- If the pieces that come from one source with one size are all of one message, what's put together
+  from them is that message, byte for byte, whatever other pieces were heard. That a station never
+  sends two messages that look alike in that way is only tested.
+- After a silence there's just one frame to send, and nothing that has arrived is dropped.
+
 **Checked on every call,** and proved to be: a difference that either station is given is exactly
 how its inventory differs from one that has the digest in the message. From that it's proved, in
 proved.stet, that if the message arrives as the other station sent it, the difference is
@@ -146,6 +221,9 @@ them.
   or one lacks them all. Only the formulas for a table's size are proved to be in proportion.
 - Damage that the CRC misses gives no wrong answer, and a station with another version or record
   size is refused.
+- In frames: that none is larger than its sender's size, that only what's lacking is sent again, the
+  progress that's shown, the memory and the costs. So is that an exchange ends however few frames get
+  through, with the same differences and failures after any history of mishaps.
 
 The proofs rely on the claims of Stet's own SHA-256, SipHash, CRC and cursor. Stet marks its SHA-256
 as not yet read by a cryptographer, so two digests are also compared with Python's.
