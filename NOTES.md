@@ -1,7 +1,9 @@
 # Notes
 
 ## Open questions
-None.
+- May both stations be upgraded together? A size that changes halfway through a message needed a new
+  format for frames, version 4. We assumed so: a station refuses the frames of version 3, saying
+  which. Whole messages are still version 3, and work between an old station and a new one.
 
 ## What must always hold
 1. When we're told that it worked, we're told exactly the records that each station lacks, and the
@@ -24,6 +26,7 @@ None.
    tells its initiator why it can't.
 10. A station only acts on a message that's whole, and byte for byte one that the other made for
     this exchange. Frames of different messages are never joined.
+11. A caller is never given a frame that's larger than the size that it last set.
 
 ## Other rules
 - A repeated record counts once.
@@ -52,13 +55,17 @@ None.
 
 ## Other rules, for frames
 - Each station sets the largest frame that it sends, from 64 bytes up, and hears frames of any size.
+- Its caller may set another size at any time, and the other's needn't know. All frames that it's
+  given from then on are cut to that size, whether it's smaller or larger, even those that were
+  waiting to be taken. The exchange, its number, `last_exchange` and what has arrived are all kept.
+- Setting a size below 64 is refused, and changes nothing. Nor does setting the size that it has.
 - A garbled frame is refused, gets no answer and changes nothing. A station's own echo gets no answer.
 - A frame that arrived isn't sent again, unless the word that it arrived was lost, or the initiator
-  stopped waiting before it came.
+  stopped waiting before it came. Nor are its bytes, in a frame of another size.
 - A station doesn't wait for an answer to each frame. After a silence the initiator sends just one,
   and the responder only speaks in reply. A fade of any length loses nothing that has arrived.
 - With 256-byte frames on a clear link, an exchange takes at most a fifth more bytes than its whole
-  messages would, plus 500, and at most twice the turns.
+  messages would, plus 500, and at most twice the turns, if no size is changed.
 - Any one frame of an estimator counts as hearing its number. So if that's higher, it ends the
   exchange in progress, and becomes `last_exchange`. Low or reused numbers and restarts then lead to
   what they would if the whole estimator had been heard.
@@ -73,5 +80,5 @@ None.
 - A frame that's offered as a whole message is refused as malformed, and so is the reverse. Frames
   with another version or record size are refused as messages are.
 - If a message's frames all pass their checks and the message is still refused, it's sent again.
-- A simulated radio has one responder for whole messages and another for frames. That one restarts
-  if a run gives it another frame size.
+- A simulated radio has one responder for whole messages and another for frames. If a run gives that
+  one another frame size, the size is set, and the responder isn't restarted.
