@@ -1,6 +1,6 @@
 // The frames that carry messages in pieces, and their bytes. Numbers are as in message.stet.
 //
-//   1 byte    the format's version
+//   1 byte    the version of this format, which isn't that of whole messages
 //   1 byte    128, plus 1 if it's from south, plus 2 if it's from a responder, plus 4 times the kind
 //   varint    the size of a record
 //   8 bytes   the exchange's seed, which comes from its number and the initiator's nonce
@@ -24,12 +24,11 @@ must only panic explicitly
 import crc
 import cursor { Cursor }
 import leb128
-import ./message { Station, checksum_size, version }
+import ./message { Station, checksum_size, frame_mark, frame_version }
 import ./refusal { Refusal }
 import ./wanted { Wanted }
 
 const min_frame_size = 64
-const frame_mark: u8 = 128
 
 // The most bytes that a station may put in a frame.
 pub type FrameSize = Int where it >= min_frame_size
@@ -110,7 +109,10 @@ pub fn Format.encode(self, frame: Frame) -> List<u8> {
     :responder(nonce) => (1, nonce)
   }
 
-  var out: List<u8> = [version, frame_mark + u8(Int(header.sender) + 2 * role + 4 * kind(content))]
+  var out: List<u8> = [
+    frame_version,
+    frame_mark + u8(Int(header.sender) + 2 * role + 4 * kind(content)),
+  ]
   leb128.put(edit out, u64(@record_size))
   out.put_le64(header.seed)
   out.put_le64(mark)
@@ -158,7 +160,12 @@ pub fn decode(record_size: Size, bytes: [u8]) -> Frame fails Refusal {
 
 fn read_frame(edit input: Cursor, record_size: Size) -> Frame {
   their_version = input.u8()
-  if their_version != version { fail Refusal.other_version(their_version) }
+  if their_version != frame_version {
+    is_whole =
+      their_version == message.version and input.rest is [sender, ..] and sender < frame_mark
+    fail if is_whole { Refusal.malformed } else { Refusal.other_version(their_version) }
+  }
+
   flags = input.u8().checked_sub(frame_mark) else fail Refusal.malformed
   their_record_size = input.varint_size()
   if their_record_size != record_size { fail Refusal.other_record_size(their_record_size) }

@@ -23,7 +23,7 @@ fn samples() -> List<List<u8>> {
 fn sealed(contents: [u8]) -> List<u8> { concat([contents, crc.crc64(0, contents).le_bytes()]) }
 
 fn with_header(flags: u8, content: [u8]) -> List<u8> {
-  sealed(concat([[3, flags, 2], u64(7).le_bytes(), u64(9).le_bytes(), [1, 2, 1, 0, 0], content]))
+  sealed(concat([[4, flags, 2], u64(7).le_bytes(), u64(9).le_bytes(), [1, 2, 1, 0, 0], content]))
 }
 
 test "the format, worked by hand" {
@@ -88,6 +88,7 @@ test "a frame isn't a whole message, and a whole message isn't a frame" {
 }
 
 test "a station that's set up differently is told apart from noise" {
-  expect decode(2, sealed([4])) fails :other_version(4)
+  expect decode(2, sealed([5])) fails :other_version(5)
+  expect decode(2, sealed([3, 147])) fails :other_version(3)
   expect decode(each(1, 3, 258), with_header(147, [])) fails :other_record_size(2)
 }

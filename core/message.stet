@@ -38,6 +38,10 @@ import ./report { Report }
 pub const version: u8 = 3
 pub const checksum_size = 8
 
+// Frames have a version of their own, and a second byte that's at least the mark.
+pub const frame_version: u8 = 4
+pub const frame_mark: u8 = 128
+
 pub type Station = north | south
 
 pub data Message<n> { sender: Station, exchange: Exchange, body: Body<n> }
@@ -245,7 +249,11 @@ pub spec fn is_intact(bytes: [u8]) -> Bool {
 
 fn read_message<n>(edit input: Cursor) -> Message<n> {
   their_version = input.u8()
-  if their_version != version { fail Refusal.other_version(their_version) }
+  if their_version != version {
+    is_frame = their_version == frame_version and input.rest is [flags, ..] and flags >= frame_mark
+    fail if is_frame { Refusal.malformed } else { Refusal.other_version(their_version) }
+  }
+
   sender = Station.all.get(input.u8()) else fail Refusal.malformed
   record_size = input.varint_size()
   if record_size != n { fail Refusal.other_record_size(record_size) }

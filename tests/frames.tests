@@ -3,7 +3,8 @@
 
 import crc
 import reconcile {
-  Arrival, FrameTooSmall, FramedInitiator, FramedResponder, Initiator, Inventory, Responder,
+  Arrival, FrameTooSmall, FramedInitiator, FramedResponder, Initiator, Inventory, Refusal,
+  Responder,
 }
 import ../core/frame { Format, Piece }
 import ./link { Link, Sent, records }
@@ -112,8 +113,9 @@ test "a frame of another version or record size is refused, saying which" {
   expect responder.receive(shorter, bytes) fails :other_record_size(32)
   expect initiator.receive(shorter, bytes) fails :other_record_size(32)
 
-  var newer = concat([[4], bytes[1..bytes.size - 8]])
-  newer.put_le64(crc.crc64(0, newer))
-  expect responder.receive(records(1, 1), newer) fails :other_version(4)
-  expect initiator.receive(records(1, 1), newer) fails :other_version(4)
+  version = u8(each(3, 5))
+  var other = concat([[version], bytes[1..bytes.size - 8]])
+  other.put_le64(crc.crc64(0, other))
+  expect responder.receive(records(1, 1), other) fails Refusal.other_version(version)
+  expect initiator.receive(records(1, 1), other) fails Refusal.other_version(version)
 }
