@@ -10,12 +10,16 @@
 //   the content
 //   8 bytes   the CRC-64 of all that came before
 //
-//   0 piece       the size of the message (varint), the piece's index (varint), and its bytes
+//   0 piece       the size of the message (varint), the piece's offset in it divided by the piece's
+//                 length (varint), and its bytes
 //   1 probe       the same
-//   2 wanted      the last turn that a piece was heard in (varint), the first piece that's lacking
-//                 (varint), and the runs, as wanted.stet writes them
+//   2 wanted      the last turn that a piece was heard in (varint), a unit (varint), and in units of
+//                 that many bytes, the first that's lacking (varint) and the runs, as wanted.stet
+//                 writes them
 //   3 too low     the last number that the responder heard (8 bytes)
 //   4 forgotten   nothing
+//   5 piece       as 0, but with the offset itself, if the length doesn't divide it
+//   6 probe       the same
 //
 // A whole message's second byte is 0 or 1, so neither passes for the other.
 
@@ -26,7 +30,7 @@ import cursor { Cursor }
 import leb128
 import ./message { Station, checksum_size, frame_mark, frame_version }
 import ./refusal { Refusal }
-import ./wanted { Wanted }
+import ./wanted { Run, Wanted }
 
 const min_frame_size = 64
 
@@ -66,8 +70,14 @@ pub type Content =
   | too_low(last: u64)
   | forgotten
 
-pub data Piece { message_size: Size, index: Size, bytes: List<u8> }
-  where 0 < bytes.size <= message_size - index
+// Some of a message's bytes. It says where they go, so pieces of any lengths fit together.
+pub data Piece { message_size: Size, offset: Size, bytes: List<u8> }
+  where 0 < bytes.size <= message_size - offset
+
+// Its position among pieces of its own length, which takes fewer bytes than its offset.
+fn Piece.index(self) -> Size? {
+  if @offset % @bytes.size == 0 { @offset / @bytes.size } else { none }
+}
 
 // What a station's frames have to be like.
 pub data Format { record_size: Size, frame_size: FrameSize }
@@ -75,7 +85,7 @@ pub data Format { record_size: Size, frame_size: FrameSize }
 // No list is longer than this.
 pub type MessageSize = Size where it <= 1 << 48
 
-// How many of a message's bytes go in each piece. It's the same in every turn.
+// The most of a message's bytes that go in one piece.
 pub fn Format.piece_size(self, step: Size, message_size: MessageSize) -> Int {
   claim result > 0
 
@@ -121,13 +131,15 @@ pub fn Format.encode(self, frame: Frame) -> List<u8> {
   match content {
     :piece(piece) | :probe(piece) => {
       leb128.put(edit out, u64(piece.message_size))
-      leb128.put(edit out, u64(piece.index))
+      leb128.put(edit out, u64(piece.index() else piece.offset))
       out.extend(piece.bytes)
     }
     :wanted(heard, lacking) => {
+      (unit, in_units) = lacking.to_units()
       leb128.put(edit out, heard)
-      leb128.put(edit out, u64(lacking.first))
-      out.extend(wanted.write_runs(lacking.runs, @frame_size - out.size - checksum_size))
+      leb128.put(edit out, u64(unit))
+      leb128.put(edit out, u64(in_units.first))
+      out.extend(wanted.write_runs(in_units.runs, @frame_size - out.size - checksum_size))
     }
     :too_low(last) => out.put_le64(last)
     :forgotten => {}
@@ -137,12 +149,14 @@ pub fn Format.encode(self, frame: Frame) -> List<u8> {
   out
 }
 
-table kind(content: Content) -> Int {
-  :piece(_)     => 0
-  :probe(_)     => 1
-  :wanted(_, _) => 2
-  :too_low(_)   => 3
-  :forgotten    => 4
+fn kind(content: Content) -> Int {
+  match content {
+    :piece(piece) => if piece.index() is none { 5 } else { 0 }
+    :probe(piece) => if piece.index() is none { 6 } else { 1 }
+    :wanted(_, _) => 2
+    :too_low(_) => 3
+    :forgotten => 4
+  }
 }
 
 pub fn decode(record_size: Size, bytes: [u8]) -> Frame fails Refusal {
@@ -179,12 +193,14 @@ fn read_frame(edit input: Cursor, record_size: Size) -> Frame {
 
 fn read_content(edit input: Cursor, kind_read: u8) -> Content {
   match kind_read {
-    0 => :piece(read_piece(edit input))
-    1 => :probe(read_piece(edit input))
+    0 | 5 => :piece(read_piece(edit input, has_index: kind_read == 0))
+    1 | 6 => :probe(read_piece(edit input, has_index: kind_read == 1))
     2 => {
       heard = u32.of(input.varint()) else fail Refusal.malformed
+      unit = Run.of(input.varint_size()) else fail Refusal.malformed
       first = input.varint_size()
-      :wanted(heard, Wanted { first, runs: wanted.read_runs(input.bytes(input.remaining())) })
+      in_units = Wanted { first, runs: wanted.read_runs(input.bytes(input.remaining())) }
+      :wanted(heard, Wanted.from_units(unit, in_units) else fail Refusal.malformed)
     }
     3 => :too_low(input.le64())
     4 => :forgotten
@@ -192,10 +208,11 @@ fn read_content(edit input: Cursor, kind_read: u8) -> Content {
   }
 }
 
-fn read_piece(edit input: Cursor) -> Piece {
+fn read_piece(edit input: Cursor, has_index: Bool) -> Piece {
   message_size = input.varint_size()
-  index = input.varint_size()
+  position = input.varint_size()
   bytes = input.bytes(input.remaining())
-  if not (0 < bytes.size <= message_size - index) { fail Refusal.malformed }
-  Piece { message_size, index, bytes }
+  offset = position.checked_mul(if has_index { bytes.size } else { 1 }) else fail Refusal.malformed
+  if not (0 < bytes.size <= message_size - offset) { fail Refusal.malformed }
+  Piece { message_size, offset, bytes }
 }

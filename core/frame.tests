@@ -5,16 +5,18 @@ const small = Format { record_size: 2, frame_size: 64 }
 
 const from_south = Header { sender: :south, role: :responder(9), seed: 7, step: 1, turn: 258 }
 
-const three_bytes = Piece { message_size: 300, index: 5, bytes: [1, 2, 3] }
+const three_bytes = Piece { message_size: 300, offset: 15, bytes: [1, 2, 3] }
 
 // One of each kind.
 fn samples() -> List<List<u8>> {
   contents: List<Content> = [
     :piece(three_bytes),
     :probe(three_bytes),
-    :wanted(3, Wanted { first: 4, runs: [1, 2, 5] }),
+    :wanted(3, Wanted { first: 24, runs: [6, 12, 30] }),
     :too_low(258),
     :forgotten,
+    :piece(Piece { ..three_bytes, offset: 16 }),
+    :probe(Piece { ..three_bytes, offset: 16 }),
   ]
 
   contents.map(content => small.encode(Frame { header: from_south, content }))
@@ -30,9 +32,11 @@ test "the format, worked by hand" {
   expect samples() == [
     with_header(131, [0xac, 2, 5, 1, 2, 3]),
     with_header(135, [0xac, 2, 5, 1, 2, 3]),
-    with_header(139, [3, 4, 0b1010_0010, 0b1000_0000]),
+    with_header(139, [3, 6, 4, 0b1010_0010, 0b1000_0000]),
     with_header(143, [2, 1, 0, 0, 0, 0, 0, 0]),
     with_header(147, []),
+    with_header(151, [0xac, 2, 16, 1, 2, 3]),
+    with_header(155, [0xac, 2, 16, 1, 2, 3]),
   ]
 
   header = Header { ..from_south, sender: :north, role: :initiator(9) }
@@ -57,7 +61,7 @@ test "a full piece and any list of what's lacking fit, whatever the numbers in t
 
   size = min(format.piece_size(header.step, message_size), message_size)
   if message_size == 0 { return }
-  piece = Piece { message_size, index: message_size - size, bytes: List.filled(size, u8(1)) }
+  piece = Piece { message_size, offset: message_size - size, bytes: List.filled(size, u8(1)) }
   expect format.encode(Frame { header, content: :piece(piece) }).size <= format.frame_size
 }
 
@@ -74,10 +78,19 @@ test "a frame with any bit flipped, or cut short anywhere, is garbled" {
 }
 
 test "a good checksum doesn't excuse an unknown kind, extra bytes or an impossible piece" {
-  expect decode(2, with_header(151, [])) fails :malformed
+  expect decode(2, with_header(159, [])) fails :malformed
   expect decode(2, with_header(147, [0])) fails :malformed
   expect decode(2, with_header(131, each([3, 0], [3, 0, 1, 2, 3, 4], [3, 3, 1]))) fails :malformed
-  expect decode(2, with_header(139, [0x80, 0x80, 0x80, 0x80, 0x10, 0])) fails :malformed
+  expect decode(2, with_header(139, [0x80, 0x80, 0x80, 0x80, 0x10, 1, 0])) fails :malformed
+}
+
+test "nor a unit of 0, or numbers that are too large once they're in bytes" {
+  largest = concat([[0x80; 8], [1]])
+  expect decode(2, with_header(139, [3, 0, 0])) fails :malformed
+  expect decode(2, with_header(139, concat([[3], largest, [2]]))) fails :malformed
+  expect decode(2, with_header(139, concat([[3], largest, largest]))) fails :malformed
+  expect decode(2, with_header(139, concat([[3], largest, [0, 0b0100_0000]]))) fails :malformed
+  expect decode(2, with_header(131, concat([largest, largest, [0; 256]]))) fails :malformed
 }
 
 test "a frame isn't a whole message, and a whole message isn't a frame" {

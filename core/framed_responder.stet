@@ -179,7 +179,7 @@ fn FramedResponder.turn_away<n>(
   content: Content,
   take notice: Content,
 ) -> FramedReply<n> {
-  if content is :piece(piece) and piece.index > 0 { fail Refusal.out_of_turn }
+  if content is :piece(piece) and piece.offset > 0 { fail Refusal.out_of_turn }
   @reply<n>(asked, [notice], none)
 }
 

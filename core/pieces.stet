@@ -5,49 +5,58 @@ must only panic explicitly
 import sorted { SortedMap }
 import ./frame { Piece, Turn }
 import ./refusal { Refusal }
-import ./wanted { Run, Wanted }
+import ./wanted { Run, Span, Wanted }
 
-// Whether these bytes are that piece of the message.
-spec fn is_piece(message: [u8], piece_size: Int, index: Int, bytes: [u8]) -> Bool {
-  start = index * piece_size
-  piece_size > 0
-    and 0 <= start < message.size
-    and bytes == message[start..min(start + piece_size, message.size)]
+// Whether the message has these bytes at this offset.
+spec fn is_piece(message: [u8], offset: Int, bytes: [u8]) -> Bool {
+  0 <= offset <= message.size - bytes.size and bytes == message[offset..offset + bytes.size]
 }
 
-// A message, as pieces of one size and a last one that may be shorter.
+// A message, and the most of it that may go in one piece.
 pub data Cut { message: [u8], piece_size: Int } where message.size > 0 and piece_size > 0
 
-fn Cut.count(self) -> Size { (@message.size - 1) / @piece_size + 1 }
+// Returns the longest piece that begins at `start` and doesn't go past `end`.
+fn Cut.piece(self, start: Size, end: Size) -> Piece {
+  require start < end <= @message.size
 
-fn Cut.piece(self, index: Size) -> Piece {
-  require index < @count()
+  claim result.message_size == @message.size and result.offset == start
+  claim is_piece(@message, start, result.bytes)
+  claim result.bytes.size == min(end - start, @piece_size)
 
-  claim result.message_size == @message.size and result.index == index
-  claim is_piece(@message, @piece_size, index, result.bytes)
-
-  bytes = @message[index * @piece_size..].first_items(@piece_size)
-  Piece { message_size: @message.size, index, bytes }
+  bytes = @message[start..end].first_items(@piece_size)
+  Piece { message_size: @message.size, offset: start, bytes }
 }
 
-// Returns the pieces to send. A station that asks for none of them has part of some other message,
-// as it may after a restart, so it gets them all.
+// A station that asks for none of the bytes has part of some other message, as it may after a
+// restart, so it gets them all.
+fn Cut.spans(self, lacking: Wanted) -> List<Span> {
+  asked = if lacking.first < @message.size { lacking } else { Wanted {} }
+  asked.spans(@message.size)
+}
+
+// Returns the pieces to send.
 pub fn Cut.pieces(self, lacking: Wanted) -> List<Piece> {
-  asked = if lacking.first < @count() { lacking } else { Wanted {} }
-  asked.among(@count()).map(index => @piece(index))
+  var pieces = List<Piece>()
+  for span in @spans(lacking) {
+    for start in span.start..span.end by @piece_size { pieces.push(@piece(start, span.end)) }
+  }
+
+  pieces
 }
 
 // Returns just the first of those.
 pub fn Cut.first_piece(self, lacking: Wanted) -> Piece {
-  @piece(if lacking.first < @count() { lacking.first } else { 0 })
+  span = @spans(lacking)[0]
+  @piece(span.start, span.end)
 }
 
 // How many bytes of a message have arrived, and how many there are in all.
 pub data Arrival { bytes_heard: Size, size: Size }
 
 // The pieces that have arrived of one message, which is known by its `source` and its `size`.
-// They came in the turns from `began` to `heard`, and `first` is the first piece that's lacking. It
-// holds nothing for a piece that hasn't arrived, so a false size or index can't claim memory.
+// They came in the turns from `began` to `heard`, and are kept by their offsets. `first` is the
+// first byte that's lacking. It holds nothing for a byte that hasn't arrived, so a false size or
+// offset can't claim memory.
 pub type Assembly {
   source: u64 = 0,
   size: Size = 0,
@@ -74,17 +83,15 @@ pub fn Assembly.add(edit self, source: u64, turn: Turn, take piece: Piece) -> Li
 
   // If the pieces that come from one source with one size are true, so is the message that they
   // make, whatever others it has been given.
-  claim every message: [u8], piece_size: Int {
+  claim every message: [u8] {
     is_true = message.size == (old piece).message_size
-      and is_piece(message, piece_size, (old piece).index, (old piece).bytes)
-    was_true = old @source != source
-      or old @size != message.size
-      or (old self).is_part_of(message, piece_size)
+      and is_piece(message, (old piece).offset, (old piece).bytes)
+    was_true = old @source != source or old @size != message.size or (old self).is_part_of(message)
     if succeeds and is_true and was_true {
       if result is some(whole) {
         whole == message
       } else {
-        @size == 0 or (@source == source and @is_part_of(message, piece_size))
+        @size == 0 or (@source == source and @is_part_of(message))
       }
     }
   }
@@ -95,72 +102,75 @@ pub fn Assembly.add(edit self, source: u64, turn: Turn, take piece: Piece) -> Li
   }
 
   @heard = max(@heard, turn)
-  if @pieces.has(piece.index) { return none }
+  if @pieces.has(piece.offset) { return none }
   bytes_heard = @bytes_heard + piece.bytes.size
-  _ = @pieces.put(piece.index, piece.bytes)
+  _ = @pieces.put(piece.offset, piece.bytes)
   if bytes_heard >= @size { return replace(edit self, Assembly {}).joined() }
 
   @bytes_heard = bytes_heard
-  while @first < @size and @pieces.has(@first) { @first += 1 }
+  while @pieces.get(@first) is some(bytes) { @first = end_of(@first, bytes) }
   none
 }
 
 fn Assembly.can_join(self, source: u64, piece: Piece) -> Bool {
   if source != @source or piece.message_size != @size { return false }
-  held = @pieces.get(piece.index) else return true
+  held = @pieces.get(piece.offset) else return true
   held == piece.bytes
 }
 
 // Returns none unless the pieces leave no gap and make up the size, as true ones do.
 fn Assembly.joined(self) -> List<u8>? {
-  claim every message: [u8], piece_size: Int {
-    if @is_part_of(message, piece_size) and result is some(whole) { whole == message }
+  claim every message: [u8] {
+    if @is_part_of(message) and result is some(whole) { whole == message }
   }
 
   var whole = List<u8>()
-  for index in 0..@pieces.size {
-    invariant every message: [u8], piece_size: Int {
-      if @is_part_of(message, piece_size) {
-        whole == message[..min(index * piece_size, message.size)]
-      }
+  for _ in 0..@pieces.size {
+    invariant every message: [u8] {
+      if @is_part_of(message) { is_piece(message, 0, whole) }
     }
 
-    whole.extend(try @pieces.get(index))
+    whole.extend(try @pieces.get(whole.size))
   }
 
   if whole.size == @size { whole } else { none }
 }
 
 // Whether all that it holds are true pieces of this message.
-spec fn Assembly.is_part_of(self, message: [u8], piece_size: Int) -> Bool {
-  piece_size > 0 and @size == message.size and every index: Size {
-    if @pieces.get(index) is some(bytes) { is_piece(message, piece_size, index, bytes) }
+spec fn Assembly.is_part_of(self, message: [u8]) -> Bool {
+  @size == message.size and every offset: Size {
+    if @pieces.get(offset) is some(bytes) { is_piece(message, offset, bytes) }
   }
 }
 
 // Returns what's lacking, or as much of that as would overfill a frame of this size.
 pub fn Assembly.lacking(self, frame_size: Int) -> Wanted {
-  // The pieces from `start` up to `end` have arrived, and aren't in `runs` yet.
+  // The bytes from `start` up to `end` have arrived, and aren't in `runs` yet.
   var runs = List<Run>(), start: Int = @first, end: Int = @first
-  for (index, _) in @pieces.iter().at_least(@first).pairs() {
-    if index > end {
+  for (offset, bytes) in @pieces.iter().at_least(@first).pairs() {
+    if offset > end {
       if end > start { runs.push(run(start, end)) }
-      runs.push(run(end, index))
-      start = index
+      runs.push(run(end, offset))
+      start = offset
 
       // Each run takes at least a bit.
       if runs.size / 8 >= frame_size { return Wanted { first: @first, runs } }
     }
 
-    end = index + 1
+    end = end_of(offset, bytes)
   }
 
-  if end > start { runs.push(run(start, end)) }
+  // There's nothing to ask for after the last piece, whose odd length would make the unit small.
+  if start < end < @size { runs.push(run(start, end)) }
   Wanted { first: @first, runs }
 }
 
 fn run(start: Int, end: Int) -> Run {
   require 0 <= start < end
 
-  Run.of(end - start) else panic("no message has that many pieces")
+  Run.of(end - start) else panic("no message has that many bytes")
+}
+
+fn end_of(offset: Size, bytes: [u8]) -> Size {
+  Size.of(offset + bytes.size) else panic("a piece ends within its message")
 }

@@ -7,10 +7,10 @@ test "a message is cut into equal pieces and a shorter one" {
   expect Cut { message: ten, piece_size: Int.max_value() }.pieces(Wanted {}) is [_]
 }
 
-test "a station that asks only for pieces that there aren't gets them all" {
+test "a station that asks only for bytes that there aren't gets them all" {
   cut = Cut { message: ten, piece_size: 3 }
-  expect cut.pieces(Wanted { first: 4 }) == in_threes(ten)
-  expect cut.first_piece(Wanted { first: 4 }).index == 0
+  expect cut.pieces(Wanted { first: 10 }) == in_threes(ten)
+  expect cut.first_piece(Wanted { first: 10 }).offset == 0
 }
 
 test "in any order, and however often pieces come, just the others are asked for" (
@@ -22,7 +22,7 @@ test "in any order, and however often pieces come, just the others are asked for
   all = cut.pieces(Wanted {})
   var assembly = Assembly.new(), left = copy all
   for index in order.map(pick => Int(pick) % all.size) + List.filled_by(all.size, i => i) {
-    left.retain(piece => piece.index != index)
+    left.retain(piece => piece != all[index])
     whole = assembly.add(7, 1, all[index])
     if left.is_empty() {
       expect whole == message and assembly.arrival() is none
@@ -49,24 +49,31 @@ test "pieces of different messages aren't joined, and the later message is kept"
 
 test "a piece that differs from the one that's held is of another message" {
   var assembly = Assembly.new()
-  _ = assembly.add(7, 1, Piece { message_size: 10, index: 0, bytes: [9] })
+  _ = assembly.add(7, 1, Piece { message_size: 10, offset: 0, bytes: [9] })
   expect assembly.add(7, 1, in_threes(ten)[0]) fails :out_of_turn
   expect in_threes(ten).filter_map(piece => assembly.add(7, 2, piece)) == [copy ten]
 }
 
-test "a size or an index that's far too large costs nothing" {
+test "a size or an offset that's far too large costs nothing" {
   var assembly = Assembly.new()
-  _ = assembly.add(7, 1, Piece { message_size: 1 << 56, index: (1 << 56) - 1, bytes: [1] })
+  _ = assembly.add(7, 1, Piece { message_size: 1 << 56, offset: (1 << 56) - 2, bytes: [1] })
   expect assembly.arrival() == Arrival { bytes_heard: 1, size: 1 << 56 }
-  expect assembly.lacking(64) == Wanted { runs: [(1 << 56) - 1, 1] }
+  expect assembly.lacking(64) == Wanted { runs: [(1 << 56) - 2, 1] }
 }
 
 test "a list of what's lacking that stops early doesn't ask for the rest" {
   var assembly = Assembly.new()
-  for index in 0..2000 by 2 {
-    _ = assembly.add(7, 1, Piece { message_size: 2000, index, bytes: [1] })
+  for offset in 0..2000 by 2 {
+    _ = assembly.add(7, 1, Piece { message_size: 2000, offset, bytes: [1] })
   }
 
-  asked = assembly.lacking(64).among(2000)
-  expect 256 <= asked.size < 300 and asked.all(index => index % 2 == 1)
+  asked = assembly.lacking(64).spans(2000)
+  expect 256 <= asked.size < 300
+    and asked.all(span => span.start % 2 == 1 and span.end == span.start + 1)
+}
+
+test "a short last piece doesn't make the unit smaller than the others" {
+  var assembly = Assembly.new()
+  for index in [1, 3] { _ = assembly.add(7, 1, in_threes(ten)[index]) }
+  expect assembly.lacking(64).to_units() == (3, Wanted { runs: [1, 1, 1] })
 }

@@ -1,4 +1,4 @@
-// Which pieces of a message a station still lacks, in few enough bits to fit in one frame.
+// Which bytes of a message a station still lacks, in few enough bits to fit in one frame.
 
 must not panic
 
@@ -7,30 +7,45 @@ import ./refusal { Refusal }
 
 pub type Run = Size where it > 0
 
-// Every piece before `first` has arrived. From there, the runs count pieces that are lacking and
-// pieces that have arrived, by turns. If they end with some that have arrived, or there are no
+// Every byte before `first` has arrived. From there, the runs count bytes that are lacking and
+// bytes that have arrived, by turns. If they end with some that have arrived, or there are no
 // runs, all the rest are lacking. Otherwise nothing is said of the rest.
 pub data Wanted { first: Size = 0, runs: List<Run> = [] }
 
-// Returns the pieces that are asked for, in order, of a message that has `count` of them.
-pub fn Wanted.among(self, count: Size) -> List<Size> {
-  claim every index in result { @first <= index < count }
+// The bytes of a message from `start` up to `end`.
+pub data Span { start: Size, end: Size } where start < end
 
-  var indexes = List<Size>(), at = @first
+// Returns the bytes that are asked for, in order, of a message that has `size` of them.
+pub fn Wanted.spans(self, size: Size) -> List<Span> {
+  claim every span in result { @first <= span.start and span.end <= size }
+
+  var spans = List<Span>(), start = @first
   for position, run in @runs {
-    end: Size = min(at + run, max(at, count))
-    if position % 2 == 0 {
-      for index in at..end { indexes.push(index) }
-    }
-
-    at = end
+    if start >= size { break }
+    end: Size = min(start + run, size)
+    if position % 2 == 0 { spans.push(Span { start, end }) }
+    start = end
   }
 
-  if @runs.size % 2 == 0 {
-    for index in at..count { indexes.push(index) }
-  }
+  if @runs.size % 2 == 0 and start < size { spans.push(Span { start, end: size }) }
+  spans
+}
 
-  indexes
+// Returns the largest unit that all its numbers are multiples of, and the numbers in that unit. So
+// while a message's pieces are of one length, a run takes no more bits than a count of them would.
+pub fn Wanted.to_units(self) -> (Run, Wanted) {
+  var divisor = @first
+  for run in @runs { divisor = divisor.gcd(run) }
+  unit: Run = max(divisor, 1)
+  runs = @runs.map(run => Run.of(run / unit) else panic("the unit divides each run"))
+  (unit, Wanted { first: @first / unit, runs })
+}
+
+// Undoes that, or returns none if a number would be too large.
+pub fn Wanted.from_units(unit: Run, in_units: Wanted) -> Wanted? {
+  var runs = List<Run>()
+  for run in in_units.runs { runs.push(try Run.of(try run.checked_mul(unit))) }
+  Wanted { first: try Size.of(try in_units.first.checked_mul(unit)), runs }
 }
 
 // Writes as many runs as fit in `room` bytes, and leaves the rest for a later turn. Each is in
@@ -55,7 +70,7 @@ fn fitting(runs: [Run], room: Int) -> List<Run> {
     used += 2 * low_bits(run) + 1
     if used.ceil_div(8) <= room { continue }
 
-    // They have to end with pieces that are lacking, or they'd ask for all the rest.
+    // They have to end with bytes that are lacking, or they'd ask for all the rest.
     return if count == 0 { [1] } else { copy runs[..count - (count + 1) % 2] }
   }
 

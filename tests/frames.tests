@@ -95,7 +95,7 @@ test "damage that a frame's checksum misses gives no wrong answer, and the excha
   turn[at] = forged(turn[at], piece => match kind {
     0 => piece.bytes[0] ^= 1
     1 => piece.message_size = 1 << 56
-    2 => piece.index += 1
+    2 => piece.offset = min(piece.offset + piece.bytes.size, piece.message_size - piece.bytes.size)
     else => piece.bytes.truncate(5)
   })
 

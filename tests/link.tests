@@ -35,7 +35,7 @@ pub fn Sent.frame(self) -> Frame {
 pub fn Sent.piece_id(self) -> Text? {
   Frame { header, content } = @frame()
   :piece(piece) | :probe(piece) = content else return none
-  "{header.role} {header.seed} {header.step} {piece.index}"
+  "{header.role} {header.seed} {header.step} {piece.offset}"
 }
 
 pub data Link {
