@@ -54,9 +54,9 @@ pub fn Cut.first_piece(self, lacking: Wanted) -> Piece {
 pub data Arrival { bytes_heard: Size, size: Size }
 
 // The pieces that have arrived of one message, which is known by its `source` and its `size`.
-// They came in the turns from `began` to `heard`, and are kept by their offsets. `first` is the
-// first byte that's lacking. It holds nothing for a byte that hasn't arrived, so a false size or
-// offset can't claim memory.
+// They came in the turns from `began` to `heard`, and are kept by their offsets, trimmed so that
+// none overlap. `first` is the first byte that's lacking. It holds nothing for a byte that hasn't
+// arrived, so a false size or offset can't claim memory.
 pub type Assembly {
   source: u64 = 0,
   size: Size = 0,
@@ -96,26 +96,49 @@ pub fn Assembly.add(edit self, source: u64, turn: Turn, take piece: Piece) -> Li
     }
   }
 
-  if not @can_join(source, piece) {
+  parts = @new_parts(source, piece) else {
     if not @pieces.is_empty() and not frame.is_after(turn, @began) { fail :out_of_turn }
     self = Assembly { source, size: piece.message_size, began: turn }
+    [piece]
   }
 
   @heard = max(@heard, turn)
-  if @pieces.has(piece.offset) { return none }
-  bytes_heard = @bytes_heard + piece.bytes.size
-  _ = @pieces.put(piece.offset, piece.bytes)
-  if bytes_heard >= @size { return replace(edit self, Assembly {}).joined() }
+  for part in take parts {
+    bytes_heard = @bytes_heard + part.bytes.size
+    _ = @pieces.put(part.offset, part.bytes)
+    if bytes_heard >= @size { return replace(edit self, Assembly {}).joined() }
+    @bytes_heard = bytes_heard
+  }
 
-  @bytes_heard = bytes_heard
   while @pieces.get(@first) is some(bytes) { @first = end_of(@first, bytes) }
   none
 }
 
-fn Assembly.can_join(self, source: u64, piece: Piece) -> Bool {
-  if source != @source or piece.message_size != @size { return false }
-  held = @pieces.get(piece.offset) else return true
-  held == piece.bytes
+// Returns the parts of a piece that haven't arrived yet, or none if it's of another message. Pieces
+// that were cut for different frame sizes may overlap, and then they have to agree.
+fn Assembly.new_parts(self, source: u64, piece: Piece) -> List<Piece>? {
+  if source != @source or piece.message_size != @size { return none }
+
+  // The bytes from `rest` on have been dealt with.
+  var parts = List<Piece>(), rest = end_of(piece.offset, piece.bytes)
+  for (offset, held) in @pieces.iter().less_than(rest).descending().pairs() {
+    (start, end) = (max(offset, piece.offset), min(end_of(offset, held), rest))
+    if start >= end { break }
+    if held[start - offset..end - offset] != part_of(piece, start, end).bytes { return none }
+    if end < rest { parts.push(part_of(piece, end, rest)) }
+    rest = start
+  }
+
+  if piece.offset < rest { parts.push(part_of(piece, piece.offset, rest)) }
+  parts
+}
+
+// `start` and `end` are offsets in the whole message.
+fn part_of(piece: Piece, start: Size, end: Size) -> Piece {
+  require piece.offset <= start < end <= piece.offset + piece.bytes.size
+
+  bytes = piece.bytes[start - piece.offset..end - piece.offset]
+  Piece { message_size: piece.message_size, offset: start, bytes }
 }
 
 // Returns none unless the pieces leave no gap and make up the size, as true ones do.

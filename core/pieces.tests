@@ -77,3 +77,41 @@ test "a short last piece doesn't make the unit smaller than the others" {
   for index in [1, 3] { _ = assembly.add(7, 1, in_threes(ten)[index]) }
   expect assembly.lacking(64).to_units() == (3, Wanted { runs: [1, 1, 1] })
 }
+
+test "however pieces overlap, each byte counts once, and just the others are sent again" (
+  picks: List<(u8, u8)>,
+  piece_size: u8,
+) {
+  message = List.filled_by(40, i => u8(i))
+  cut = Cut { message, piece_size: Int(piece_size) % 16 + 1 }
+  var assembly = Assembly.new(), left = copy message
+  heard = picks.map(
+    ((start, length)) => Cut { message, piece_size: Int(length) % 16 + 1 }.piece(
+      Int(start) % 40,
+      40,
+    )
+  )
+  for piece in heard + cut.pieces(Wanted {}) {
+    left.retain(byte => not piece.bytes.has(byte))
+    whole = assembly.add(7, 1, piece)
+    if left.is_empty() {
+      expect whole == message and assembly.arrival() is none
+      return
+    }
+
+    again = cut.pieces(assembly.lacking(64))
+    expect whole is none and again.flat_map(sent => sent.bytes) == left
+    expect cut.first_piece(assembly.lacking(64)) == again[0]
+    expect assembly.arrival() == Arrival { bytes_heard: 40 - left.size, size: 40 }
+  }
+}
+
+test "a piece that differs by a byte from any that it overlaps is of another message" {
+  var assembly = Assembly.new(), other = copy ten
+  for index in [0, 2] { _ = assembly.add(7, 1, in_threes(ten)[index]) }
+  other[each(1, 2, 6, 7)] = 99
+  piece = Piece { message_size: 10, offset: 1, bytes: other[1..8] }
+  expect assembly.add(7, 1, piece) fails :out_of_turn
+  expect assembly.add(7, 2, piece) is none
+  expect assembly.arrival() == Arrival { bytes_heard: 7, size: 10 }
+}

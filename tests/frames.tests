@@ -85,7 +85,7 @@ fn forged(sent: Sent, change: fn(edit Piece)) -> Sent {
 test "damage that a frame's checksum misses gives no wrong answer, and the exchange finishes" {
   var link = Link.new(records(1, 300), records(21, 330))
   link.start(1)
-  (kind, at, target) = (each(0..4), each(0, 2), each(Long.all))
+  (kind, at, target) = (each(0..5), each(0, 2), each(Long.all))
   if target == :report {
     table = link.south_answers()
     link.north_hears(table)
@@ -96,6 +96,7 @@ test "damage that a frame's checksum misses gives no wrong answer, and the excha
     0 => piece.bytes[0] ^= 1
     1 => piece.message_size = 1 << 56
     2 => piece.offset = min(piece.offset + piece.bytes.size, piece.message_size - piece.bytes.size)
+    3 => piece.offset += 1
     else => piece.bytes.truncate(5)
   })
 
