@@ -21,12 +21,12 @@ pub data Weather {
 
 // `bytes_sent` and `turns` count both directions, and what was lost. A turn is all that a station
 // sends before it listens again. Each responder is kept from one exchange to the next, as a real
-// one is, and the one for frames is kept with its frame size.
+// one is.
 pub type Radio {
   weather: Weather,
   rng: random.Rng,
   responder: Responder,
-  framed: (FramedResponder, Int)? = none,
+  framed: FramedResponder? = none,
   history: List<List<u8>> = [],
   pub readonly bytes_sent: Int = 0,
   pub readonly turns: Int = 0,
@@ -164,12 +164,10 @@ pub fn Radio.reconcile_in_frames<n>(
 
   var initiator =
     FramedInitiator.new(:north, initiator_has, exchange, @rng.bytes(8), initiator_frame_size)
-  if @framed?.1 != responder_frame_size {
-    saved = @framed?.0.last_exchange
-    @framed = (
-      FramedResponder.new(:south, @rng.bytes(8), responder_frame_size, saved),
-      responder_frame_size,
-    )
+  if edit @framed is some(framed) {
+    framed.set_frame_size(responder_frame_size)
+  } else {
+    @framed = FramedResponder.new(:south, @rng.bytes(8), responder_frame_size)
   }
 
   var told = Told<n> {}
@@ -184,7 +182,7 @@ pub fn Radio.reconcile_in_frames<n>(
     var answers = List<List<u8>>()
     for heard in @carry_turn(frames) {
       edit framed = @framed else panic("the responder was made above")
-      reply = framed.0.receive(responder_has, heard) catch _ {
+      reply = framed.receive(responder_has, heard) catch _ {
         told.refusals += 1
         continue
       }

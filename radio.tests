@@ -124,6 +124,23 @@ test "a radio refuses a small frame, and keeps its last number when the size cha
   expect radio.reconcile_in_frames(inventory, inventory, 1, 64, each(64, 256)) fails :out_of_numbers
 }
 
+test "a run with another size sets it, and doesn't restart the responder" {
+  var radio = Radio.new()
+  inventory = Inventory<1>.of([[1]])
+  _ = radio.reconcile_in_frames(inventory, inventory, 1)
+  var expected = copy radio.framed else panic("it has run")
+  expect radio.reconcile_in_frames(inventory, inventory, 2, 64, 63) fails FrameTooSmall { size: 63 }
+  expect radio.framed == expected
+
+  expected.set_frame_size(64)
+  expect radio.reconcile_in_frames(inventory, inventory, 2, 64, 64, 0) fails GaveUp { .. }
+  expect radio.framed == expected
+
+  before = radio.history.size
+  _ = radio.reconcile_in_frames(inventory, inventory, 2, 64, 64)
+  expect radio.history[before..].all(frame => frame.size <= 64)
+}
+
 test "each run in frames is about its own inventories, in any weather" (runs: Runs, seed: u64) {
   var radio = Radio.new(Weather { loss: 0.3, garbling: 0.1, echo: 0.5, bit_flip: 0.000_01 }, seed)
   for run in runs {

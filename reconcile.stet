@@ -50,7 +50,7 @@ pub type FramedReply<n> = framed_responder.FramedReply<n>
 // How much of a message has arrived in frames.
 pub type Arrival = pieces.Arrival
 
-// What a framed station's `new` fails with, if it's given a size below 64.
+// What a framed station's `new` and `set_frame_size` fail with, if they're given a size below 64.
 pub type FrameTooSmall = frame.FrameTooSmall
 
 // The records that each station lacks, confirmed by a digest.

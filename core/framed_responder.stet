@@ -50,6 +50,18 @@ pub fn FramedResponder.new(
   }
 }
 
+// The most bytes that it may put in a frame.
+pub fn FramedResponder.frame_size(self) -> Int { @frame_size }
+
+// Sets the size for every reply from now on, even halfway through a message.
+pub fn FramedResponder.set_frame_size(edit self, size: Int) fails FrameTooSmall {
+  claim fails == (size < 64)
+  claim @frame_size == if succeeds { size } else { old @frame_size }
+  claim identical(self, FramedResponder { ..old self, frame_size: @frame_size })
+
+  @frame_size = FrameSize.of(size) else fail FrameTooSmall { size }
+}
+
 // How much of a request has arrived, or none if no request is partly here.
 pub fn FramedResponder.arriving(self) -> Arrival? {
   :hearing(assembly) = try @serving?.stage else return none

@@ -2,7 +2,7 @@
 // starts each exchange.
 
 import reconcile { Difference, FramedInitiator, FramedResponder, Inventory, Obstacle, Station }
-import ../core/frame { Frame }
+import ../core/frame { Frame, Piece }
 
 // The records from `first` to `last`, including both.
 pub fn records(first: Int, last: Int) -> Inventory<32> {
@@ -31,10 +31,14 @@ pub fn Sent.frame(self) -> Frame {
   frame.decode(32, @bytes) catch _ { panic("it isn't a frame") }
 }
 
+pub fn Sent.piece(self) -> Piece? {
+  :piece(piece) | :probe(piece) = @frame().content else return none
+  piece
+}
+
 // Tells a piece from every other, in whichever turn it's sent. It's none for other frames.
 pub fn Sent.piece_id(self) -> Text? {
-  Frame { header, content } = @frame()
-  :piece(piece) | :probe(piece) = content else return none
+  (header, piece) = (@frame().header, try @piece())
   "{header.role} {header.seed} {header.step} {piece.offset}"
 }
 
@@ -70,6 +74,11 @@ pub fn Link.start(edit self, number: u64) {
 pub fn Link.restart_south(edit self, saved: u64?) {
   @restarts += 1
   @responder = FramedResponder.new(:south, nonce(@restarts), @south_size, saved)
+}
+
+pub fn Link.resize_south(edit self, size: Int) {
+  @responder.set_frame_size(size)
+  @south_size = size
 }
 
 pub fn Link.recount_south(edit self, was: Int, now: Int) {
