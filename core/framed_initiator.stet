@@ -10,7 +10,7 @@
 
 must only panic explicitly
 
-import ./frame { Content, Format, Frame, FrameSize, FrameTooSmall, Header, Piece, Turn }
+import ./frame { Content, Format, Frame, FrameSize, FrameTooSmall, Header, Turn }
 import ./initiator { Initiator, Progress }
 import ./inventory { Inventory }
 import ./message { Body, Message, Station }
@@ -19,17 +19,21 @@ import ./refusal { Refusal }
 import ./wanted { Wanted }
 
 // One side of one exchange. `step` and `turn` are as in a frame's header, and `sent_in` is the turn
-// in which it last chose pieces to send.
+// in which it last chose pieces to send. If it chose a probe, that's the first piece of `probe`.
 pub type FramedInitiator {
   initiator: Initiator,
   format: Format,
   step: Size = 0,
   turn: Turn = 0,
   sent_in: Turn = 0,
-  probe: Piece? = none,
+  probe: Wanted? = none,
   answer: Assembly = Assembly.new(),
-  outbox: List<List<u8>> = [],
+  outbox: Outbox = :empty,
 }
+
+// The turn that's waiting to be taken. Its frames aren't made until then, so they have whatever
+// size was set last.
+type Outbox = empty | pieces(Wanted) | probe(Wanted) | question
 
 // `frame_size` is the most bytes that it may put in a frame. The rest are as for an Initiator.
 pub fn FramedInitiator.new<n>(
@@ -54,6 +58,19 @@ pub fn FramedInitiator.new<n>(
 // The exchange's number, which goes up if the other station finds it too low.
 pub fn FramedInitiator.number(self) -> u64 { @initiator.number() }
 
+// The most bytes that it may put in a frame.
+pub fn FramedInitiator.frame_size(self) -> Int { @format.frame_size }
+
+// Sets the size for every frame that's taken from now on, even halfway through a message.
+pub fn FramedInitiator.set_frame_size(edit self, size: Int) fails FrameTooSmall {
+  claim fails == (size < 64)
+  claim @frame_size() == if succeeds { size } else { (old self).frame_size() }
+  claim @format.record_size == old @format.record_size
+  claim identical(self, FramedInitiator { ..old self, format: @format })
+
+  @format.frame_size = FrameSize.of(size) else fail FrameTooSmall { size }
+}
+
 // Whether the exchange has finished or failed. There's then nothing more to send.
 pub fn FramedInitiator.is_over(self) -> Bool { @initiator.request is none }
 
@@ -61,22 +78,44 @@ pub fn FramedInitiator.is_over(self) -> Bool { @initiator.request is none }
 pub fn FramedInitiator.arriving(self) -> Arrival? { @answer.arrival() }
 
 // Returns the frames to send now, as one turn. Each is only given once, so often there are none.
-pub fn FramedInitiator.take_frames(edit self) -> List<List<u8>> { replace(edit @outbox, []) }
+pub fn FramedInitiator.take_frames(edit self) -> List<List<u8>> {
+  claim result.size == (old self).waiting().size
+
+  header = Header {
+    sender: @initiator.station,
+    role: :initiator(@number()),
+    seed: @initiator.exchange.seed(),
+    step: @step,
+    turn: @turn,
+  }
+
+  frames = @waiting().map(content => @format.encode(Frame { header, content }))
+  @outbox = :empty
+  frames
+}
+
+// Returns what goes in each frame of the turn that's waiting.
+fn FramedInitiator.waiting(self) -> List<Content> {
+  request = @initiator.request else return []
+  cut = Cut { message: request, piece_size: @format.piece_size(@step, request.size) }
+  match @outbox {
+    :empty => []
+    :pieces(lacking) => cut.pieces(lacking).map(piece => Content.piece(piece))
+    :probe(lacking) => [:probe(cut.first_piece(lacking))]
+    :question => [:wanted(@answer.heard, @answer.lacking(@format.frame_size))]
+  }
+}
 
 // Call this when nothing has been heard for longer than an answer would take to begin. Unless the
 // exchange is over, there's then just one frame to send.
 pub fn FramedInitiator.time_out(edit self) {
-  claim @is_over() or @outbox.size == 1
+  claim @is_over() or @waiting().size == 1
   claim identical(self, FramedInitiator { ..old self, turn: @turn, outbox: @outbox })
 
   if @is_over() { return }
-  content: Content = if @probe is some(piece) and @answer.heard < @sent_in {
-    :probe(piece)
-  } else {
-    :wanted(@answer.heard, @answer.lacking(@format.frame_size))
-  }
-
-  @send([content])
+  @send(
+    if @probe is some(lacking) and @answer.heard < @sent_in { :probe(lacking) } else { :question }
+  )
 }
 
 // Acts on a frame from a FramedResponder. If that completes an answer, it returns what the answer
@@ -150,19 +189,8 @@ fn FramedInitiator.begin_step(edit self, step: Size) {
 }
 
 fn FramedInitiator.send_pieces(edit self, lacking: Wanted, is_probing: Bool) {
-  var contents = List<Content>()
-  @probe = none
-  if @initiator.request is some(request) {
-    cut = Cut { message: request, piece_size: @format.piece_size(@step, request.size) }
-    if is_probing {
-      @probe = cut.first_piece(lacking)
-      contents = [:probe(cut.first_piece(lacking))]
-    } else {
-      contents = cut.pieces(lacking).map(piece => Content.piece(piece))
-    }
-  }
-
-  @send(contents)
+  @probe = if is_probing { lacking } else { none }
+  @send(if is_probing { :probe(lacking) } else { :pieces(lacking) })
   @sent_in = @turn
 
   // If part of an answer was here, it was from before the responder restarted.
@@ -170,15 +198,7 @@ fn FramedInitiator.send_pieces(edit self, lacking: Wanted, is_probing: Bool) {
 }
 
 // Starts a turn, in place of any that the caller hasn't taken.
-fn FramedInitiator.send(edit self, contents: [Content]) {
+fn FramedInitiator.send(edit self, take outbox: Outbox) {
   @turn = frame.next_turn(@turn)
-  header = Header {
-    sender: @initiator.station,
-    role: :initiator(@number()),
-    seed: @initiator.exchange.seed(),
-    step: @step,
-    turn: @turn,
-  }
-
-  @outbox = contents.map(content => @format.encode(Frame { header, content }))
+  @outbox = outbox
 }

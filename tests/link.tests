@@ -76,6 +76,12 @@ pub fn Link.restart_south(edit self, saved: u64?) {
   @responder = FramedResponder.new(:south, nonce(@restarts), @south_size, saved)
 }
 
+pub fn Link.resize_north(edit self, size: Int) {
+  edit initiator = @initiator else panic("north hasn't started an exchange")
+  initiator.set_frame_size(size)
+  @north_size = size
+}
+
 pub fn Link.resize_south(edit self, size: Int) {
   @responder.set_frame_size(size)
   @south_size = size

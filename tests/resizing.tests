@@ -2,12 +2,17 @@
 // 501 to 10,500, and both are made with a size of 256. A Link checks every frame against the size
 // that its sender was last set to.
 
-import reconcile { Station }
+import reconcile { FrameTooSmall, Station }
 import ./link { Link, Sent }
 
 fn largest(frames: [Sent], sender: Station) -> Int {
   sizes = frames.filter(sent => sent.sender == sender).map(sent => sent.bytes.size)
   sizes.max() else panic("it sent nothing")
+}
+
+fn Link.resize_both(edit self, size: Int) {
+  @resize_north(size)
+  @resize_south(size)
 }
 
 // North has just been given its difference, and hasn't taken any frame of its report.
@@ -75,4 +80,107 @@ test "halfway through the table, just the rest of it is sent, in the new size" {
   link.go_on()
   link.expect_usual_answer()
   expect link.turns == 6
+}
+
+test "a report that's waiting to be taken is cut to the new size, and takes no more turns" {
+  var link = link_before_report()
+  (size, before, turns) = (each(64, 1000), link.sent.size, link.turns)
+  link.resize_north(size)
+  expect link.initiator?.frame_size() == size
+  link.go_on()
+  link.expect_usual_answer()
+  expect size - 3 <= largest(link.sent[before..], :north) <= size and link.turns == turns + 2
+}
+
+test "halfway through the report, just the rest of it is sent, in the new size" {
+  var link = link_before_report()
+  report = link.north_speaks()
+  _ = link.south_hears(report[..10] + report[11..30])
+  arrival = link.responder.arriving() else panic("part of the report has arrived")
+  lacking = link.south_answers()
+  link.north_hears(lacking)
+  size = each(64, 255, 1000)
+  link.resize_north(size)
+
+  rest = link.north_speaks()
+  expect rest.filter_map(sent => sent.piece()?.bytes.size).sum()
+    == arrival.size - arrival.bytes_heard
+  expect size - 3 <= largest(rest, :north) <= size
+  receipt = link.south_hears(rest)
+  link.north_hears(receipt)
+  link.expect_usual_answer()
+}
+
+test "north keeps what it has of the table, and a question that's waiting is still one frame" {
+  var link = Link.new(south_size: 64)
+  link.start(1)
+  table = link.south_answers()
+  link.north_hears(table.chunks(2).map(pair => pair[0]))
+  edit initiator = link.initiator else panic("it has started")
+  initiator.time_out()
+  var unchanged = copy initiator
+  expect unchanged.take_frames() is [question] and question.size > 250
+
+  initiator.set_frame_size(64)
+  expect initiator.take_frames() is [question] and question.size <= 64
+  expect initiator.arriving() == unchanged.arriving() and initiator.arriving() is not none
+}
+
+test "a probe is cut again, so a smaller size gets through a link that loses every long frame" {
+  var link = Link.new()
+  link.start(1)
+  for _ in 0..5 {
+    heard = link.north_speaks().filter(sent => sent.bytes.size <= 64)
+    answers = link.south_hears(heard)
+    link.north_hears(answers)
+  }
+
+  expect link.sent.last()?.frame().content is some(:probe(_)) and link.responder.arriving() is none
+  link.resize_north(64)
+  link.go_on()
+  link.expect_usual_answer()
+}
+
+fn frames_if_nothing_is_set() -> List<Sent> {
+  var link = Link.new()
+  link.run(1)
+  link.sent
+}
+
+test "a size below 64 is refused, and changes nothing" {
+  var link = Link.new()
+  link.start(1)
+  expect link.resize_north(63) fails FrameTooSmall { size: 63 }
+  expect link.resize_south(63) fails FrameTooSmall { size: 63 }
+  expect link.resize_north(0) fails FrameTooSmall { size: 0 }
+  expect link.resize_south(0) fails FrameTooSmall { size: 0 }
+  expect link.initiator?.frame_size() == 256 and link.responder.frame_size() == 256
+  link.go_on()
+  link.expect_usual_answer()
+  expect link.sent == frames_if_nothing_is_set()
+}
+
+test "setting the size that a station has changes nothing" {
+  var link = Link.new()
+  link.start(1)
+  while not link.is_over() {
+    turn = link.north_speaks()
+    link.resize_both(256)
+    answers = link.south_hears(turn)
+    link.north_hears(answers)
+    link.resize_both(256)
+  }
+
+  link.expect_usual_answer()
+  expect link.sent == frames_if_nothing_is_set()
+}
+
+test "an exchange that has finished stays over" {
+  var link = Link.new()
+  link.run(1)
+  edit initiator = link.initiator else panic("it has run")
+  initiator.set_frame_size(100)
+  expect initiator.is_over() and initiator.take_frames() == []
+  initiator.time_out()
+  expect initiator.is_over() and initiator.take_frames() == []
 }
