@@ -1,4 +1,5 @@
-// Any history of numbers, restarts and recounts, in which any frame is lost or heard at any time.
+// Any history of numbers, restarts, recounts and frame sizes, in which any frame is lost or heard
+// at any time.
 
 import reconcile { Inventory }
 import ./link { Link, Sent, records }
@@ -29,6 +30,8 @@ type Step =
   | wipe_south
   | recount_north(Stock)
   | recount_south(Stock)
+  | resize_north(extra: u8)
+  | resize_south(extra: u8)
 
 type Steps = List<Step> where it.size <= 30
 
@@ -41,7 +44,7 @@ type History {
   held: List<Inventory<32>> = [],
 }
 
-// An estimator takes seven frames, and even a receipt takes two.
+// At first an estimator takes seven frames, and even a receipt takes two.
 fn History.new() -> History {
   var link = Link.new(Stock.common.inventory(), Stock.one_more.inventory(), 2000, 64)
   link.start(1)
@@ -131,6 +134,8 @@ fn History.take_step(edit self, step: Step) {
       @link.south = stock.inventory()
       @held.push_unique(stock.inventory())
     }
+    :resize_north(extra) => @link.resize_north(64 + 15 * Int(extra))
+    :resize_south(extra) => @link.resize_south(64 + Int(extra))
   }
 }
 

@@ -169,3 +169,58 @@ test "an exchange finishes though each answer comes after north has stopped wait
 
   link.expect_exact()
 }
+
+// Names each byte of a message that a frame carries.
+fn byte_ids(sent: Sent) -> List<(Bool, Int, Int)> {
+  piece = sent.piece() else return []
+  step = sent.frame().header.step
+  List.filled_by(piece.bytes.size, i => (sent.sender == :north, step, piece.offset + i))
+}
+
+test "though both sizes change in every turn, only a probe repeats a byte that has arrived" (
+  seed: u64,
+) {
+  var link = Link.new(records(1, 300), records(21, 330)), rng = random.new(seed)
+  var arrived = Set<(Bool, Int, Int)>(), earlier = List<Sent>()
+  link.start(1)
+  while not link.is_over() {
+    link.resize_north(64 + rng.below(400))
+    link.resize_south(64 + rng.below(400))
+    var turn = link.north_speaks()
+    for is_north in [true, false] {
+      for sent in turn {
+        expect sent.frame().content is :probe(_) or not byte_ids(sent).any(id => arrived.has(id))
+      }
+
+      heard = thin(edit rng, turn)
+      arrived.extend(heard.flat_map(byte_ids))
+      earlier.extend(heard)
+      repeated = with_echoes(edit rng, heard, earlier)
+      if is_north { turn = link.south_hears(repeated) } else { link.north_hears(repeated) }
+    }
+
+    expect link.turns <= 1000
+  }
+
+  link.expect_exact()
+}
+
+test "an exchange finishes though sizes keep changing, and frames are few and late" (
+  northward: Gaps,
+  southward: Gaps,
+  seed: u64,
+) {
+  var link = Link.new(records(1, 100), records(11, 120)), rng = random.new(seed)
+  var to_south = Sieve { gaps: southward }, to_north = Sieve { gaps: northward }
+  var on_the_way = List.filled(rng.below(4), List<Sent>())
+  link.start(1)
+  while not link.is_over() {
+    link.resize_north(64 + rng.below(4000))
+    link.resize_south(64 + rng.below(400))
+    on_the_way.push(link.south_hears(to_south.pass(link.north_speaks())))
+    link.north_hears(to_north.pass(on_the_way.remove(0)))
+    expect link.turns <= 20_000
+  }
+
+  link.expect_exact()
+}

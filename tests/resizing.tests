@@ -3,6 +3,7 @@
 // that its sender was last set to.
 
 import reconcile { FrameTooSmall, Station }
+import ../radio { Radio, Weather }
 import ./link { Link, Sent }
 
 fn largest(frames: [Sent], sender: Station) -> Int {
@@ -183,4 +184,42 @@ test "an exchange that has finished stays over" {
   expect initiator.is_over() and initiator.take_frames() == []
   initiator.time_out()
   expect initiator.is_over() and initiator.take_frames() == []
+}
+
+fn carry(edit radio: Radio, turn: [Sent]) -> List<Sent> {
+  turn.flat_map(sent => radio.carry(sent.bytes).map(bytes => Sent { ..sent, bytes }))
+}
+
+// Runs an exchange at one bad bit in 1,000, and calls `resize` before each of north's turns.
+fn run_in_noise(seed: Int, resize: fn(edit Link) fails FrameTooSmall) -> Link {
+  var link = Link.new(), radio = Radio.new(Weather { bit_flip: 0.001 }, u64(seed))
+  link.start(1)
+  while not link.is_over() {
+    resize(edit link)
+    answers = link.south_hears(carry(edit radio, link.north_speaks()))
+    link.north_hears(carry(edit radio, answers))
+    expect link.turns <= 2000
+  }
+
+  link.expect_usual_answer()
+  link
+}
+
+test "at one bad bit in 1,000, stations that are set to 128 take a median of at most 450,000 bytes" {
+  links = List.filled_by(9, seed => run_in_noise(seed, link => if link.turns == 0 {
+    link.resize_both(128)
+  }))
+
+  expect links.all(link => link.sent.all(sent => sent.bytes.size <= 128))
+  expect links.map(link => link.bytes_sent()).sorted()[4] <= 450_000
+}
+
+// Left at 256, these exchanges take a median of 744,223 bytes and 493 turns.
+test "it pays to set them to 128 even after the table has been sent once" {
+  links = List.filled_by(9, seed => run_in_noise(seed, link => {
+    if link.initiator?.arriving() is not none { link.resize_both(128) }
+  }))
+
+  expect links.map(link => link.bytes_sent()).sorted()[4] <= 450_000
+  expect links.map(link => link.turns).sorted()[4] <= 350
 }
