@@ -108,10 +108,17 @@ pub spec fn Content.is_short(self) -> Bool {
   self is :too_low(_) | :forgotten or (self is :wanted(_, lacking) and lacking.runs.is_empty())
 }
 
+// Whether the content isn't a piece that's too long for one frame.
+pub spec fn Format.has_room_for(self, step: Size, content: Content) -> Bool {
+  :piece(piece) | :probe(piece) = content else return true
+  piece.message_size <= 1 << 48 and piece.bytes.size <= @piece_size(step, piece.message_size)
+}
+
 // If all the runs of a `wanted` don't fit, the last ones are left out.
 pub fn Format.encode(self, frame: Frame) -> List<u8> {
   claim is_frame_from(result, frame.header.sender)
   claim if frame.content.is_short() { result.size <= 100 }
+  claim if @has_room_for(frame.header.step, frame.content) { result.size <= @frame_size }
 
   Frame { header, content } = frame
   (role, mark) = match header.role {
@@ -123,22 +130,19 @@ pub fn Format.encode(self, frame: Frame) -> List<u8> {
     frame_version,
     frame_mark + u8(Int(header.sender) + 2 * role + 4 * kind(content)),
   ]
-  leb128.put(edit out, u64(@record_size))
+  put_size(edit out, @record_size)
   out.put_le64(header.seed)
   out.put_le64(mark)
-  leb128.put(edit out, u64(header.step))
+  put_size(edit out, header.step)
   out.put_le32(header.turn)
   match content {
-    :piece(piece) | :probe(piece) => {
-      leb128.put(edit out, u64(piece.message_size))
-      leb128.put(edit out, u64(piece.index() else piece.offset))
-      out.extend(piece.bytes)
-    }
+    :piece(piece) | :probe(piece) => write_piece(edit out, piece)
     :wanted(heard, lacking) => {
       (unit, in_units) = lacking.to_units()
-      leb128.put(edit out, heard)
-      leb128.put(edit out, u64(unit))
-      leb128.put(edit out, u64(in_units.first))
+      put_size(edit out, heard)
+      put_size(edit out, unit)
+      put_size(edit out, in_units.first)
+      proof factors_are_short(unit, in_units.first)
       out.extend(wanted.write_runs(in_units.runs, @frame_size - out.size - checksum_size))
     }
     :too_low(last) => out.put_le64(last)
@@ -147,6 +151,30 @@ pub fn Format.encode(self, frame: Frame) -> List<u8> {
 
   out.put_le64(crc.crc64(0, out))
   out
+}
+
+fn write_piece(edit out: List<u8>, piece: Piece) {
+  claim (old out).is_prefix_of(out)
+  claim out.size <= old out.size + 2 * varint_size(piece.message_size) + piece.bytes.size
+
+  put_size(edit out, piece.message_size)
+  put_size(edit out, piece.index() else piece.offset)
+  out.extend(piece.bytes)
+}
+
+fn put_size(edit out: List<u8>, number: Size) {
+  claim (old out).is_prefix_of(out)
+  claim out.size == old out.size + varint_size(number)
+
+  prove leb128.encoding(number).size == varint_size(number) by { unfold leb128.encoding(number) 9 }
+  leb128.put(edit out, u64(number))
+}
+
+// So even the smallest frame has room for a run.
+proof fn factors_are_short(a: Size, b: Size) {
+  require a * b <= 1 << 56
+
+  claim varint_size(a) + varint_size(b) <= 10 by { cases varint_size(a) }
 }
 
 fn kind(content: Content) -> Int {

@@ -30,6 +30,7 @@ pub type FramedInitiator {
   answer: Assembly = Assembly.new(),
   outbox: Outbox = :empty,
 }
+  claim every pub method except [set_frame_size] { @format.frame_size == old @format.frame_size }
 
 // The turn that's waiting to be taken. Its frames aren't made until then, so they have whatever
 // size was set last.
@@ -44,6 +45,8 @@ pub fn FramedInitiator.new<n>(
   frame_size: Int,
 ) -> FramedInitiator fails FrameTooSmall {
   require nonce.size == 8
+
+  claim if succeeds { result.frame_size() == frame_size }
 
   size = FrameSize.of(frame_size) else fail FrameTooSmall { size: frame_size }
   var framed = FramedInitiator {
@@ -79,7 +82,10 @@ pub fn FramedInitiator.arriving(self) -> Arrival? { @answer.arrival() }
 
 // Returns the frames to send now, as one turn. Each is only given once, so often there are none.
 pub fn FramedInitiator.take_frames(edit self) -> List<List<u8>> {
-  claim result.size == (old self).waiting().size
+  claim if not @is_over() and old @outbox is :probe(_) | :question { result.size == 1 }
+
+  // The caller is never given a frame that's larger than the size that it last set.
+  claim every bytes in result { bytes.size <= @frame_size() }
 
   header = Header {
     sender: @initiator.station,
@@ -109,7 +115,7 @@ fn FramedInitiator.waiting(self) -> List<Content> {
 // Call this when nothing has been heard for longer than an answer would take to begin. Unless the
 // exchange is over, there's then just one frame to send.
 pub fn FramedInitiator.time_out(edit self) {
-  claim @is_over() or @waiting().size == 1
+  claim @is_over() or @outbox is :probe(_) | :question
   claim identical(self, FramedInitiator { ..old self, turn: @turn, outbox: @outbox })
 
   if @is_over() { return }

@@ -20,6 +20,7 @@ pub type FramedResponder {
   pub readonly last_exchange: u64?,
   serving: Request?,
 }
+  claim every pub method except [set_frame_size] { @frame_size == old @frame_size }
 
 // `seed` and `step` are as in a frame's header, and `turn` is the last that has been heard.
 type Request { seed: u64, step: Size, turn: Turn = 0, stage: Stage = :hearing(Assembly.new()) }
@@ -41,6 +42,8 @@ pub fn FramedResponder.new(
   last_exchange: u64? = none,
 ) -> FramedResponder fails FrameTooSmall {
   require nonce.size == 8
+
+  claim if succeeds { result.frame_size() == frame_size }
 
   FramedResponder {
     responder: Responder.new(station, nonce, last_exchange),
@@ -93,6 +96,11 @@ pub fn FramedResponder.receive<n>(edit self, ours: Inventory<n>, bytes: [u8]) ->
   }
 
   claim if old @last_exchange is some(was) { @last_exchange is some(last) and last >= was }
+
+  // The caller is never given a frame that's larger than the size that it last set.
+  claim if succeeds {
+    every sent in result.frames { sent.size <= @frame_size }
+  }
 
   Frame { header, content } = frame.decode(n, bytes)
   if header.sender == @responder.station { fail :own_message }

@@ -36,6 +36,10 @@ fn Cut.spans(self, lacking: Wanted) -> List<Span> {
 
 // Returns the pieces to send.
 pub fn Cut.pieces(self, lacking: Wanted) -> List<Piece> {
+  claim every piece in result {
+    piece.message_size == @message.size and piece.bytes.size <= @piece_size
+  }
+
   var pieces = List<Piece>()
   for span in @spans(lacking) {
     for start in span.start..span.end by @piece_size { pieces.push(@piece(start, span.end)) }
@@ -103,7 +107,14 @@ pub fn Assembly.add(edit self, source: u64, turn: Turn, take piece: Piece) -> Li
   }
 
   @heard = max(@heard, turn)
+  spec before = self
   for part in take parts {
+    invariant every message: [u8] {
+      if before.is_part_of(message) and is_piece(message, (old piece).offset, (old piece).bytes) {
+        @is_part_of(message)
+      }
+    }
+
     bytes_heard = @bytes_heard + part.bytes.size
     _ = @pieces.put(part.offset, part.bytes)
     if bytes_heard >= @size { return replace(edit self, Assembly {}).joined() }
@@ -117,11 +128,19 @@ pub fn Assembly.add(edit self, source: u64, turn: Turn, take piece: Piece) -> Li
 // Returns the parts of a piece that haven't arrived yet, or none if it's of another message. Pieces
 // that were cut for different frame sizes may overlap, and then they have to agree.
 fn Assembly.new_parts(self, source: u64, piece: Piece) -> List<Piece>? {
+  claim if result is some(parts) {
+    source == @source
+      and piece.message_size == @size
+      and every part in parts { is_within(part, piece) }
+  }
+
   if source != @source or piece.message_size != @size { return none }
 
   // The bytes from `rest` on have been dealt with.
   var parts = List<Piece>(), rest = end_of(piece.offset, piece.bytes)
   for (offset, held) in @pieces.iter().less_than(rest).descending().pairs() {
+    invariant every part in parts { is_within(part, piece) }
+
     (start, end) = (max(offset, piece.offset), min(end_of(offset, held), rest))
     if start >= end { break }
     if held[start - offset..end - offset] != part_of(piece, start, end).bytes { return none }
@@ -131,6 +150,10 @@ fn Assembly.new_parts(self, source: u64, piece: Piece) -> List<Piece>? {
 
   if piece.offset < rest { parts.push(part_of(piece, piece.offset, rest)) }
   parts
+}
+
+spec fn is_within(part: Piece, piece: Piece) -> Bool {
+  is_piece(piece.bytes, part.offset - piece.offset, part.bytes)
 }
 
 // `start` and `end` are offsets in the whole message.

@@ -34,6 +34,8 @@ pub fn Wanted.spans(self, size: Size) -> List<Span> {
 // Returns the largest unit that all its numbers are multiples of, and the numbers in that unit. So
 // while a message's pieces are of one length, a run takes no more bits than a count of them would.
 pub fn Wanted.to_units(self) -> (Run, Wanted) {
+  claim result.0 * result.1.first <= @first and result.1.runs.size == @runs.size
+
   var divisor = @first
   for run in @runs { divisor = divisor.gcd(run) }
   unit: Run = max(divisor, 1)
@@ -54,20 +56,35 @@ pub fn write_runs(runs: [Run], room: Int) -> List<u8> {
   require room > 0
 
   claim if runs.is_empty() { result.is_empty() }
+  claim result.size <= room
 
-  var out = bits.Writer.new()
-  for run in fitting(runs, room) {
-    out.unary(u32(low_bits(run)))
-    for bit in reverse 0..low_bits(run) { out.put(run >> bit, 1) }
+  var out = List<u8>(), used = 0
+  kept = fitting(runs, room)
+  for count, run in kept {
+    invariant used == kept[..count].sum(code_size) and used >= 0 and out.size == (used + 7) / 8
+
+    for bit in reverse 0..code_size(run) {
+      invariant used == kept[..count].sum(code_size) + code_size(run) - bit
+      invariant used >= 0 and out.size == (used + 7) / 8
+
+      if used % 8 == 0 { out.push(0) }
+      if bit <= low_bits(run) and (run >> bit) & 1 == 1 { out[used / 8] |= u8(128) >> (used % 8) }
+      used += 1
+    }
   }
 
-  out.finish()
+  out
 }
 
 fn fitting(runs: [Run], room: Int) -> List<Run> {
+  claim if room > 0 { result.sum(code_size) <= 8 * room }
+
   var used = 0
   for count, run in runs {
-    used += 2 * low_bits(run) + 1
+    invariant used == runs[..count].sum(code_size)
+    invariant if room > 0 { used <= 8 * room }
+
+    used += code_size(run)
     if used.ceil_div(8) <= room { continue }
 
     // They have to end with bytes that are lacking, or they'd ask for all the rest.
@@ -76,6 +93,8 @@ fn fitting(runs: [Run], room: Int) -> List<Run> {
 
   copy runs
 }
+
+fn code_size(run: Run) -> Int { 2 * low_bits(run) + 1 }
 
 fn low_bits(run: Run) -> Int { 63 - u64(run).leading_zeros() }
 
