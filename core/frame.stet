@@ -166,7 +166,7 @@ fn put_size(edit out: List<u8>, number: Size) {
   claim (old out).is_prefix_of(out)
   claim out.size == old out.size + varint_size(number)
 
-  prove leb128.encoding(number).size == varint_size(number) by { unfold leb128.encoding(number) 9 }
+  prove leb128.encoding(number).size == varint_size(number)
   leb128.put(edit out, u64(number))
 }
 
@@ -174,7 +174,7 @@ fn put_size(edit out: List<u8>, number: Size) {
 proof fn factors_are_short(a: Size, b: Size) {
   require a * b <= 1 << 56
 
-  claim varint_size(a) + varint_size(b) <= 10 by { cases varint_size(a) }
+  claim varint_size(a) + varint_size(b) <= 10
 }
 
 fn kind(content: Content) -> Int {

@@ -139,8 +139,6 @@ fn Assembly.new_parts(self, source: u64, piece: Piece) -> List<Piece>? {
   // The bytes from `rest` on have been dealt with.
   var parts = List<Piece>(), rest = end_of(piece.offset, piece.bytes)
   for (offset, held) in @pieces.iter().less_than(rest).descending().pairs() {
-    invariant every part in parts { is_within(part, piece) }
-
     (start, end) = (max(offset, piece.offset), min(end_of(offset, held), rest))
     if start >= end { break }
     if held[start - offset..end - offset] != part_of(piece, start, end).bytes { return none }

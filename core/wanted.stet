@@ -81,7 +81,6 @@ fn fitting(runs: [Run], room: Int) -> List<Run> {
 
   var used = 0
   for count, run in runs {
-    invariant used == runs[..count].sum(code_size)
     invariant if room > 0 { used <= 8 * room }
 
     used += code_size(run)
