@@ -130,14 +130,34 @@ median of nine exchanges. Whole messages take about 90,000 bytes and 4 turns on 
 
 | Bad bits | In frames of 64 | Of 128 | Of 256 |
 |-|-:|-:|-:|
-| None | 214,711 bytes, 4 turns | 125,678 bytes, 4 turns | 104,419 bytes, 4 turns |
-| 1 in 100,000 | 216,119 bytes, 12 turns | 127,186 bytes, 9 turns | 106,859 bytes, 12 turns |
-| 1 in 10,000 | 225,704 bytes, 25 turns | 141,468 bytes, 24 turns | 124,307 bytes, 25 turns |
-| 1 in 1,000 | 361,256 bytes, 171 turns | 347,334 bytes, 139 turns | 845,739 bytes, 464 turns |
+| None | 214,713 bytes, 4 turns | 125,679 bytes, 4 turns | 104,422 bytes, 4 turns |
+| 1 in 100,000 | 216,121 bytes, 12 turns | 127,187 bytes, 9 turns | 106,868 bytes, 12 turns |
+| 1 in 10,000 | 225,786 bytes, 25 turns | 141,475 bytes, 24 turns | 124,324 bytes, 25 turns |
+| 1 in 1,000 | 361,708 bytes, 196 turns | 344,964 bytes, 139 turns | 842,089 bytes, 478 turns |
 
 examples/noise.stet prints those. A million records that the responder lacks, in frames of 256 at 1
-in 10,000, take 46 MB, 395 turns and half a second of computing. What's lacking is said in one frame
-a turn, so a very long message takes more turns in small frames: 8,370 for that one in frames of 64.
+in 10,000, take 46 MB, 399 turns and half a second of computing. What's lacking is said in one frame
+a turn, so a very long message takes more turns in small frames: 8,683 for that one in frames of 64.
+
+### Changing the size
+Either station's caller can set a new size whenever it likes, and the other's needn't know:
+
+```stet
+initiator.set_frame_size(if is_noisy { 128 } else { 256 })
+responder.set_frame_size(1000)
+Console.print("south's frames are now of at most {responder.frame_size()} bytes")
+```
+
+- Every frame that you're given from then on is cut to the new size, larger or smaller, even if it was
+  waiting to be taken. If you still hold some that are too large, drop them, and they count as lost.
+- The exchange goes on, even halfway through a message, and nothing that has arrived is lost.
+- Below 64, it fails with `FrameTooSmall` and changes nothing.
+- A change halfway through a message makes it take more bits to say what's lacking of that message,
+  and so more turns in noise. At 1 bad bit in 1,000, the tests' nine exchanges take a median of
+  744,223 bytes and 493 turns at 256. Set to 128 at the start, they take 306,659 and 149, and once the
+  table has begun to arrive, 422,794 and 286.
+- This needed version 4 of the format of frames, so **upgrade both stations**. Versions 3 and 4 refuse
+  each other's frames with `:other_version`. Whole messages haven't changed.
 
 ## What it costs
 Two inventories of a million 32-byte records, on a clear link. The bytes are for both directions,
@@ -198,8 +218,11 @@ smaller than the responder's inventory, that's sent instead. To run this demo, i
 - Unless a frame is of the exchange being served, or is a piece of an estimator with a higher number,
   it leaves the responder as it was, and gets at most one frame, of at most 100 bytes.
 - If the pieces that come from one source with one size are all of one message, what's put together
-  from them is that message, byte for byte, whatever other pieces were heard. That a station never
-  sends two messages that look alike in that way is only tested.
+  from them is that message, byte for byte, however they overlap and whatever other pieces were
+  heard. That a station never sends two messages that look alike in that way is only tested.
+- You're never given a frame that's larger than the size that you last set, or made the station with.
+- Setting a size changes nothing else in the station. It's refused just if it's below 64, and the old
+  size then stands.
 - After a silence there's just one frame to send, and nothing that has arrived is dropped.
 
 **Checked on every call,** and proved to be: a difference that either station is given is exactly
@@ -221,9 +244,9 @@ them.
   or one lacks them all. Only the formulas for a table's size are proved to be in proportion.
 - Damage that the CRC misses gives no wrong answer, and a station with another version or record
   size is refused.
-- In frames: that none is larger than its sender's size, that only what's lacking is sent again, the
-  progress that's shown, the memory and the costs. So is that an exchange ends however few frames get
-  through, with the same differences and failures after any history of mishaps.
+- In frames: that a larger size is put to use, that only what's lacking is sent again, the progress
+  that's shown, the memory and the costs. So is that an exchange ends however few frames get through,
+  with the same differences and failures after any history of mishaps and changes of size.
 
 The proofs rely on the claims of Stet's own SHA-256, SipHash, CRC and cursor. Stet marks its SHA-256
 as not yet read by a cryptographer, so two digests are also compared with Python's.
