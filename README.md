@@ -182,7 +182,7 @@ smaller than the responder's inventory, that's sent instead. To run this demo, i
     stet build examples/stations.stet -o tmp/stations && tmp/stations
 
 ## How sure it is
-**Proved,** for records of 1, 8, 32 and 301 bytes, and not for all sizes at once:
+**Proved of inventories and whole messages,** for records of 1, 8, 32 and 301 bytes only:
 - An inventory holds each record once, in order. `of`, `has`, `union`, `without` and
   `symmetric_difference` are exact.
 - The digest is the SHA-256 of every byte of every record, laid out so that no two inventories give
@@ -210,28 +210,34 @@ smaller than the responder's inventory, that's sent instead. To run this demo, i
 - An exchange that has failed has no request, and never finishes. The initiator gives the reason
   that it read. That the responder's reason is true is only tested.
 
-**Proved of frames,** for records of 8 and 32 bytes:
-- A frame whose CRC-64 is wrong is refused as garbled. That, a station's own echo and a whole message
-  get no answer and change nothing. No bytes can make the frame reader panic.
-- An initiator is only changed by a responder's frame that has its exchange's seed and is about its
-  current request. A responder never answers a responder.
+**Checked on every call,** and proved to be: before an Initiator or a Responder gives you a
+difference, it rebuilds the other's inventory from it, and checks that against the digest in the
+message. So if the message arrives as it was sent, the difference is exactly what each station lacks,
+or else a collision in SHA-256 has been found (proved.stet). Since the responder's inventory is the
+one that the table was made from, both stations have the same difference. The right records are
+proved to pass the check. That peeling finds them, and that the report names them, is only tested.
+
+**Proved of frames,** for records of 8 and 32 bytes only:
+- A frame whose CRC-64 is wrong is refused as garbled, gets no answer and changes nothing. Nor does a
+  whole message, or a frame that has the station's own name, get an answer or change anything.
+- No bytes can make the frame reader panic.
+- An initiator only acts on a responder's frame that's marked with its own exchange and its current
+  request. A responder never answers a responder.
 - Unless a frame is of the exchange being served, or is a piece of an estimator with a higher number,
   it leaves the responder as it was, and gets at most one frame, of at most 100 bytes.
-- If the pieces that come from one source with one size are all of one message, what's put together
-  from them is that message, byte for byte, however they overlap and whatever other pieces were
-  heard. That a station never sends two messages that look alike in that way is only tested.
+- If a message is put together, it's byte for byte the one that its pieces came from, however they
+  overlap and whatever else was heard. That assumes that a station never has two messages of the
+  same length for one request, which is only tested.
 - You're never given a frame that's larger than the size that you last set, or made the station with.
 - Setting a size changes nothing else in the station. It's refused just if it's below 64, and the old
   size then stands.
-- After a silence there's just one frame to send, and nothing that has arrived is dropped.
+- Unless the exchange is over, `time_out` leaves just one frame to send. That call drops nothing that
+  has arrived.
 
-**Checked on every call,** and proved to be: a difference that either station is given is exactly
-how its inventory differs from one that has the digest in the message. From that it's proved, in
-proved.stet, that if the message arrives as the other station sent it, the difference is
-exactly what each of the two lacks, or else a collision in SHA-256 has been found. The check is also
-proved to pass the right records. Since the responder's inventory is the one that the table was made
-from, the two stations' differences are the same one. None of this says that peeling finds
-them.
+Those proofs leave out two jobs, which are only tested. One is writing the right name, exchange and
+position in each frame, and reading them back. The other is passing on results: each framed station
+has an Initiator or a Responder inside it, and it isn't proved that you're told just what that one
+finds.
 
 **Only tested,** against plain versions, in simulated storms and at a million records:
 - Good messages read back whole and are accepted, so an exchange finishes, however many tables
@@ -244,9 +250,11 @@ them.
   or one lacks them all. Only the formulas for a table's size are proved to be in proportion.
 - Damage that the CRC misses gives no wrong answer, and a station with another version or record
   size is refused.
-- In frames: that a larger size is put to use, that only what's lacking is sent again, the progress
-  that's shown, the memory and the costs. So is that an exchange ends however few frames get through,
-  with the same differences and failures after any history of mishaps and changes of size.
+- In frames: that a larger size is put to use, the progress that's shown, the memory and the costs.
+- Pieces that have arrived are kept, and only what's lacking is sent again. REVIEWS.md has an order
+  of frames for which that fails.
+- An exchange ends however few frames get through, with the same differences and failures as whole
+  messages give, after any history of mishaps and changes of size.
 
 The proofs rely on the claims of Stet's own SHA-256, SipHash, CRC and cursor. Stet marks its SHA-256
 as not yet read by a cryptographer, so two digests are also compared with Python's.
