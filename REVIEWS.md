@@ -55,3 +55,53 @@ README.md or NOTES.md names or implies each of these. I tried them, and each cou
 - Four slips at once in a scratch copy, which left every claim proved: an initiator's frames always
   say north, pieces are written with the wrong position, a framed responder withholds its
   difference, and a report points at the wrong records. So those jobs are only tested.
+
+## 2027-01-07, of 5f943ff
+No new bug. I looked where the last review didn't. The code hasn't changed since, so its bug is
+still open.
+
+### For the owner to decide
+None of these gave a wrong answer. Unless one says otherwise, the records, sizes and nonces are those
+of the bug above, and the link is clear.
+- **A repeated nonce can also leave north waiting for ever.** Exchange 7 finishes, and north starts
+  another 7 with the same nonce. South answered none of 1,000 requests, which as whole messages took
+  12.8 MB, and north was told nothing. Frames got no answer either. README.md forbids repeating a
+  nonce, but a power cut can cause it, and it looks just like a dead radio.
+- **`time_out` throws away frames that haven't been taken.** A program may only know that south has
+  stopped by the silence, and so call `time_out` before each `take_frames` but the first. The report
+  then goes one piece at a time, and the exchange takes 310 turns, against 4. The ticket for frames
+  did ask for just one frame after a silence, but README.md doesn't warn of this.
+- **A radio that always loses the first frame of north's turn stops the exchange.** After a silence
+  there's only one frame, so south had answered none of 1,000 requests, though it had heard 58 of the
+  estimator's 59 frames. Does the real radio clip a frame as it turns round?
+- **Even a tiny change of size costs many turns in a long message.** North holds 1 to 1,000,000, south
+  holds nothing, and one frame in ten is lost at random. That takes 151 requests in frames of 256,
+  and 759 if both are set to 255 once the report has first been sent. README.md names this cost, but
+  its example only doubles the turns. A program that follows the weather should change size seldom.
+- **One forged frame can freeze an exchange.** This would explain the last review's unfinished runs.
+  With the table's first frame lost, south heard a question with a good CRC, and either the next step
+  or turn 4,000,000,000. It then answered none of 1,000 requests. A new exchange finished.
+
+### Too small to call bugs
+- With south's frames at 64 to 70 bytes, saying that its inventory changed takes two frames, of 105
+  bytes together. NOTES.md says at most 100.
+- If exactly every second frame is lost, computing can grow with the square of a message's length. In
+  frames of 64, a report of 250,000 records took 5 s, of 500,000 took 18 s, and of a million took 81 s.
+  With half lost at random, a million took 2 s, for about the same bytes and turns. Either way that's
+  175 MB, so the radio would take far longer than the computing.
+
+### What I tried
+- The package as a dependency of a new project, built natively, as Wasm and as JavaScript. All three
+  sent the same frames, byte for byte, and found 5,000 differences among a million records, in 0.6 s,
+  3 s and 17 s.
+- 18,020 exchanges in storms, whole and in frames, against a plain set, for 19 record sizes from 1 to
+  65,536 bytes. Records were random, all zeros, nearly all 255, or a bit apart. All were exact.
+- 60,000 framed exchanges with losses, shuffles, echoes and changing sizes, checking each byte that
+  was sent again. All were exact, and `arriving()` never fell back. In the half where lost frames
+  stayed lost, only probes repeated a byte that had arrived.
+- A million records in frames, each way, reversed, shuffled, and lost in bursts and in rhythms, with
+  `arriving()` and `set_frame_size` called after every frame. Those calls cost nothing noticeable.
+- North's gaining 1 to 1,000,000 records after it made its estimator. That took up to 29 stalls and
+  7 s, and was exact, with frames within their limit on cost.
+- 1,000 exchanges each at 2,000, 5,000 and 20,000 differences. At most 2.5% stalled, and none twice.
+- `Inventory.of` on a million sorted, reversed and repeated records, and the demo at its limits.
