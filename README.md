@@ -80,7 +80,7 @@ from run to run, and all that it has carried, to echo it, so its memory grows wi
 ## In frames
 On a noisy radio, one bad bit needn't cost a whole message. These stations cut their messages into
 frames, and only send again the ones that were lost. You're told the same differences and failures,
-and all of "On a real link" still applies, except that you never send anything twice yourself. This
+and all of "On a real link" still applies, except that the stations choose what to send again. This
 is the loop of examples/frames.stet:
 
 ```stet
@@ -117,6 +117,9 @@ while not initiator.is_over() {
   The two stations' sizes may differ, but both have to use frames.
 - Hand over every frame that's heard, in any order. Send the initiator's `take_frames()` and a
   reply's `frames` as soon as the other station has stopped. Most frames lead to none.
+- **A turn may be a single frame. If your radio always loses a turn's first or last frame, send that
+  frame twice,** at both stations. They can't know the radio, so otherwise the exchange stops, and
+  nothing warns you. It does no harm if both copies arrive.
 - Call `time_out` when nothing has been heard for longer than an answer takes to begin. There's then
   one frame to take. A turn that lost any frame ends in such a silence, so don't make it needlessly
   long. If it's too short, frames that were still on their way may be sent twice.
@@ -253,6 +256,7 @@ finds.
 - In frames: that a larger size is put to use, the progress that's shown, the memory and the costs.
 - Pieces that have arrived are kept, and only what's lacking is sent again. REVIEWS.md has an order
   of frames for which that fails.
+- Sending a turn's first or last frame twice gets an exchange past a radio that clips it.
 - An exchange ends however few frames get through, with the same differences and failures as whole
   messages give, after any history of mishaps and changes of size.
 
