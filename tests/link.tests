@@ -99,18 +99,29 @@ pub fn Link.is_over(self) -> Bool { @initiator?.is_over() == true }
 
 pub fn Link.bytes_sent(self) -> Int { @sent.sum(sent => sent.bytes.size) }
 
+pub fn Link.report_silence(edit self) {
+  edit initiator = @initiator else panic("north hasn't started an exchange")
+  initiator.time_out()
+}
+
+// Returns the frames that north has waiting, if any.
+pub fn Link.take_frames(edit self) -> List<Sent> {
+  edit initiator = @initiator else panic("north hasn't started an exchange")
+  frames = initiator.take_frames()
+  @send(:north, frames, @current())
+}
+
 // Returns north's next turn, which nobody has heard yet. If it has nothing to say, it times out.
 pub fn Link.north_speaks(edit self) -> List<Sent> {
-  edit initiator = @initiator else panic("north hasn't started an exchange")
-  var frames = initiator.take_frames()
-  if frames.is_empty() and not initiator.is_over() {
-    initiator.time_out()
-    frames = initiator.take_frames()
-    expect frames.size == 1
+  var turn = @take_frames()
+  if turn.is_empty() and not @is_over() {
+    @report_silence()
+    turn = @take_frames()
+    expect turn.size == 1
     @waits += 1
   }
 
-  @send(:north, frames, @current())
+  turn
 }
 
 fn Link.send(edit self, sender: Station, frames: [List<u8>], exchange: Size) -> List<Sent> {
