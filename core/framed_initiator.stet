@@ -82,6 +82,7 @@ pub fn FramedInitiator.arriving(self) -> Arrival? { @answer.arrival() }
 
 // Returns the frames to send now, as one turn. Each is only given once, so often there are none.
 pub fn FramedInitiator.take_frames(edit self) -> List<List<u8>> {
+  claim result.is_empty() == (@is_over() or old @outbox is :empty)
   claim if not @is_over() and old @outbox is :probe(_) | :question { result.size == 1 }
 
   // The caller is never given a frame that's larger than the size that it last set.
@@ -102,6 +103,8 @@ pub fn FramedInitiator.take_frames(edit self) -> List<List<u8>> {
 
 // Returns what goes in each frame of the turn that's waiting.
 fn FramedInitiator.waiting(self) -> List<Content> {
+  claim result.is_empty() == (@is_over() or @outbox is :empty)
+
   request = @initiator.request else return []
   cut = Cut { message: request, piece_size: @format.piece_size(@step, request.size) }
   match @outbox {
@@ -115,7 +118,9 @@ fn FramedInitiator.waiting(self) -> List<Content> {
 // Call this when nothing has been heard for longer than an answer would take to begin. Unless the
 // exchange is over, there's then just one frame to send.
 pub fn FramedInitiator.time_out(edit self) {
-  claim @is_over() or @outbox is :probe(_) | :question
+  // A silence never costs a frame that was waiting, and never leaves nothing to send.
+  claim if old @outbox is not :empty { identical(self, old self) }
+  claim if old @outbox is :empty { @is_over() or @outbox is :probe(_) | :question }
   claim identical(self, FramedInitiator { ..old self, turn: @turn, outbox: @outbox })
 
   if @is_over() { return }

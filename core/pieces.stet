@@ -36,6 +36,7 @@ fn Cut.spans(self, lacking: Wanted) -> List<Span> {
 
 // Returns the pieces to send.
 pub fn Cut.pieces(self, lacking: Wanted) -> List<Piece> {
+  claim not result.is_empty()
   claim every piece in result {
     piece.message_size == @message.size and piece.bytes.size <= @piece_size
   }

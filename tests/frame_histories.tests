@@ -24,6 +24,7 @@ type Step =
   | start(Number)
   | take_turn
   | take_poor_turn(southward: u8, northward: u8)
+  | report_silence
   | echo(back: u8)
   | replay
   | restart_south
@@ -116,6 +117,7 @@ fn History.take_step(edit self, step: Step) {
     }
     :take_turn => @take_turn()
     :take_poor_turn(southward, northward) => @take_turn(southward, northward)
+    :report_silence => @link.report_silence()
     :echo(back) => if @link.sent.last_items(Int(back) + 1).first() is some(sent) {
       @both_hear(copy sent)
     }
