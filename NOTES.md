@@ -27,6 +27,8 @@
 10. A station only acts on a message that's whole, and byte for byte one that the other made for
     this exchange. Frames of different messages are never joined.
 11. A caller is never given a frame that's larger than the size that it last set.
+12. Reporting a silence never costs us a frame that was waiting to be taken. After one, an exchange
+    that isn't over always has something to send.
 
 ## Other rules
 - A repeated record counts once.
@@ -62,8 +64,9 @@
 - A garbled frame is refused, gets no answer and changes nothing. A station's own echo gets no answer.
 - A frame that arrived isn't sent again, unless the word that it arrived was lost, or the initiator
   stopped waiting before it came. Nor are its bytes, in a frame of another size.
-- A station doesn't wait for an answer to each frame. After a silence the initiator sends just one,
-  and the responder only speaks in reply. A fade of any length loses nothing that has arrived.
+- A station doesn't wait for an answer to each frame. A silence changes nothing while frames are
+  waiting to be taken, and otherwise the initiator sends just one after it. The responder only speaks
+  in reply. A fade of any length loses nothing that has arrived.
 - With 256-byte frames on a clear link, an exchange takes at most a fifth more bytes than its whole
   messages would, plus 500, and at most twice the turns, if no size is changed.
 - Any one frame of an estimator counts as hearing its number. So if that's higher, it ends the

@@ -120,9 +120,10 @@ while not initiator.is_over() {
 - **A turn may be a single frame. If your radio always loses a turn's first or last frame, send that
   frame twice,** at both stations. They can't know the radio, so otherwise the exchange stops, and
   nothing warns you. It does no harm if both copies arrive.
-- Call `time_out` when nothing has been heard for longer than an answer takes to begin. There's then
-  one frame to take. A turn that lost any frame ends in such a silence, so don't make it needlessly
-  long. If it's too short, frames that were still on their way may be sent twice.
+- Call `time_out` when nothing has been heard for longer than an answer takes to begin. If frames are
+  waiting to be taken, that changes nothing, so you may call it before every `take_frames`. If none
+  are, there's then one frame to take. A turn that lost any frame ends in such a silence, so don't
+  make it needlessly long. If it's too short, frames that were still on their way may be sent twice.
 - Either station's `arriving()` gives the `bytes_heard` and the `size` of a message that's partly here.
 - The responder's `last_exchange` goes up with the first frame that's heard of an estimator. Save it
   whenever it changes.
@@ -234,8 +235,8 @@ proved to pass the check. That peeling finds them, and that the report names the
 - You're never given a frame that's larger than the size that you last set, or made the station with.
 - Setting a size changes nothing else in the station. It's refused just if it's below 64, and the old
   size then stands.
-- Unless the exchange is over, `time_out` leaves just one frame to send. That call drops nothing that
-  has arrived.
+- While frames are waiting to be taken, `time_out` changes nothing. If none are, it leaves just one
+  frame to send, unless the exchange is over. That call drops nothing that has arrived.
 
 Those proofs leave out two jobs, which are only tested. One is writing the right name, exchange and
 position in each frame, and reading them back. The other is passing on results: each framed station

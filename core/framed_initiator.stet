@@ -115,15 +115,16 @@ fn FramedInitiator.waiting(self) -> List<Content> {
   }
 }
 
-// Call this when nothing has been heard for longer than an answer would take to begin. Unless the
-// exchange is over, there's then just one frame to send.
+// Call this when nothing has been heard for longer than an answer would take to begin. If frames
+// are waiting to be taken, or the exchange is over, it changes nothing. Otherwise there's then just
+// one frame to send.
 pub fn FramedInitiator.time_out(edit self) {
   // A silence never costs a frame that was waiting, and never leaves nothing to send.
   claim if old @outbox is not :empty { identical(self, old self) }
   claim if old @outbox is :empty { @is_over() or @outbox is :probe(_) | :question }
   claim identical(self, FramedInitiator { ..old self, turn: @turn, outbox: @outbox })
 
-  if @is_over() { return }
+  if @is_over() or @outbox is not :empty { return }
   @send(
     if @probe is some(lacking) and @answer.heard < @sent_in { :probe(lacking) } else { :question }
   )
