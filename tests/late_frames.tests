@@ -1,6 +1,7 @@
 // Frames that are overtaken by later ones. Unless a test says otherwise, north holds 1 to 10,000,
 // and south holds 501 to 10,500.
 
+import random
 import reconcile { Arrival, FramedResponder }
 import ./link { Link, Sent, records }
 
@@ -53,4 +54,91 @@ test "if south really has restarted, the exchange goes ahead, even if its nonce 
   link.go_on()
   link.expect_usual_answer()
   expect link.initiator?.number() == number
+}
+
+// A plain record of which bytes a station has heard, for each message by its seed and step.
+type Ledger { messages: Map<(u64, Size), List<Bool>> = Map() }
+
+fn Ledger.add(edit self, sent: Sent) {
+  (header, piece) = (sent.frame().header, sent.piece() else return)
+  edit is_heard =
+    @messages.get_or_insert((header.seed, header.step), List.filled(piece.message_size, false))
+  for at in piece.offset..piece.offset + piece.bytes.size { is_heard[at] = true }
+}
+
+fn Ledger.partly_heard(self) -> Arrival? {
+  for _, is_heard in @messages {
+    bytes_heard = is_heard.count(is_here => is_here)
+    if bytes_heard < is_heard.size { return Arrival { bytes_heard, size: is_heard.size } }
+  }
+
+  none
+}
+
+// `air` has the rest of each turn that's still on its way, in either direction.
+type Sky {
+  link: Link,
+  air: List<List<Sent>> = [],
+  at_north: Ledger = Ledger {},
+  at_south: Ledger = Ledger {},
+}
+
+fn Sky.send(edit self, take turn: List<Sent>) {
+  if not turn.is_empty() { @air.push(turn) }
+}
+
+fn Sky.deliver(edit self, sent: Sent) {
+  if sent.sender == :north {
+    answers = @link.south_hears([sent])
+    @send(answers)
+
+    // South keeps none of an estimator whose number is too low.
+    if sent.frame().header.role is :initiator(number) and number == @link.responder.last_exchange {
+      @at_south.add(sent)
+    }
+  } else {
+    @link.north_hears([sent])
+    @at_north.add(sent)
+  }
+
+  expect @link.initiator?.arriving() == @at_north.partly_heard()
+  expect @link.responder.arriving() == @at_south.partly_heard()
+}
+
+// North speaks, an old frame is heard again, or some of any turn arrives or is lost.
+fn Sky.take_step(edit self, edit rng: random.Rng) {
+  if @air.is_empty() or rng.chance(0.2) {
+    @link.resize_north(1000 + rng.below(3000))
+    @link.resize_south(64 + rng.below(400))
+    turn = @link.north_speaks()
+    @send(turn)
+  } else if rng.chance(0.2) and rng.choice(@link.sent) is some(echo) {
+    @deliver(copy echo)
+  } else {
+    var turn = @air.remove(rng.below(@air.size))
+    rng.shuffle(edit turn)
+    @send(turn.split_off(1 + rng.below(turn.size)))
+    if rng.chance(0.2) { return }
+    for sent in turn { @deliver(sent) }
+  }
+}
+
+test "however late frames are, each station keeps all that it has heard of its message" (
+  seed: u64,
+  is_number_low: Bool,
+  is_stalling: Bool,
+) {
+  var rng = random.new(seed)
+  for _ in 0..5 {
+    var sky = Sky { link: Link.new(records(1, 100), records(4, 103)) }
+    if is_number_low { sky.link.restart_south(9) }
+    sky.link.start(7)
+    if is_stalling { sky.link.north = records(1, 120) }
+    while not sky.link.is_over() {
+      sky.take_step(edit rng)
+      expect sky.link.turns <= 5000
+    }
+
+    sky.link.expect_exact()
+  }
 }
