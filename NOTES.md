@@ -29,6 +29,8 @@
 11. A caller is never given a frame that's larger than the size that it last set.
 12. Reporting a silence never costs us a frame that was waiting to be taken. After one, an exchange
     that isn't over always has something to send.
+13. Unless a station has restarted, no late frame of an exchange makes either station lose what has
+    arrived of the message that it's waiting for.
 
 ## Other rules
 - A repeated record counts once.

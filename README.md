@@ -255,8 +255,8 @@ finds.
 - Damage that the CRC misses gives no wrong answer, and a station with another version or record
   size is refused.
 - In frames: that a larger size is put to use, the progress that's shown, the memory and the costs.
-- Pieces that have arrived are kept, and only what's lacking is sent again. REVIEWS.md has an order
-  of frames for which that fails.
+- Unless a station has restarted, pieces that have arrived are kept, however late the exchange's other
+  frames are. Only what's lacking is sent again.
 - Sending a turn's first or last frame twice gets an exchange past a radio that clips it.
 - An exchange ends however few frames get through, with the same differences and failures as whole
   messages give, after any history of mishaps and changes of size.

@@ -20,6 +20,7 @@ import ./wanted { Wanted }
 
 // One side of one exchange. `step` and `turn` are as in a frame's header, and `sent_in` is the turn
 // in which it last chose pieces to send. If it chose a probe, that's the first piece of `probe`.
+// `heard_in` is the turn that it had reached when it last heard a piece of the answer.
 pub type FramedInitiator {
   initiator: Initiator,
   format: Format,
@@ -28,6 +29,7 @@ pub type FramedInitiator {
   sent_in: Turn = 0,
   probe: Wanted? = none,
   answer: Assembly = Assembly.new(),
+  heard_in: Turn = 0,
   outbox: Outbox = :empty,
 }
   claim every pub method except [set_frame_size] { @format.frame_size == old @format.frame_size }
@@ -164,13 +166,13 @@ pub fn FramedInitiator.receive<n>(edit self, ours: Inventory<n>, bytes: [u8]) ->
   if header.seed != @initiator.exchange.seed() { fail :other_exchange(@number()) }
   if header.step != @step or @is_over() { fail :out_of_turn }
   match take content {
-    :piece(piece) => @act_on(ours, try @answer.add(nonce, header.turn, piece))
+    :piece(piece) => {
+      whole = @answer.add(nonce, header.turn, piece)
+      @heard_in = @turn
+      @act_on(ours, try whole)
+    }
     :wanted(heard, lacking) => {
-      // It's out of date if we've sent pieces since, or have heard some of the answer.
-      if header.turn < @sent_in or not frame.is_after(header.turn, @answer.heard) {
-        fail :out_of_turn
-      }
-
+      if @is_out_of_date(nonce, header.turn) { fail :out_of_turn }
       @send_pieces(lacking, is_probing: heard < @sent_in)
       none
     }
@@ -178,6 +180,16 @@ pub fn FramedInitiator.receive<n>(edit self, ours: Inventory<n>, bytes: [u8]) ->
     :forgotten => @act_on(ours, @as_message<n>(header.sender, :forgotten))
     :probe(_) => fail :out_of_turn
   }
+}
+
+// Whether a responder's word of what it lacks, in reply to this turn, is from before we last sent
+// pieces or before it answered.
+fn FramedInitiator.is_out_of_date(self, nonce: u64, turn: Turn) -> Bool {
+  // Turns can overtake each other, so the answer may name an earlier one than the word does. Only a
+  // new nonce, or a reply to a turn that began after we heard the answer, shows a restart.
+  turn < @sent_in
+    or not frame.is_after(turn, @answer.heard)
+    or (nonce == @answer.source and turn <= @heard_in)
 }
 
 // Returns the message that one of this exchange's frames stands for.
@@ -207,6 +219,7 @@ fn FramedInitiator.send_pieces(edit self, lacking: Wanted, is_probing: Bool) {
 
   // If part of an answer was here, it was from before the responder restarted.
   @answer = Assembly.new()
+  @heard_in = 0
 }
 
 // Starts a turn, in place of any that the caller hasn't taken.

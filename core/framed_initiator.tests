@@ -21,3 +21,21 @@ test "a fade that outlasts the count of turns doesn't end the exchange" {
 
   expect framed.is_over()
 }
+
+test "once every turn has the last number, a late frame is still told from a restart" {
+  (north, south) = (Inventory<1>.of([[1]]), Inventory<1>.of([[2]]))
+  var framed = FramedInitiator.new(:north, north, 1, [0; 8], 20_000)
+  var responder = FramedResponder.new(:south, [0; 8], 64)
+  framed.turn = u32.max_value()
+  estimator = framed.take_frames()[0]
+  framed.time_out()
+  question = framed.take_frames()[0]
+  late = responder.receive(south, question).frames[0]
+  _ = framed.receive(north, responder.receive(south, estimator).frames[0])
+  expect framed.receive(north, late) fails :out_of_turn
+  expect framed.arriving() is not none
+
+  responder = FramedResponder.new(:south, [1; 8], 64)
+  _ = framed.receive(north, responder.receive(south, question).frames[0])
+  expect framed.arriving() is none and framed.take_frames().size == 1
+}

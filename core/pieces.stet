@@ -63,7 +63,7 @@ pub data Arrival { bytes_heard: Size, size: Size }
 // none overlap. `first` is the first byte that's lacking. It holds nothing for a byte that hasn't
 // arrived, so a false size or offset can't claim memory.
 pub type Assembly {
-  source: u64 = 0,
+  pub readonly source: u64 = 0,
   size: Size = 0,
   pieces: SortedMap<Size, List<u8>> = SortedMap.new(),
   bytes_heard: Size = 0,
