@@ -60,14 +60,14 @@ pub data Arrival { bytes_heard: Size, size: Size }
 
 // The pieces that have arrived of one message, which is known by its `source` and its `size`.
 // They came in the turns from `began` to `heard`, and are kept by their offsets, trimmed so that
-// none overlap. `first` is the first byte that's lacking. It holds nothing for a byte that hasn't
-// arrived, so a false size or offset can't claim memory.
+// none overlap. It holds nothing for a byte that hasn't arrived, so a false size or offset can't
+// claim memory.
 pub type Assembly {
   pub readonly source: u64 = 0,
   size: Size = 0,
   pieces: SortedMap<Size, List<u8>> = SortedMap.new(),
   bytes_heard: Size = 0,
-  first: Size = 0,
+  arrived: Stretches = Stretches {},
   began: Turn = 0,
   pub readonly heard: Turn = 0,
 }
@@ -117,12 +117,12 @@ pub fn Assembly.add(edit self, source: u64, turn: Turn, take piece: Piece) -> Li
     }
 
     bytes_heard = @bytes_heard + part.bytes.size
+    @arrived.add(part.offset, end_of(part.offset, part.bytes))
     _ = @pieces.put(part.offset, part.bytes)
     if bytes_heard >= @size { return replace(edit self, Assembly {}).joined() }
     @bytes_heard = bytes_heard
   }
 
-  while @pieces.get(@first) is some(bytes) { @first = end_of(@first, bytes) }
   none
 }
 
@@ -189,31 +189,39 @@ spec fn Assembly.is_part_of(self, message: [u8]) -> Bool {
 }
 
 // Returns what's lacking, or as much of that as would overfill a frame of this size.
-pub fn Assembly.lacking(self, frame_size: Int) -> Wanted {
-  // The bytes from `start` up to `end` have arrived, and aren't in `runs` yet.
-  var runs = List<Run>(), start: Int = @first, end: Int = @first
-  for (offset, bytes) in @pieces.iter().at_least(@first).pairs() {
-    if offset > end {
-      if end > start { runs.push(run(start, end)) }
-      runs.push(run(end, offset))
-      start = offset
+pub fn Assembly.lacking(self, frame_size: Int) -> Wanted { @arrived.lacking(@size, frame_size) }
 
-      // Each run takes at least a bit.
-      if runs.size / 8 >= frame_size { return Wanted { first: @first, runs } }
-    }
+// Where each unbroken stretch of bytes ends, by where it starts. What's lacking is asked in every
+// turn, so it's read from these, in a time that doesn't grow with the pieces between two gaps.
+type Stretches { ends: SortedMap<Size, Size> = SortedMap.new() }
 
-    end = end_of(offset, bytes)
-  }
-
-  // There's nothing to ask for after the last piece, whose odd length would make the unit small.
-  if start < end < @size { runs.push(run(start, end)) }
-  Wanted { first: @first, runs }
+// Adds bytes that weren't there, and joins them to any stretch that they touch.
+fn Stretches.add(edit self, start: Size, end: Size) {
+  joined_end = @ends.remove(end) else end
+  var earlier = @ends.iter().less_than(start).descending().pairs()
+  joined_start = if earlier.next() is some((from, to)) and to == start { from } else { start }
+  _ = @ends.put(joined_start, joined_end)
 }
 
-fn run(start: Int, end: Int) -> Run {
-  require 0 <= start < end
+fn Stretches.lacking(self, message_size: Size, frame_size: Int) -> Wanted {
+  first = @ends.get(0) else 0
+  var runs = List<Run>(), gap_start = first
+  for (start, end) in @ends.iter().greater_than(first).pairs() {
+    runs.push(run(gap_start, start))
 
-  Run.of(end - start) else panic("no message has that many bytes")
+    // Each run takes at least a bit.
+    if runs.size / 8 >= frame_size { break }
+
+    // There's nothing to ask for after the last piece, whose odd length would make the unit small.
+    if end < message_size { runs.push(run(start, end)) }
+    gap_start = end
+  }
+
+  Wanted { first, runs }
+}
+
+fn run(start: Size, end: Size) -> Run {
+  Run.of(end - start) else panic("no stretch is empty, and no two touch")
 }
 
 fn end_of(offset: Size, bytes: [u8]) -> Size {
