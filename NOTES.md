@@ -43,7 +43,8 @@
 - A recount can't be undone once the report has been refused for it.
 - An exchange whose number is too low takes the one after the responder's last. On a clear link that
   costs at most one more estimator and 200 bytes.
-- When an exchange can't finish, the responder says so in at most 100 bytes, each time it's asked.
+- When an exchange can't finish, the responder says so each time it's asked. As a whole message that
+  takes at most 100 bytes. In frames it takes at most two, of at most 128 bytes together.
 - An exchange goes ahead by itself if the responder restarts before the initiator has heard a table.
 - Garbled messages and a station's own echoes get no answer. Nor does a request of the current
   exchange that a later one has overtaken, or a report whose damage the CRC missed and the digest

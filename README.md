@@ -247,8 +247,10 @@ finds.
 - Good messages read back whole and are accepted, so an exchange finishes, however many tables
   stall and whatever is lost or heard again.
 - After any history of numbers, restarts and recounts, an exchange finishes or its initiator is told
-  why it can't, in at most 100 bytes. A new one then finishes, for at most one more estimator,
-  unless the numbers have run out.
+  why it can't, in a whole message of at most 100 bytes. A new one then finishes, for at most one
+  more estimator, unless the numbers have run out.
+- In frames, saying why an exchange can't finish takes at most two, of at most 128 bytes together,
+  whatever the frame size and the record size.
 - Each exchange has its own seeds, for the estimator and for the tables.
 - The estimate, the speed and the traffic, whether each station lacks half of the differing records
   or one lacks them all. Only the formulas for a table's size are proved to be in proportion.

@@ -61,6 +61,11 @@ fn History.south_hears(edit self, sent: Sent) -> List<Sent> {
     expect @link.responder == before
   }
 
+  // A receipt or an obstacle is a message of 37 bytes, and no table is as short.
+  if not answers.any(answer => answer.piece() is some(piece) and piece.message_size > 37) {
+    expect answers.size <= 2 and answers.sum(answer => answer.bytes.size) <= 128
+  }
+
   if @link.responder.last_exchange != before.last_exchange { @serve(seed) }
 
   // South is given one difference in an exchange: north's, and for the inventory that it holds.
