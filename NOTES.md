@@ -1,9 +1,9 @@
 # Notes
 
 ## Open questions
-- May both stations be upgraded together? A size that changes halfway through a message needed a new
-  format for frames, version 4. We assumed so: a station refuses the frames of version 3, saying
-  which. Whole messages are still version 3, and work between an old station and a new one.
+- Is rule 13 only about an exchange's own frames? We assumed so. A late piece of another exchange's
+  estimator, with a higher number that the responder never heard, still ends the one in progress,
+  since it can't be told from the start of a new one. It takes a number that went backward.
 
 ## What must always hold
 1. When we're told that it worked, we're told exactly the records that each station lacks, and the
@@ -64,6 +64,7 @@
   given from then on are cut to that size, whether it's smaller or larger, even those that were
   waiting to be taken. The exchange, its number, `last_exchange` and what has arrived are all kept.
 - Setting a size below 64 is refused, and changes nothing. Nor does setting the size that it has.
+- Both stations are upgraded together, so neither has to read the frames of an older version.
 - A garbled frame is refused, gets no answer and changes nothing. A station's own echo gets no answer.
 - A frame that arrived isn't sent again, unless the word that it arrived was lost, or the initiator
   stopped waiting before it came. Nor are its bytes, in a frame of another size.

@@ -54,6 +54,8 @@ fn main() {
   or was used before, is raised for you, at the cost of a second estimator.
 - Give each new Initiator and Responder a nonce of 8 fresh random bytes. Never save one, or make one
   from a clock or a counter. A late answer or report then passes for a new one once in 2^64 times.
+  With a repeated number and nonce, the initiator may be given an old difference, or get no answer,
+  as if the radio were dead.
 - Save the Responder's `last_exchange` before you send its reply, and give it to `Responder.new`
   after a restart. If it's lost, no answer is wrong, but a late estimator may get a table and end
   the exchange in progress.
@@ -70,7 +72,8 @@ fn main() {
   inventory changed, but may have had it before it forgot.
 - Keep one Initiator at a station, and drop it when you start the next.
 - A message is accepted or refused whole. If long ones seldom get through, use frames.
-- Nothing is encrypted or signed. The checks are against noise, and not against an impostor.
+- Nothing is encrypted or signed. The checks are against noise, and not against an impostor. A
+  forged frame can freeze an exchange until a new one is started.
 
 The format is at the top of core/message.stet. `Radio`, in radio.stet, is a simulated link that
 loses, garbles and echoes what it carries, and flips each bit with a given chance. It runs an exchange
@@ -154,14 +157,16 @@ Console.print("south's frames are now of at most {responder.frame_size()} bytes"
 
 - Every frame that you're given from then on is cut to the new size, larger or smaller, even if it was
   waiting to be taken. If you still hold some that are too large, drop them, and they count as lost.
+- A size only governs what that station sends, so in bad weather both have to lower theirs.
 - The exchange goes on, even halfway through a message, and nothing that has arrived is lost.
 - Below 64, it fails with `FrameTooSmall` and changes nothing.
 - A change halfway through a message makes it take more bits to say what's lacking of that message,
   and so more turns in noise. At 1 bad bit in 1,000, the tests' nine exchanges take a median of
   744,223 bytes and 493 turns at 256. Set to 128 at the start, they take 306,659 and 149, and once the
-  table has begun to arrive, 422,794 and 286.
-- This needed version 4 of the format of frames, so **upgrade both stations**. Versions 3 and 4 refuse
-  each other's frames with `:other_version`. Whole messages haven't changed.
+  table has begun to arrive, 422,794 and 286. Even a change from 256 to 255 can cost over four times
+  the turns, halfway through a very long message in noise.
+- This needed version 4 of the format of frames, so **upgrade both stations together**. Versions 3
+  and 4 refuse each other's frames with `:other_version`. Whole messages haven't changed.
 
 ## What it costs
 Two inventories of a million 32-byte records, on a clear link. The bytes are for both directions,
@@ -258,8 +263,8 @@ finds.
   size is refused.
 - In frames: that a larger size is put to use, the progress that's shown, the memory and the costs.
   Losing half the frames in a pattern takes at most three times the computing that it does at random.
-- Unless a station has restarted, pieces that have arrived are kept, however late the exchange's other
-  frames are. Only what's lacking is sent again.
+- Unless a station has restarted, pieces that have arrived are kept, however late the exchange's
+  other frames are. Only what's lacking is sent again.
 - Sending a turn's first or last frame twice gets an exchange past a radio that clips it.
 - An exchange ends however few frames get through, with the same differences and failures as whole
   messages give, after any history of mishaps and changes of size.
