@@ -262,7 +262,8 @@ finds.
 - Damage that the CRC misses gives no wrong answer, and a station with another version or record
   size is refused.
 - In frames: that a larger size is put to use, the progress that's shown, the memory and the costs.
-  Losing half the frames in a pattern takes at most three times the computing that it does at random.
+  Losing half the frames in a rhythm or in bursts, or with one gap that stays open, takes at most
+  three times the computing that it does at random.
 - Unless a station has restarted, pieces that have arrived are kept, however late the exchange's
   other frames are. Only what's lacking is sent again.
 - Sending a turn's first or last frame twice gets an exchange past a radio that clips it.
