@@ -1,3 +1,5 @@
+import crc
+
 test "a clear radio delivers each message once, and counts its bytes" {
   var radio = Radio.new()
   expect radio.carry([1, 2, 3]) == [[1, 2, 3]] and radio.carry([4]) == [[4]]
@@ -166,4 +168,22 @@ test "each run in frames is about its own inventories, in any weather" (runs: Ru
     expect (outcome.responder.missing_here, outcome.responder.missing_there)
       == (only_north, only_south)
   }
+}
+
+// The figures are recorded, and not worked out. They change if a format does, or a station's choice
+// of what to send, or the order in which the radio draws its faults and nonces.
+test "a seed always gives the same messages, frames and figures" {
+  north = Inventory.of(List.filled_by(300, i => u64(1 + i).be_bytes()))
+  south = Inventory.of(List.filled_by(310, i => u64(21 + i).be_bytes()))
+  var radio = Radio.new(Weather { loss: 0.3, garbling: 0.1, echo: 0.5, bit_flip: 0.000_001 }, 7)
+  var refusals = 0, checksum: u64 = 0
+  for number in [u64(5), 6, 2] {
+    refusals += radio.reconcile(north, south, number).refusals
+    refusals += radio.reconcile_in_frames(north, south, number, 256, 100).refusals
+  }
+
+  // Each message and frame ends with a CRC, which stands for the rest of it.
+  for bytes in radio.history { checksum = crc.crc64(checksum, bytes.last_items(8)) }
+  expect (radio.bytes_sent, radio.turns, refusals) == (253_696, 121, 264)
+  expect checksum == 4_261_137_144_312_226_792
 }

@@ -161,3 +161,33 @@ test "a piece of a late estimator that south never heard ends the exchange, but 
   link.go_on()
   if is_piece { link.expect_failed(:forgotten) } else { link.expect_exact() }
 }
+
+test "a low number is raised after a silence, if the estimator's first frame is lost" {
+  var link = Link.new()
+  link.run(500)
+  link.start(7)
+  estimator = link.north_speaks()
+  expect estimator.size == 59 and link.south_hears(estimator[1..]) == []
+  expect link.responder.arriving() is none and link.responder.last_exchange == 500
+
+  link.trade_one_frame_each()
+  expect link.initiator?.number() == 501
+  link.go_on()
+  link.expect_usual_answer()
+}
+
+test "once south has refused the report for a recount, it's too late to undo it" {
+  var link = Link.new()
+  link.start(7)
+  table = link.south_answers()
+  link.north_hears(table)
+  expect link.now().north.size == 1
+  link.recount_south(10_500, 99_999)
+  expect link.south_answers().size == 1
+  link.recount_south(99_999, 10_500)
+
+  link.trade_one_frame_each()
+  link.expect_failed(:inventory_changed)
+  link.run(8)
+  link.expect_usual_answer()
+}

@@ -48,3 +48,13 @@ test "that holds for long records, and for a number that's too low" {
   expect framed.bytes_sent - framed_bytes <= (whole.bytes_sent - bytes) * 6 / 5 + 500
   expect framed.turns == whole.turns
 }
+
+test "a radio's runs cost what their own frame sizes do, whatever came before" {
+  (north, south) = (records(1, 0), records(1, 1000))
+  var radio = Radio.new()
+  for run, (size, cost) in [(64, 93_924), (1000, 49_586), (64, 93_924)] {
+    (bytes, turns) = (radio.bytes_sent, radio.turns)
+    _ = radio.reconcile_in_frames(north, south, u64(run + 1), 256, size)
+    expect radio.bytes_sent - bytes == cost and radio.turns - turns == 4
+  }
+}

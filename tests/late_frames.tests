@@ -56,6 +56,22 @@ test "if south really has restarted, the exchange goes ahead, even if its nonce 
   expect link.initiator?.number() == number
 }
 
+test "an estimator that's heard again halfway through the report costs south nothing" {
+  var link = Link.new()
+  link.start(7)
+  estimator = link.north_speaks()
+  table = link.south_hears(estimator)
+  link.north_hears(table)
+  report = link.north_speaks()
+  expect estimator.size == 59 and report.size == 77
+  expect link.south_hears(report[..10] + estimator) == []
+  expect link.responder.arriving() == Arrival { bytes_heard: 2180, size: 16_606 }
+
+  receipt = link.south_hears(report[10..])
+  link.north_hears(receipt)
+  link.expect_usual_answer()
+}
+
 // A plain record of which bytes a station has heard, for each message by its seed and step.
 type Ledger { messages: Map<(u64, Size), List<Bool>> = Map() }
 

@@ -166,6 +166,14 @@ pub fn Link.south_answers(edit self) -> List<Sent> {
   @south_hears(turn)
 }
 
+// After a silence north sends one frame and south answers with one, and both are heard.
+pub fn Link.trade_one_frame_each(edit self) {
+  waits = @waits
+  answers = @south_answers()
+  expect @waits == waits + 1 and answers.size == 1
+  @north_hears(answers)
+}
+
 // Runs the exchange to its end, on a clear link.
 pub fn Link.go_on(edit self) {
   for _ in 0..60 {

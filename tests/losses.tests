@@ -224,3 +224,15 @@ test "an exchange finishes though sizes keep changing, and frames are few and la
 
   link.expect_exact()
 }
+
+test "a lost receipt is sent again, though south has taken in the records that it lacked" {
+  var link = Link.new()
+  link.start(7)
+  table = link.south_answers()
+  link.north_hears(table)
+  expect link.south_answers().size == 1
+  link.south = link.south.union(link.now().south[0].missing_here)
+
+  link.trade_one_frame_each()
+  link.expect_usual_answer()
+}
