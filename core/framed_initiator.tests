@@ -4,7 +4,7 @@ test "a fade that outlasts the count of turns doesn't end the exchange" {
   (north, south) = (Inventory<1>.of([[1]]), Inventory<1>.of([[2]]))
   var framed = FramedInitiator.new(:north, north, 1, [0; 8], 64)
   var responder = FramedResponder.new(:south, [0; 8], 64)
-  framed.turn = u32.max_value() - 2
+  framed.round.turn = u32.max_value() - 2
   for round in 0..100 {
     // Only the first half of each turn gets through, and one in three is lost.
     framed.time_out()
@@ -26,16 +26,16 @@ test "once every turn has the last number, a late frame is still told from a res
   (north, south) = (Inventory<1>.of([[1]]), Inventory<1>.of([[2]]))
   var framed = FramedInitiator.new(:north, north, 1, [0; 8], 20_000)
   var responder = FramedResponder.new(:south, [0; 8], 64)
-  framed.turn = u32.max_value()
+  framed.round.turn = u32.max_value()
   estimator = framed.take_frames()[0]
   framed.time_out()
-  question = framed.take_frames()[0]
-  late = responder.receive(south, question).frames[0]
+  wanted = framed.take_frames()[0]
+  late = responder.receive(south, wanted).frames[0]
   _ = framed.receive(north, responder.receive(south, estimator).frames[0])
   expect framed.receive(north, late) fails :out_of_turn
   expect framed.arriving() is not none
 
   responder = FramedResponder.new(:south, [1; 8], 64)
-  _ = framed.receive(north, responder.receive(south, question).frames[0])
+  _ = framed.receive(north, responder.receive(south, wanted).frames[0])
   expect framed.arriving() is none and framed.take_frames().size == 1
 }

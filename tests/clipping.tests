@@ -49,15 +49,15 @@ test "if both copies arrive, the stations give the very frames that they give wi
   expect link.turns == 4 and link.sent == plain.sent
 }
 
-test "a question that's heard twice is answered once" {
+test "a wanted frame that's heard twice is answered once" {
   var link = Link.new()
   link.start(7)
   table = link.south_answers()
   link.north_hears(table[..100])
-  question = link.north_speaks()
-  rest = link.south_hears(question)
-  expect question.size == 1 and rest.size == 182
-  expect link.south_hears(question) == []
+  wanted = link.north_speaks()
+  rest = link.south_hears(wanted)
+  expect wanted.size == 1 and rest.size == 182
+  expect link.south_hears(wanted) == []
   link.north_hears(rest)
   link.go_on()
   link.expect_usual_answer()

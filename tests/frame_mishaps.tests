@@ -149,15 +149,15 @@ test "frames of an earlier exchange with the same number cost the new one nothin
   expect Set.of(ids).size == ids.size
 }
 
-test "a piece of a late estimator that south never heard ends the exchange, but a question doesn't" {
+test "a piece of a late estimator that south never heard ends the exchange, but not a wanted frame" {
   var link = small_link()
   link.start(4_000_000_000)
-  (estimator, question) = (link.north_speaks(), link.north_speaks())
+  (estimator, wanted) = (link.north_speaks(), link.north_speaks())
   link.start(2)
   table = link.south_answers()
   link.north_hears(table)
   is_piece = each(true, false)
-  _ = link.south_hears(if is_piece { estimator[7..8] } else { question })
+  _ = link.south_hears(if is_piece { estimator[7..8] } else { wanted })
   link.go_on()
   if is_piece { link.expect_failed(:forgotten) } else { link.expect_exact() }
 }

@@ -5,11 +5,11 @@ import random
 import reconcile { Arrival, FramedResponder }
 import ./link { Link, Sent, records }
 
-// North's question overtakes its estimator. Returns south's answer to it, and then the table.
-fn Link.answer_question_first(edit self) -> (List<Sent>, List<Sent>) {
+// North's wanted frame overtakes its estimator. Returns south's answer to it, and then the table.
+fn Link.answer_wanted_first(edit self) -> (List<Sent>, List<Sent>) {
   @start(7)
-  (estimator, question) = (@north_speaks(), @north_speaks())
-  late = @south_hears(question)
+  (estimator, wanted) = (@north_speaks(), @north_speaks())
+  late = @south_hears(wanted)
   table = @south_hears(estimator)
   expect late.size == 1 and table.size == 282
   (late, table)
@@ -22,7 +22,7 @@ fn Link.expect_sent_once(self, frames: [Sent]) {
 
 test "a late frame just before the table's last costs north nothing" {
   var link = Link.new()
-  (late, table) = link.answer_question_first()
+  (late, table) = link.answer_wanted_first()
   link.north_hears(table[..281] + late)
   expect link.initiator?.arriving() == Arrival { bytes_heard: 61_258, size: 61_424 }
 
@@ -35,7 +35,7 @@ test "a late frame just before the table's last costs north nothing" {
 
 test "nor does one after the table's first 100 frames, if the rest are lost" {
   var link = Link.new()
-  (late, table) = link.answer_question_first()
+  (late, table) = link.answer_wanted_first()
   link.north_hears(table[..100] + late)
   expect link.initiator?.arriving()?.bytes_heard == 21_800
 

@@ -112,7 +112,7 @@ test "halfway through the report, just the rest of it is sent, in the new size" 
   link.expect_usual_answer()
 }
 
-test "north keeps what it has of the table, and a question that's waiting is still one frame" {
+test "north keeps what it has of the table, and a wanted frame that's waiting is still one frame" {
   var link = Link.new(south_size: 64)
   link.start(1)
   table = link.south_answers()
@@ -120,10 +120,10 @@ test "north keeps what it has of the table, and a question that's waiting is sti
   edit initiator = link.initiator else panic("it has started")
   initiator.time_out()
   var unchanged = copy initiator
-  expect unchanged.take_frames() is [question] and question.size > 250
+  expect unchanged.take_frames() is [wanted] and wanted.size > 250
 
   initiator.set_frame_size(64)
-  expect initiator.take_frames() is [question] and question.size <= 64
+  expect initiator.take_frames() is [wanted] and wanted.size <= 64
   expect initiator.arriving() == unchanged.arriving() and initiator.arriving() is not none
 }
 
