@@ -56,13 +56,17 @@ pub type Role = initiator(number: u64) | responder(nonce: u64)
 
 pub type Turn = u32
 
+// Stands for a turn where there hasn't been one, and comes before all the real ones.
+pub const no_turn: Turn = 0
+
 // A fade may outlast the count. Every turn after that has the largest number, and counts as new.
 pub fn next_turn(turn: Turn) -> Turn { turn.saturating_add(1) }
 
 pub fn is_after(turn: Turn, other: Turn) -> Bool { turn > other or turn == u32.max_value() }
 
-// A `probe` is a piece that asks for an answer. In `wanted`, `heard` is 0 if no piece has arrived.
-// The last two stand for the messages of the same names, which don't fit in the smallest frame.
+// A `probe` is a piece that asks for an answer. In `wanted`, `heard` is the last turn that a piece
+// arrived in, or `no_turn`. The last two stand for the messages of the same names, which don't fit
+// in the smallest frame.
 pub type Content =
   | piece(Piece)
   | probe(Piece)

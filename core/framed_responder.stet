@@ -3,7 +3,7 @@
 must only panic explicitly
 
 import ./difference { Difference }
-import ./frame { Content, Format, Frame, FrameSize, FrameTooSmall, Header, Turn }
+import ./frame { Content, Format, Frame, FrameSize, FrameTooSmall, Header, Turn, no_turn }
 import ./inventory { Inventory }
 import ./message { Station }
 import ./pieces { Arrival, Assembly, Cut }
@@ -23,13 +23,30 @@ pub type FramedResponder {
   claim every pub method except [set_frame_size] { @frame_size == old @frame_size }
 
 // `seed` and `step` are as in a frame's header, and `turn` is the last that has been heard.
-type Request { seed: u64, step: Size, turn: Turn = 0, stage: Stage = :hearing(Assembly.new()) }
+type Request {
+  seed: u64,
+  step: Size,
+  turn: Turn = no_turn,
+  stage: Stage = :hearing(Assembly.new()),
+}
 
 // An answer is made just once, so that its pieces fit together whatever the inventory has become.
 // `sent_in` is the last turn in which all the pieces that were asked for were sent.
 type Stage = hearing(Assembly) | answered(message: Answer, sent_in: Turn)
 
 type Answer = List<u8> where it.size > 0
+
+// Which request a frame belongs to. If it's one that we don't serve, the notice says why.
+type Belonging = current | newer | overtaken | unserved(notice: Content)
+
+// What a frame of the request that's being served calls for.
+type Due = nothing | first_answer(request: List<u8>) | reply(Needs)
+
+// What a station still needs of a message, as in a `wanted` frame.
+data Needs { heard: Turn, lacking: Wanted }
+
+// The needs of a station that has heard none of the message.
+const none_heard = Needs { heard: no_turn, lacking: Wanted {} }
 
 // `frames` are to be sent back, as one turn. Just one reply in an exchange has a `difference`.
 pub data FramedReply<n> { frames: List<List<u8>>, difference: Difference<n>? }
@@ -107,32 +124,22 @@ pub fn FramedResponder.receive<n>(edit self, ours: Inventory<n>, bytes: [u8]) ->
   :initiator(number) = header.role else fail :out_of_turn
   if content is :too_low(_) | :forgotten { fail :out_of_turn }
 
-  if @serving is some(request) and request.seed == header.seed and @last_exchange == number {
-    if header.step < request.step { fail :out_of_turn }
-    if header.step > request.step {
-      // Unless we answered the request before this one, that was done before a restart.
-      if header.step - 1 > request.step or request.stage is :hearing(_) {
-        return @turn_away<n>(header, content, :forgotten)
-      }
-
+  format = Format { record_size: n, frame_size: @frame_size }
+  match @belonging(number, header, content) {
+    :current => {}
+    :newer => {
+      @last_exchange = number
       @serving = Request { seed: header.seed, step: header.step }
     }
-  } else if header.step > 0 {
-    return @turn_away<n>(header, content, :forgotten)
-  } else if @last_exchange is some(last) and number <= last {
-    return @turn_away<n>(header, content, :too_low(last))
-  } else if content is :wanted(_, _) {
-    // Only a piece of an estimator may end the exchange in progress.
-    return @turn_away<n>(header, content, :wanted(0, Wanted {}))
-  } else {
-    @last_exchange = number
-    @serving = Request { seed: header.seed, step: 0 }
+    :overtaken => fail :out_of_turn
+    :unserved(notice) => {
+      // Of a whole turn of pieces, just the first is answered.
+      if content is :piece(piece) and piece.offset > 0 { fail :out_of_turn }
+      return @reply<n>(format, header, [notice], none)
+    }
   }
 
-  edit request = @serving else panic("the frame's request is being served")
-  format = Format { record_size: n, frame_size: @frame_size }
-  (contents, difference) = request.hear(edit @responder, ours, format, header.turn, content)
-  @reply(Header { ..header, turn: request.turn }, contents, difference)
+  @serve(ours, format, header, content)
 }
 
 // Whether a frame is part of the current exchange, or is a piece of a newer one's estimator.
@@ -145,71 +152,105 @@ spec fn FramedResponder.serves(self, heard: Frame) -> Bool {
   heard.header.step == 0 and heard.content is :piece(_) | :probe(_)
 }
 
-// Returns what to send back, and the difference if the frame completes a report.
-fn Request.hear<n>(
-  edit self,
-  edit inner: Responder,
-  ours: Inventory<n>,
-  format: Format,
-  turn: Turn,
-  take content: Content,
-) -> (List<Content>, Difference<n>?) {
-  require n > 0
-
-  // Each turn is answered once, so an echo can't have pieces sent again.
-  is_asking = content is not :piece(_) and frame.is_after(turn, @turn)
-  if content is :piece(piece) | :probe(piece) and edit @stage is :hearing(assembly) {
-    whole = assembly.add(@seed, turn, piece)
-    @turn = max(@turn, turn)
-    if whole is some(bytes) {
-      Reply { message, difference } = inner.receive(ours, bytes)
-      @stage = :answered(message, 0)
-      return (@answer(format, 0, Wanted {}), difference)
-    }
-
-    return (if is_asking { @answer(format, 0, Wanted {}) } else { [] }, none)
+// `number` is that of the frame's exchange.
+fn FramedResponder.belonging(self, number: u64, header: Header, content: Content) -> Belonging {
+  if @serving is some(request) and request.seed == header.seed and @last_exchange == number {
+    return request.belonging(header.step)
   }
 
-  if not is_asking { fail Refusal.out_of_turn }
-  @turn = turn
-  :wanted(heard, lacking) = content else return (@answer(format, 0, Wanted {}), none)
-  (@answer(format, heard, lacking), none)
+  if header.step > 0 { return :unserved(:forgotten) }
+  if @last_exchange is some(last) and number <= last { return :unserved(:too_low(last)) }
+
+  // Only a piece of an estimator may end the exchange in progress, so we ask for one.
+  if content is :wanted(_, _) {
+    return :unserved(:wanted(none_heard.heard, none_heard.lacking))
+  }
+
+  :newer
 }
 
-// Returns the pieces of the answer that the initiator lacks, or what we lack of the request.
-fn Request.answer(edit self, format: Format, heard: Turn, lacking: Wanted) -> List<Content> {
+// The same, for a frame of this request's exchange.
+fn Request.belonging(self, step: Size) -> Belonging {
+  if step < @step { return :overtaken }
+  if step == @step { return :current }
+
+  // Unless we answered the request before that one, it was answered before a restart.
+  if step - 1 == @step and @stage is :answered(_, _) { :newer } else { :unserved(:forgotten) }
+}
+
+// Acts on a frame of the request that's being served.
+fn FramedResponder.serve<n>(
+  edit self,
+  ours: Inventory<n>,
+  format: Format,
+  header: Header,
+  take content: Content,
+) -> FramedReply<n> {
+  require n > 0
+
+  edit request = @serving else panic("the frame's request is being served")
+  var found: Difference<n>? = none
+  contents: List<Content> = match request.hear(header.turn, content) {
+    :nothing => []
+    :first_answer(bytes) => {
+      Reply { message, difference } = @responder.receive(ours, bytes)
+      found = difference
+      request.stage = :answered(message, no_turn)
+      request.contents_for(format, none_heard)
+    }
+    :reply(needs) => request.contents_for(format, needs)
+  }
+
+  @reply(format, Header { ..header, turn: request.turn }, contents, found)
+}
+
+// Keeps any piece that the frame has. It's refused if it neither has one that we're waiting for,
+// nor asks for a reply.
+fn Request.hear(edit self, turn: Turn, take content: Content) -> Due {
+  // Each turn is answered once, so an echo can't have pieces sent again.
+  var due = if frame.is_after(turn, @turn) { asked_by(content) } else { Due.nothing }
+  if content is :piece(piece) | :probe(piece) and edit @stage is :hearing(assembly) {
+    if assembly.add(@seed, turn, piece) is some(whole) { due = :first_answer(whole) }
+  } else if due is :nothing {
+    fail Refusal.out_of_turn
+  }
+
+  @turn = max(@turn, turn)
+  due
+}
+
+fn asked_by(content: Content) -> Due {
+  match content {
+    :wanted(heard, lacking) => :reply(Needs { heard, lacking })
+
+    // The initiator stops probing once it has heard any of the answer.
+    :probe(_) => :reply(none_heard)
+    :piece(_) | :too_low(_) | :forgotten => :nothing
+  }
+}
+
+// Returns what we lack of the request, or else the pieces of the answer that the initiator needs.
+fn Request.contents_for(edit self, format: Format, needs: Needs) -> List<Content> {
   match edit @stage {
     :hearing(assembly) => [:wanted(assembly.heard, assembly.lacking(format.frame_size))]
     :answered(message, sent_in) => {
       cut = Cut { message, piece_size: format.piece_size(@step, message.size) }
 
       // If it has heard none of the last lot, they may be on their way, or the link may be dead.
-      if heard < sent_in { return [:piece(cut.first_piece(lacking))] }
+      if needs.heard < sent_in { return [:piece(cut.first_piece(needs.lacking))] }
       sent_in = @turn
-      cut.pieces(lacking).map(piece => Content.piece(piece))
+      cut.pieces(needs.lacking).map(piece => Content.piece(piece))
     }
   }
 }
 
-// Answers a frame that isn't of the request being served. Of a whole turn of pieces, just the first
-// is answered.
-fn FramedResponder.turn_away<n>(
-  self,
-  asked: Header,
-  content: Content,
-  take notice: Content,
-) -> FramedReply<n> {
-  if content is :piece(piece) and piece.offset > 0 { fail Refusal.out_of_turn }
-  @reply<n>(asked, [notice], none)
-}
-
 fn FramedResponder.reply<n>(
   self,
+  format: Format,
   asked: Header,
   contents: [Content],
   take difference: Difference<n>?,
 ) -> FramedReply<n> {
-  format = Format { record_size: n, frame_size: @frame_size }
   header = Header { ..asked, sender: @responder.station, role: :responder(@responder.nonce) }
   FramedReply {
     frames: contents.map(content => format.encode(Frame { header, content })),

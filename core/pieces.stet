@@ -3,7 +3,7 @@
 must only panic explicitly
 
 import sorted { SortedMap }
-import ./frame { Piece, Turn }
+import ./frame { Piece, Turn, no_turn }
 import ./refusal { Refusal }
 import ./wanted { Run, Span, Wanted }
 
@@ -68,8 +68,8 @@ pub type Assembly {
   pieces: SortedMap<Size, List<u8>> = SortedMap.new(),
   bytes_heard: Size = 0,
   arrived: Stretches = Stretches {},
-  began: Turn = 0,
-  pub readonly heard: Turn = 0,
+  began: Turn = no_turn,
+  pub readonly heard: Turn = no_turn,
 }
   claim @pieces.is_valid()
 
