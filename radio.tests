@@ -1,4 +1,5 @@
 import crc
+import ./tests/numbered { records }
 
 test "a clear radio delivers each message once, and counts its bytes" {
   var radio = Radio.new()
@@ -173,8 +174,7 @@ test "each run in frames is about its own inventories, in any weather" (runs: Ru
 // The figures are recorded, and not worked out. They change if a format does, or a station's choice
 // of what to send, or the order in which the radio draws its faults and nonces.
 test "a seed always gives the same messages, frames and figures" {
-  north = Inventory.of(List.filled_by(300, i => u64(1 + i).be_bytes()))
-  south = Inventory.of(List.filled_by(310, i => u64(21 + i).be_bytes()))
+  (north, south) = (records<8>(1, 300), records<8>(21, 330))
   var radio = Radio.new(Weather { loss: 0.3, garbling: 0.1, echo: 0.5, bit_flip: 0.000_001 }, 7)
   var refusals = 0, checksum: u64 = 0
   for number in [u64(5), 6, 2] {

@@ -1,11 +1,9 @@
-fn numbered(from: Int, to: Int) -> List<[u8; 8]> {
-  List.filled_by(to - from, i => u64(from + i).be_bytes())
-}
+import ../tests/numbered { record_list }
 
 // Each side has half of the differences, and they have 500 records in common.
 fn estimate(seed: u64, differences: Int) -> Estimate {
   half = differences / 2
-  Estimator.of(seed, numbered(0, half + 500)).compare(numbered(half, differences + 500))
+  Estimator.of(seed, record_list<8>(0, half + 499)).compare(record_list<8>(half, differences + 499))
 }
 
 test "equal inventories have no differences, whatever the seed" (seed: u64) {
@@ -25,9 +23,9 @@ test "many differences are estimated closely, and without bias" {
 }
 
 test "a stall in the last stratum isn't taken for no differences" {
-  var estimator = Estimator.of(1, numbered(0, 0))
+  var estimator = Estimator.of(1, List<[u8; 8]>())
   estimator.strata[strata_count - 1].cells[0].check = 2
-  expect estimator.compare(numbered(0, 0)).differences > 1_000_000
+  expect estimator.compare(List<[u8; 8]>()).differences > 1_000_000
 }
 
 test "a difference in any one byte of a long record is counted" {

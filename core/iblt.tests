@@ -1,6 +1,5 @@
 import random
-
-fn numbered(numbers: [Int]) -> List<[u8; 4]> { numbers.map(number => u32(number).be_bytes()) }
+import ../tests/numbered { record_list, record_of }
 
 fn table_of(seed: u64, width: Size, records: [[u8; 4]]) -> Table<4> {
   var result = Table<4>.new(seed, width)
@@ -13,14 +12,14 @@ fn peeled(take remainder: Table<4>) -> List<[u8; 4]>? {
 }
 
 test "subtracting leaves only the records that differ" {
-  var remainder = table_of(1, 12, numbered(List.filled_by(1000, i => i)))
-  remainder.toggle_all(numbered(List.filled_by(1000, i => i + 3)))
-  expect peeled(remainder) == numbered([0, 1, 2, 1000, 1001, 1002])
+  var remainder = table_of(1, 12, record_list<4>(0, 999))
+  remainder.toggle_all(record_list<4>(3, 1002))
+  expect peeled(remainder) == record_list<4>(0, 2) + record_list<4>(1000, 1002)
 }
 
 test "a record of zeros isn't taken for an empty cell" (seed: u64) {
-  expect peeled(table_of(seed, 1, [[0; 4]])) == numbered([0])
-  expect peeled(table_of(seed, 1, [])) == numbered([])
+  expect peeled(table_of(seed, 1, [[0; 4]])) == record_list<4>(0, 0)
+  expect peeled(table_of(seed, 1, [])) == List<[u8; 4]>()
 }
 
 // Peeling has to get as far as it can: until every cell that's in use is shared.
@@ -36,7 +35,7 @@ fn can_be_peeled(empty: Table<4>, records: [[u8; 4]]) -> Bool {
 }
 
 test "peeling gives everything if a plain search can, or else nothing" (seed: u64, count: u8) {
-  records = numbered(List.filled_by(count % 40, i => i))
+  records = record_list<4>(0, Int(count) % 40 - 1)
   found = peeled(table_of(seed, 8, records))
   if can_be_peeled(Table.new(seed, 8), records) {
     expect found == records
@@ -46,13 +45,13 @@ test "peeling gives everything if a plain search can, or else nothing" (seed: u6
 }
 
 test "records that stall with one seed come out with another" {
-  records = numbered(List.filled_by(22, i => i))
+  records = record_list<4>(0, 21)
   stalls = List.filled_by(100, seed => peeled(table_of(u64(seed), 8, records)) is none)
   expect stalls.has(true) and stalls.has(false)
 }
 
 test "a record that's missing from one of its cells can't be peeled forever" {
-  var broken = table_of(1, 1, numbered([7]))
+  var broken = table_of(1, 1, [record_of<4>(7)])
   broken.cells[0] = Cell { sum: [0; 4], check: 0 }
   expect broken.peel() is none
 }
@@ -86,8 +85,8 @@ test "long records that differ in just one byte can all be peeled" {
 }
 
 test "a record is only peeled from a cell that it belongs in" (seed: u64) {
-  var single = table_of(seed, 8, numbered([7]))
-  homes = single.place(numbered([7])[0]).cells
+  var single = table_of(seed, 8, [record_of<4>(7)])
+  homes = single.place(record_of<4>(7)).cells
   single.cells = List.filled(32, single.cells[homes[0]])
   for at in 0..32 {
     expect (single.lone_placement(at) is not none) == homes.has(at)

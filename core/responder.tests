@@ -1,24 +1,23 @@
 import ./estimator { Estimator }
 import ./report { Report }
+import ../tests/numbered { no_records, records }
 
-fn numbered(count: Size) -> Inventory<8> {
-  Inventory.of(List.filled_by(count, i => u64(i).be_bytes()))
-}
+const our_stock = records<8>(0, 299)
+const their_stock = records<8>(0, 289)
 
-// We have records 0 to 299, and the other station lacks the last ten.
 fn ask(edit responder: Responder, number: u64, body: Body<8>) -> Reply<8> {
   responder_nonce = if body is :estimator(_) { none } else { some(responder.nonce) }
   exchange = Exchange { number, initiator_nonce: 1, responder_nonce }
-  responder.receive(numbered(300), message.encode(Message { sender: :north, exchange, body }))
+  responder.receive(our_stock, message.encode(Message { sender: :north, exchange, body }))
 }
 
-fn opening() -> Body<8> { :estimator(Estimator.of(1, numbered(290).records)) }
+fn opening() -> Body<8> { :estimator(Estimator.of(1, their_stock.records)) }
 
 fn report_of(gaps: [u64]) -> Body<8> {
   :report(Report {
-    digest: numbered(290).digest(),
-    basis: numbered(300).digest(),
-    records: numbered(0),
+    digest: their_stock.digest(),
+    basis: our_stock.digest(),
+    records: no_records<8>(),
     gaps: copy gaps,
   })
 }
@@ -31,14 +30,14 @@ test "each retry gets a larger table with a new seed, until the records are smal
   var responder = Responder.new(:south, Random.bytes(8)), sizes = List<Int>(), seeds = Set<u64>()
   var body = body_of(ask(edit responder, 5, opening()))
   while body is :cells(attempt, digest, contents) {
-    expect attempt == u64(sizes.size) and digest == numbered(300).digest()
+    expect attempt == u64(sizes.size) and digest == our_stock.digest()
     sizes.push(contents.cells.size)
     seeds.add(contents.seed)
     body = body_of(ask(edit responder, 5, :retry(u64(sizes.size))))
   }
 
   expect sizes == [28, 44, 68, 104, 160] and seeds.size == 5
-  expect body == :everything(numbered(300).digest(), numbered(300))
+  expect body == :everything(our_stock.digest(), our_stock)
 
   // However often it's asked, it goes no larger.
   for attempt in 6..200 {
@@ -54,7 +53,7 @@ test "a repeated request gets the same answer, but an overtaken one gets none" {
   expect ask(edit responder, 5, :retry(1)).message == second
   expect ask(edit responder, 5, opening()) fails :out_of_turn
   expect ask(edit responder, 5, :retry(each(0, 3, u64.max_value()))) fails :out_of_turn
-  expect responder.receive(numbered(300), second) fails :own_message
+  expect responder.receive(our_stock, second) fails :own_message
   expect ask(edit responder, 5, message.decode<8>(second).body) fails :out_of_turn
 }
 
@@ -63,8 +62,8 @@ test "a report gives the difference once, and a receipt each time" {
   _ = ask(edit responder, 5, opening())
   expect ask(edit responder, 5, report_of([290])) fails :unconfirmed
   first = ask(edit responder, 5, true_report())
-  expect first.difference?.missing_there == numbered(300).without(numbered(290))
-  expect first.difference?.missing_here == numbered(0)
+  expect first.difference?.missing_there == records<8>(290, 299)
+  expect first.difference?.missing_here == no_records<8>()
   again = ask(edit responder, 5, true_report())
   expect again.difference is none and body_of(first) == :receipt and body_of(again) == :receipt
 }

@@ -1,9 +1,10 @@
 import ./estimator { Estimator }
 import ./iblt { Table }
+import ../tests/numbered { record_list }
 
 test "first tables seldom stall, and aren't wasteful" {
   count = each(1, 5, 30, 100, 1000)
-  records = List.filled_by(count, i => u64(i).be_bytes())
+  records = record_list<8>(0, count - 1)
   var stalls = 0, cells = 0
   for trial in 0..100 {
     estimate = Estimator.of(u64(trial), records).compare(records[..0])

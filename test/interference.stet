@@ -3,6 +3,7 @@
 
 import random
 import reconcile { FramedInitiator, FramedResponder, Inventory, Station }
+import ../tests/numbered { no_records, records }
 
 // Which frames are lost. They're counted on from turn to turn. `stubborn_gap` loses them at random,
 // and the first of every long turn too, so one gap stays open while all the rest arrives.
@@ -94,13 +95,7 @@ fn check(route: Route) -> List<Trial> {
 }
 
 fn main() {
-  nothing = Inventory<32>.of([])
-  all = Inventory.of(List.filled_by(500_000, i => {
-    var record = [u8(0); 32]
-    record[24..].copy_from(u64(i + 1).be_bytes())
-    record
-  }))
-
+  (all, nothing) = (records<32>(1, 500_000), no_records<32>())
   _ = check(Route { sender: :south, north: nothing, south: all })
   trial = check(Route { sender: :north, north: all, south: nothing })[Int(Pattern.every_second)]
   if trial.bytes > 87_000_000 or trial.turns > 53_000 { panic("too much was sent") }

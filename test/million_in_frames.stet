@@ -2,12 +2,7 @@
 
 import reconcile { FramedInitiator, FramedResponder, Inventory }
 import ../radio { Radio, Weather }
-
-fn record(number: Int) -> [u8; 32] {
-  var bytes = [u8(0); 32]
-  bytes[24..].copy_from(u64(number).be_bytes())
-  bytes
-}
+import ../tests/numbered { no_records, records }
 
 fn check(name: Str, north: Inventory<32>, south: Inventory<32>, frame_size: Int, max_bytes: Int) {
   var radio = Radio.new(Weather { bit_flip: 0.0001 })
@@ -67,8 +62,7 @@ fn check_changing_sizes(north: Inventory<32>, max_bytes: Int) {
 }
 
 fn main() {
-  all = Inventory.of(List.filled_by(1_000_000, i => record(i + 1)))
-  nothing = Inventory<32>.of([])
+  (all, nothing) = (records<32>(1, 1_000_000), no_records<32>())
   check("south lacks them all", all, nothing, 256, max_bytes: 55_000_000)
   check("north lacks them all", nothing, all, 256, max_bytes: 55_000_000)
   check("in the smallest frames", all, nothing, 64, max_bytes: 100_000_000)

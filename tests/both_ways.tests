@@ -2,10 +2,7 @@
 // Anything that has been sent may be heard by either, including the station that sent it.
 
 import reconcile { Difference, Initiator, Inventory, Responder, Station }
-
-fn numbered(from: Int, to: Int) -> Inventory<8> {
-  Inventory.of(List.filled_by(to - from, i => u64(from + i).be_bytes()))
-}
+import ./numbered { records }
 
 // What runs at one station. `theirs` is only there to check the differences that it's given.
 type Base {
@@ -49,7 +46,7 @@ test "whoever hears what, each difference is from the other station, and both ex
   is_small: Bool,
 ) {
   size = if is_small { 12 } else { 100 }
-  (north, south) = (numbered(0, size), numbered(4, size + 5))
+  (north, south) = (records<8>(0, size - 1), records<8>(4, size + 4))
   var bases = [Base.new(:north, north, south), Base.new(:south, south, north)]
   var sent = bases.filter_map(base => base.initiator.request)
   for step in steps {

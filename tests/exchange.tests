@@ -1,20 +1,13 @@
-// Whole exchanges, seen as a user of the package sees them.
+// Whole exchanges, seen as a user of the package sees them. Numbered records are as regular as
+// records can be, which a weak hash would stumble on.
 
 import crc
 import reconcile { Initiator, Inventory, Responder }
 import ../radio { Outcome, Radio, Weather }
+import ./numbered { record_list, records }
 
 const estimator_bytes = 12_837
 const storm = Weather { loss: 0.2, garbling: 0.2, echo: 0.5 }
-
-// Serial numbers make records as regular as they can be, which a weak hash would stumble on.
-fn numbered<n>(from: Int, to: Int) -> List<[u8; n]> {
-  List.filled_by(to - from, i => {
-    var record = [u8(0); n]
-    record.store_be16(n - 2, u16(from + i))
-    record
-  })
-}
 
 // The plain version: one station simply looks through all of the other's records.
 fn lacked<n>(by: [[u8; n]], others: [[u8; n]]) -> List<[u8; n]> {
@@ -43,16 +36,16 @@ test "both stations learn exactly what each lacks, in a storm" (
   exchange: u64,
 ) {
   var radio = Radio.new(storm, seed: exchange)
-  both = numbered<5>(0, 3 * Int(common))
+  both = record_list<5>(0, 3 * Int(common) - 1)
   _ = reconcile_exactly(edit radio, north + both, both + south, exchange)
 }
 
 test "empty, equal, nested and disjoint inventories" {
-  (a, b) = each((0, 0), (0, 1), (0, 600), (1, 600), (300, 900), (600, 1200))
-  (c, d) = each((0, 0), (0, 600))
+  (a, b) = each((1, 0), (0, 0), (0, 599), (1, 599), (300, 899), (600, 1199))
+  (c, d) = each((1, 0), (0, 599))
   var radio = Radio.new()
-  _ = reconcile_exactly(edit radio, numbered<32>(a, b), numbered<32>(c, d), 1)
-  _ = reconcile_exactly(edit radio, numbered<2>(c, d), numbered<2>(a, b), 2)
+  _ = reconcile_exactly(edit radio, record_list<32>(a, b), record_list<32>(c, d), 1)
+  _ = reconcile_exactly(edit radio, record_list<2>(c, d), record_list<2>(a, b), 2)
 }
 
 test "records of one byte" {
@@ -65,7 +58,7 @@ test "records of one byte" {
 // stalled and the whole inventory had been sent.
 test "long records that differ only in their last bytes are found with the first table" {
   var radio = Radio.new()
-  outcome = reconcile_exactly(edit radio, numbered<301>(0, 400), numbered<301>(5, 405), 1)
+  outcome = reconcile_exactly(edit radio, record_list<301>(0, 399), record_list<301>(5, 404), 1)
   expect outcome.stalls == 0 and radio.bytes_sent <= estimator_bytes + 40 * 301
 }
 
@@ -73,7 +66,7 @@ test "long records that differ only in their last bytes are found with the first
 test "tables that stall by chance are retried, while the inventories change between exchanges" {
   var radio = Radio.new(storm), stalls = 0, refusals = 0
   for day in 0..150 {
-    (north, south) = (numbered<8>(day, day + 200), numbered<8>(day + 2, day + 203))
+    (north, south) = (record_list<8>(day, day + 199), record_list<8>(day + 2, day + 202))
     outcome = reconcile_exactly(edit radio, north, south, u64(day))
     stalls += outcome.stalls
     refusals += outcome.refusals
@@ -86,7 +79,12 @@ test "tables that stall by chance are retried, while the inventories change betw
 test "records that stall in one exchange don't in the others" {
   stalls = List.filled_by(200, exchange => {
     var radio = Radio.new()
-    reconcile_exactly(edit radio, numbered<8>(0, 100), numbered<8>(3, 102), u64(exchange)).stalls
+    reconcile_exactly(
+      edit radio,
+      record_list<8>(0, 99),
+      record_list<8>(3, 101),
+      u64(exchange),
+    ).stalls
   })
 
   expect 0 < stalls.sum() <= 12
@@ -94,7 +92,7 @@ test "records that stall in one exchange don't in the others" {
 
 // Only the estimator's seed can change the size of the first table.
 test "an estimate that's off in one exchange is off differently in the next" {
-  (north, south) = (Inventory.of(numbered<8>(0, 2000)), Inventory.of(numbered<8>(150, 2150)))
+  (north, south) = (records<8>(0, 1999), records<8>(150, 2149))
   var responder = Responder.new(:south, Random.bytes(8)), sizes = Set<Int>()
   for exchange in 0..20 {
     request = Initiator.new(:north, north, u64(exchange), Random.bytes(8)).request else []
@@ -105,7 +103,7 @@ test "an estimate that's off in one exchange is off differently in the next" {
 }
 
 test "stations that always use the same number get new seeds too" {
-  (north, south) = (Inventory.of(numbered<8>(0, 100)), Inventory.of(numbered<8>(3, 102)))
+  (north, south) = (records<8>(0, 99), records<8>(3, 101))
   var estimators = Set<List<u8>>(), tables = Set<List<u8>>()
   for _ in 0..20 {
     var responder = Responder.new(:south, Random.bytes(8))
@@ -124,7 +122,7 @@ test "stations that always use the same number get new seeds too" {
 fn traffic(size: Int, differences: Int) -> Int {
   var radio = Radio.new(), costs = List<Int>()
   half = differences / 2
-  (north, south) = (numbered<32>(0, size), numbered<32>(half, size + half))
+  (north, south) = (record_list<32>(0, size - 1), record_list<32>(half, size + half - 1))
   for exchange in 0..3 {
     before = radio.bytes_sent
     _ = reconcile_exactly(edit radio, north, south, u64(exchange))
@@ -141,7 +139,7 @@ test "traffic follows the differences, and not the size of the inventories" {
 }
 
 test "a station can take the records it lacks before the exchange has finished" {
-  var north = Inventory.of(numbered<8>(0, 200)), south = Inventory.of(numbered<8>(3, 204))
+  var north = records<8>(0, 199), south = records<8>(3, 203)
   var initiator = Initiator.new(:north, north, 1, Random.bytes(8))
   var responder = Responder.new(:south, Random.bytes(8))
   offer = responder.receive(south, initiator.request else [])
@@ -151,30 +149,29 @@ test "a station can take the records it lacks before the exchange has finished" 
   south = south.union(lost.difference?.missing_here else panic("there's no difference"))
   again = responder.receive(south, initiator.request else [])
   expect initiator.receive(north, again.message) is :finished
-  expect north == south and north.records == numbered<8>(0, 204)
+  expect north == south and north.records == record_list<8>(0, 203)
 }
 
 test "the exchange fails if a shared record has gone since the table was sent" {
-  (north, south) = (Inventory.of(numbered<8>(0, 200)), Inventory.of(numbered<8>(3, 204)))
+  (north, south) = (records<8>(0, 199), records<8>(3, 203))
   var initiator = Initiator.new(:north, north, 1, Random.bytes(8))
   var responder = Responder.new(:south, Random.bytes(8))
   offer = responder.receive(south, initiator.request else [])
   expect initiator.receive(north, offer.message) is :reconciled(_)
-  changed = south.without(Inventory.of(numbered<8>(100, 101)))
+  changed = south.without(records<8>(100, 100))
   reply = responder.receive(changed, initiator.request else [])
   expect reply.difference is none
   expect initiator.receive(north, reply.message) is :failed(:inventory_changed)
 }
 
 test "a station that both starts and answers exchanges isn't reconciled with its own echo" {
-  north = Inventory.of(numbered<8>(0, 200))
+  north = records<8>(0, 199)
   var initiator = Initiator.new(:north, north, 1, Random.bytes(8))
   var responder = Responder.new(:north, Random.bytes(8))
   expect responder.receive(north, initiator.request else []) fails :own_message
 
   // South starts an exchange with the same number, and north's answer to it comes back.
-  request =
-    Initiator.new(:south, Inventory.of(numbered<8>(3, 204)), 1, Random.bytes(8)).request else []
+  request = Initiator.new(:south, records<8>(3, 203), 1, Random.bytes(8)).request else []
   expect initiator.receive(north, responder.receive(north, request).message) fails :own_message
 }
 
@@ -194,7 +191,7 @@ test "damage that the checksum misses still can't give a wrong answer" (
   is_small: Bool,
 ) {
   size = if is_small { 10 } else { 200 }
-  (ours, theirs) = (numbered<8>(0, size), numbered<8>(3, size + 4))
+  (ours, theirs) = (record_list<8>(0, size - 1), record_list<8>(3, size + 3))
   (north, south) = (Inventory.of(ours), Inventory.of(theirs))
   var initiator = Initiator.new(:north, north, 1, Random.bytes(8))
   var responder = Responder.new(:south, Random.bytes(8))

@@ -3,7 +3,8 @@
 
 import random
 import reconcile { Obstacle }
-import ./link { Link, Sent, Told, records }
+import ./link { Link, Sent, Told }
+import ./numbered { recounted, records }
 
 fn small_link() -> Link { Link.new(records(1, 300), records(21, 330)) }
 
@@ -144,7 +145,7 @@ test "frames of an earlier exchange with the same number cost the new one nothin
     expect link.waits == 0
   }
 
-  link.expect_lacked(records(10_001, 10_499).union(records(99_999, 99_999)), records(1, 500))
+  link.expect_lacked(recounted(records(10_001, 10_500), 10_500, 99_999), records(1, 500))
   ids = link.sent[before..].filter_map(sent => sent.piece_id())
   expect Set.of(ids).size == ids.size
 }

@@ -2,11 +2,11 @@
 
 import reconcile { Inventory }
 import ../radio { Radio, Weather }
-import ./link { records }
+import ./numbered { no_records, records }
 
 test "at one bad bit in 10,000, the median exchange takes at most 160,000 bytes and 60 turns" {
-  (north, south) = (records(1, 10_000), records(501, 10_500))
-  (only_north, only_south) = (records(1, 500), records(10_001, 10_500))
+  (north, south) = (records<32>(1, 10_000), records<32>(501, 10_500))
+  (only_north, only_south) = (records<32>(1, 500), records<32>(10_001, 10_500))
   var bytes = List<Int>(), turns = List<Int>()
   for seed in 0..9 {
     var radio = Radio.new(Weather { bit_flip: 0.0001 }, u64(seed))
@@ -32,7 +32,7 @@ fn expect_little_overhead<n>(north: Inventory<n>, south: Inventory<n>, seed: u64
 
 test "on a clear link, frames cost at most a fifth more bytes, plus 500, and no more turns" {
   (lacked, extra) = (each(0, 1, 40, 3000), each(0, 7, 3000))
-  expect_little_overhead(records(1, 3000), records(1 + lacked, 3000 + extra), u64(each(0..3)))
+  expect_little_overhead<32>(records(1, 3000), records(1 + lacked, 3000 + extra), u64(each(0..3)))
 }
 
 test "that holds for long records, and for a number that's too low" {
@@ -50,7 +50,7 @@ test "that holds for long records, and for a number that's too low" {
 }
 
 test "a radio's runs cost what their own frame sizes do, whatever came before" {
-  (north, south) = (records(1, 0), records(1, 1000))
+  (north, south) = (no_records<32>(), records<32>(1, 1000))
   var radio = Radio.new()
   for run, (size, cost) in [(64, 93_924), (1000, 49_586), (64, 93_924)] {
     (bytes, turns) = (radio.bytes_sent, radio.turns)

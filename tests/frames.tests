@@ -7,12 +7,13 @@ import reconcile {
   Responder,
 }
 import ../core/frame { Format, Piece }
-import ./link { Link, Sent, records }
+import ./link { Link, Sent }
+import ./numbered { no_records, records }
 
 test "equal inventories take at most 16,340 bytes and 8 turns" {
   var link = Link.new(south: records(1, 10_000))
   link.run(1)
-  link.expect_lacked(records(1, 0), records(1, 0))
+  link.expect_lacked(no_records(), no_records())
   expect link.bytes_sent() <= 16_340 and link.turns <= 8 and link.waits == 0
 }
 
@@ -25,7 +26,7 @@ test "the stations' sizes may differ, from 64 bytes up" {
 
 test "a size below 64 is refused" {
   size = each(63, 0, -1)
-  expect FramedInitiator.new(:north, records(1, 1), 1, [0; 8], size) fails FrameTooSmall { .. }
+  expect FramedInitiator.new(:north, records<32>(1, 1), 1, [0; 8], size) fails FrameTooSmall { .. }
   expect FramedResponder.new(:south, [0; 8], size) fails FrameTooSmall { .. }
 }
 
@@ -107,7 +108,7 @@ test "damage that a frame's checksum misses gives no wrong answer, and the excha
 }
 
 test "a frame of another version or record size is refused, saying which" {
-  var initiator = FramedInitiator.new(:north, records(1, 1), 1, [0; 8], 256)
+  var initiator = FramedInitiator.new(:north, records<32>(1, 1), 1, [0; 8], 256)
   var responder = FramedResponder.new(:south, [0; 8], 256)
   bytes = initiator.take_frames()[0]
   shorter = Inventory<8>.of([])
@@ -117,6 +118,6 @@ test "a frame of another version or record size is refused, saying which" {
   version = u8(each(3, 5))
   var other = concat([[version], bytes[1..bytes.size - 8]])
   other.put_le64(crc.crc64(0, other))
-  expect responder.receive(records(1, 1), other) fails Refusal.other_version(version)
-  expect initiator.receive(records(1, 1), other) fails Refusal.other_version(version)
+  expect responder.receive(records<32>(1, 1), other) fails Refusal.other_version(version)
+  expect initiator.receive(records<32>(1, 1), other) fails Refusal.other_version(version)
 }

@@ -1,7 +1,8 @@
 // Any history of numbers, restarts and recounts, in which any message is lost or heard at any time.
 
 import reconcile { Inventory }
-import ./pair { Pair, Sent, records }
+import ./pair { Pair, Sent }
+import ./numbered { records }
 
 // With so few numbers, they're often repeated or out of order.
 type Number = u64 where it < 3
@@ -14,7 +15,7 @@ fn Stock.inventory(self) -> Inventory<8> {
   match self {
     :common => records(1, 60)
     :one_more => records(1, 61)
-    :another => records(1, 60).union(records(999, 999))
+    :another => records<8>(1, 60).union(records(999, 999))
     :many => records(1, 80)
     :few => records(1, 6)
   }

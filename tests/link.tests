@@ -3,15 +3,7 @@
 
 import reconcile { Difference, FramedInitiator, FramedResponder, Inventory, Obstacle, Station }
 import ../core/frame { Frame, Piece }
-
-// The records from `first` to `last`, including both.
-pub fn records(first: Int, last: Int) -> Inventory<32> {
-  Inventory.of(List.filled_by(last - first + 1, i => {
-    var record = [u8(0); 32]
-    record[24..].copy_from(u64(first + i).be_bytes())
-    record
-  }))
-}
+import ./numbered { recounted, records }
 
 // A station's nonces only have to differ from each other, so these are as alike as can be.
 fn nonce(count: Size) -> [u8; 8] { u64(count).le_bytes() }
@@ -87,9 +79,7 @@ pub fn Link.resize_south(edit self, size: Int) {
   @south_size = size
 }
 
-pub fn Link.recount_south(edit self, was: Int, now: Int) {
-  @south = @south.without(records(was, was)).union(records(now, now))
-}
+pub fn Link.recount_south(edit self, was: Int, now: Int) { @south = recounted(@south, was, now) }
 
 pub fn Link.current(self) -> Size { @told.size - 1 }
 

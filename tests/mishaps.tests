@@ -1,7 +1,8 @@
 // Power cuts, wrong clocks and recounts, one at a time. North holds 1 to 200, and south 1 to 201.
 
 import reconcile { Obstacle }
-import ./pair { Pair, Sent, Told, nothing, records }
+import ./pair { Pair, Sent, Told }
+import ./numbered { no_records, records }
 
 test "an exchange whose number was used before isn't given the earlier one's answer" {
   var pair = Pair {}
@@ -23,7 +24,7 @@ test "a responder that has lost its number is given no difference by old message
   for message in pair.sent_by(:north) { _ = pair.south_hears(message) }
   expect pair.now().south.size == 1
   pair.run(1)
-  pair.expect_north_lacks(nothing)
+  pair.expect_north_lacks(no_records())
 }
 
 test "a recount after the table was sent gives south no difference, and north is told" {
@@ -89,7 +90,7 @@ test "after a clock that was far ahead, low and repeated numbers cost one more e
   var pair = Pair { north: records(1, 201) }
   for number in [u64(8), 4_000_000_000, 1_800_000_000, 1, 1] {
     pair.run(number)
-    pair.expect_north_lacks(nothing)
+    pair.expect_north_lacks(no_records())
     expect pair.bytes_sent() <= if number is 8 | 4_000_000_000 { 13_200 } else { 26_228 }
   }
 }

@@ -1,13 +1,7 @@
 // Two stations, and a record of all that they've said and been told. North starts each exchange.
 
 import reconcile { Difference, Initiator, Inventory, Obstacle, Responder, Station }
-
-// The records from `first` to `last`, including both.
-pub fn records(first: Int, last: Int) -> Inventory<8> {
-  Inventory.of(List.filled_by(last - first + 1, i => u64(first + i).be_bytes()))
-}
-
-pub const nothing = Inventory<8>.of([])
+import ./numbered { no_records, recounted, records }
 
 // A station's nonces only have to differ from each other, so these are as alike as can be.
 fn nonce(count: Size) -> [u8; 8] { u64(count).le_bytes() }
@@ -121,15 +115,15 @@ pub fn Pair.bytes_sent(self) -> Int {
   @sent.sum(message => if message.exchange == @current() { message.bytes.size } else { 0 })
 }
 
-pub fn Pair.recount_south(edit self, was: Int, now: Int) {
-  @south = @south.without(records(was, was)).union(records(now, now))
-}
+pub fn Pair.recount_south(edit self, was: Int, now: Int) { @south = recounted(@south, was, now) }
 
 // The exchange has finished, and each station was told once that north lacks just these records,
 // and south none.
 pub fn Pair.expect_north_lacks(self, lacked: Inventory<8>) {
   told = @now()
   expect told.is_finished
-  expect told.north is [found] and (found.missing_here, found.missing_there) == (lacked, nothing)
-  expect told.south is [found] and (found.missing_here, found.missing_there) == (nothing, lacked)
+  expect told.north is [found]
+    and (found.missing_here, found.missing_there) == (lacked, no_records())
+  expect told.south is [found]
+    and (found.missing_here, found.missing_there) == (no_records(), lacked)
 }

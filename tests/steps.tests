@@ -1,10 +1,7 @@
 // The two stations, through many stalls and exchanges, with any earlier message heard again.
 
 import reconcile { Difference, Initiator, Inventory, Responder }
-
-fn numbered(from: Int, to: Int) -> Inventory<8> {
-  Inventory.of(List.filled_by(to - from, i => u64(from + i).be_bytes()))
-}
+import ./numbered { records }
 
 // `answers` and `reports` are the differences that the initiator and the responder were given.
 type Link {
@@ -75,7 +72,7 @@ fn Link.start_again(edit self) {
 }
 
 test "however low the estimate, retries end with a large enough table or with all the records" {
-  var link = Link.new(numbered(each(300, 1900), 2100), numbered(0, 2000))
+  var link = Link.new(records(each(300, 1900), 2099), records(0, 1999))
   link.finish()
   expect link.stalls >= 9
 }
@@ -96,7 +93,7 @@ test "whatever has been lost, repeated or given up on, a clear link finishes the
   is_small: Bool,
 ) {
   size = if is_small { 12 } else { 100 }
-  var link = Link.new(numbered(0, size), numbered(4, size + 5))
+  var link = Link.new(records(0, size - 1), records(4, size + 4))
   link.take_turn()
   for step in steps {
     match step {

@@ -3,6 +3,7 @@
 import reconcile { Inventory }
 import splitmix
 import ../radio { Radio }
+import ./numbered { record_of }
 
 const estimator_bytes = 12_837
 
@@ -14,12 +15,8 @@ fn splits_of(differences: Size) -> List<Split> {
 }
 
 // The records sort in no relation to their numbers, so the differences are spread among the rest.
-fn scattered(from: Int, count: Size) -> Inventory<32> {
-  Inventory.of(List.filled_by(count, i => {
-    var record = [u8(0); 32]
-    record.store_be64(24, splitmix.mix(u64(from + i)))
-    record
-  }))
+fn scattered(first: Int, count: Size) -> Inventory<32> {
+  Inventory.of(List.filled_by(count, i => record_of<32>(splitmix.mix(u64(first + i)))))
 }
 
 fn mean_traffic(common: Size, split: Split, exchanges: Size) -> Int {
