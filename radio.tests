@@ -1,4 +1,5 @@
 import crc
+import ./tests/lacked { Lacked }
 import ./tests/numbered { records }
 
 test "a clear radio delivers each message once, and counts its bytes" {
@@ -56,7 +57,7 @@ test "a run finishes though estimators that the responder never heard keep takin
   }
 
   outcome = radio.reconcile(north, south, 1)
-  expect outcome.initiator.missing_here == south and outcome.responder.missing_here == north
+  expect Lacked { by_north: south, by_south: north }.is_told_in(outcome)
 }
 
 // With so few numbers, they're often repeated or out of order.
@@ -82,11 +83,7 @@ test "each run's outcome is about its own inventories, whatever the radio has ca
     }
 
     outcome = radio.reconcile(north, south, run.exchange, max_requests: 500)
-    (only_north, only_south) = (north.without(south), south.without(north))
-    expect outcome.initiator.missing_here == only_south
-    expect outcome.initiator.missing_there == only_north
-    expect outcome.responder.missing_here == only_north
-    expect outcome.responder.missing_there == only_south
+    expect Lacked.between(north, south).is_told_in(outcome)
   }
 }
 
@@ -163,11 +160,7 @@ test "each run in frames is about its own inventories, in any weather" (runs: Ru
       continue
     }
 
-    (only_north, only_south) = (north.without(south), south.without(north))
-    expect (outcome.initiator.missing_here, outcome.initiator.missing_there)
-      == (only_south, only_north)
-    expect (outcome.responder.missing_here, outcome.responder.missing_there)
-      == (only_north, only_south)
+    expect Lacked.between(north, south).is_told_in(outcome)
   }
 }
 

@@ -4,6 +4,7 @@ import reconcile { Inventory }
 import sha256
 import ../examples/stations { Stations, record_size }
 import ../radio { Radio }
+import ../tests/lacked { Lacked }
 
 fn check(name: Str, pair: Stations, max_bytes: Int) {
   var radio = Radio.new()
@@ -12,13 +13,8 @@ fn check(name: Str, pair: Stations, max_bytes: Int) {
   elapsed = Clock.monotonic() - start
   Console.print("{name}: {radio.bytes_sent} bytes in {elapsed}")
 
-  if outcome.initiator.missing_here != pair.only_south
-      or outcome.initiator.missing_there != pair.only_north
-      or outcome.responder.missing_here != pair.only_north
-      or outcome.responder.missing_there != pair.only_south {
-    panic("the answer is wrong")
-  }
-
+  lacked = Lacked { by_north: pair.only_south, by_south: pair.only_north }
+  if not lacked.is_told_in(outcome) { panic("the answer is wrong") }
   if radio.bytes_sent > max_bytes { panic("too many bytes were sent") }
   if elapsed > 20s { panic("it took more than seconds") }
 }

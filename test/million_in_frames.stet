@@ -2,6 +2,7 @@
 
 import reconcile { FramedInitiator, FramedResponder, Inventory }
 import ../radio { Radio, Weather }
+import ../tests/lacked { Lacked }
 import ../tests/numbered { no_records, records }
 
 fn check(name: Str, north: Inventory<32>, south: Inventory<32>, frame_size: Int, max_bytes: Int) {
@@ -11,14 +12,7 @@ fn check(name: Str, north: Inventory<32>, south: Inventory<32>, frame_size: Int,
   elapsed = Clock.monotonic() - start
   Console.print("{name}: {radio.bytes_sent} bytes and {radio.turns} turns in {elapsed}")
 
-  (only_north, only_south) = (north.without(south), south.without(north))
-  if outcome.initiator.missing_here != only_south
-      or outcome.initiator.missing_there != only_north
-      or outcome.responder.missing_here != only_north
-      or outcome.responder.missing_there != only_south {
-    panic("the answer is wrong")
-  }
-
+  if not Lacked.between(north, south).is_told_in(outcome) { panic("the answer is wrong") }
   if radio.bytes_sent > max_bytes { panic("too many bytes were sent") }
   if elapsed > 20s { panic("it took more than seconds") }
 }

@@ -2,9 +2,9 @@
 // says otherwise, north holds 1 to 10,000, and south holds 501 to 10,500.
 
 import random
-import reconcile { Obstacle }
-import ./link { Link, Sent, Told }
+import ./link { Link, Sent }
 import ./numbered { recounted, records }
+import ./told { Told }
 
 fn small_link() -> Link { Link.new(records(1, 300), records(21, 330)) }
 
@@ -18,17 +18,13 @@ fn Link.hear_part_of_table(edit self, count: Size) {
   @north_hears(table[..count])
 }
 
-fn Link.expect_failed(self, obstacle: Obstacle) {
-  expect @now().obstacle == obstacle and not @now().is_finished and @now().south == []
-}
-
 test "after a recount halfway through the table, south is given nothing, and north is told why" {
   var link = Link.new()
   link.start(1)
   link.hear_part_of_table(100)
   link.recount_south(10_500, 99_999)
   link.go_on()
-  link.expect_failed(:inventory_changed)
+  link.now().expect_failed(:inventory_changed)
   link.run(2)
   link.expect_exact()
 }
@@ -83,7 +79,7 @@ test "if south restarts halfway through the report, north is told" {
   link.restart_south(each(link.responder.last_exchange, none))
   if each(true, false) { _ = link.south_hears(copy link.sent[..each(1, 59)]) }
   link.go_on()
-  link.expect_failed(:forgotten)
+  link.now().expect_failed(:forgotten)
 }
 
 test "a low or reused number is raised, with no silence, whether or not the last one finished" {
@@ -160,7 +156,7 @@ test "a piece of a late estimator that south never heard ends the exchange, but 
   is_piece = each(true, false)
   _ = link.south_hears(if is_piece { estimator[7..8] } else { wanted })
   link.go_on()
-  if is_piece { link.expect_failed(:forgotten) } else { link.expect_exact() }
+  if is_piece { link.now().expect_failed(:forgotten) } else { link.expect_exact() }
 }
 
 test "a low number is raised after a silence, if the estimator's first frame is lost" {
@@ -188,7 +184,7 @@ test "once south has refused the report for a recount, it's too late to undo it"
   link.recount_south(99_999, 10_500)
 
   link.trade_one_frame_each()
-  link.expect_failed(:inventory_changed)
+  link.now().expect_failed(:inventory_changed)
   link.run(8)
   link.expect_usual_answer()
 }

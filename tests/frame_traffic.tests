@@ -2,19 +2,16 @@
 
 import reconcile { Inventory }
 import ../radio { Radio, Weather }
+import ./lacked { Lacked }
 import ./numbered { no_records, records }
 
 test "at one bad bit in 10,000, the median exchange takes at most 160,000 bytes and 60 turns" {
   (north, south) = (records<32>(1, 10_000), records<32>(501, 10_500))
-  (only_north, only_south) = (records<32>(1, 500), records<32>(10_001, 10_500))
+  lacked = Lacked<32> { by_north: records(10_001, 10_500), by_south: records(1, 500) }
   var bytes = List<Int>(), turns = List<Int>()
   for seed in 0..9 {
     var radio = Radio.new(Weather { bit_flip: 0.0001 }, u64(seed))
-    outcome = radio.reconcile_in_frames(north, south, 1)
-    expect (outcome.initiator.missing_here, outcome.initiator.missing_there)
-      == (only_south, only_north)
-    expect (outcome.responder.missing_here, outcome.responder.missing_there)
-      == (only_north, only_south)
+    expect lacked.is_told_in(radio.reconcile_in_frames(north, south, 1))
     bytes.push(radio.bytes_sent)
     turns.push(radio.turns)
   }

@@ -1,20 +1,11 @@
 // Two stations that talk in frames, and a record of all that they've sent and been told. North
 // starts each exchange.
 
-import reconcile { Difference, FramedInitiator, FramedResponder, Inventory, Obstacle, Station }
+import reconcile { FramedInitiator, FramedResponder, Inventory, Station }
 import ../core/frame { Frame, Piece }
+import ./lacked { Lacked }
 import ./numbered { recounted, records }
-
-// A station's nonces only have to differ from each other, so these are as alike as can be.
-fn nonce(count: Size) -> [u8; 8] { u64(count).le_bytes() }
-
-// What the stations were told in one exchange.
-pub data Told {
-  north: List<Difference<32>> = [],
-  south: List<Difference<32>> = [],
-  is_finished: Bool = false,
-  obstacle: Obstacle? = none,
-}
+import ./told { Told, nonce }
 
 // `exchange` is the position in `told` of the exchange that the frame was made for.
 pub data Sent { sender: Station, bytes: List<u8>, exchange: Size }
@@ -43,7 +34,7 @@ pub data Link {
   initiator: FramedInitiator? = none,
   restarts: Size = 0,
   sent: List<Sent> = [],
-  told: List<Told> = [],
+  told: List<Told<32>> = [],
   turns: Int = 0,
   waits: Int = 0,
 }
@@ -83,7 +74,7 @@ pub fn Link.recount_south(edit self, was: Int, now: Int) { @south = recounted(@s
 
 pub fn Link.current(self) -> Size { @told.size - 1 }
 
-pub fn Link.now(self) -> Told { @told[@current()] }
+pub fn Link.now(self) -> Told<32> { @told[@current()] }
 
 pub fn Link.is_over(self) -> Bool { @initiator?.is_over() == true }
 
@@ -141,12 +132,7 @@ pub fn Link.north_hears(edit self, heard: [Sent]) {
   for sent in heard {
     progress = initiator.receive(@north, sent.bytes) catch _ { continue }
     expect sent.sender == :south and sent.exchange == current
-    match progress else continue {
-      :renumbered | :stalled => {}
-      :reconciled(found) => @told[current].north.push(found)
-      :finished => @told[current].is_finished = true
-      :failed(obstacle) => @told[current].obstacle = obstacle
-    }
+    @told[current].add(progress else continue)
   }
 }
 
@@ -180,16 +166,10 @@ pub fn Link.run(edit self, number: u64) {
   @go_on()
 }
 
-// The exchange has finished, and each station was told once just what each of them lacks.
 pub fn Link.expect_lacked(self, by_north: Inventory<32>, by_south: Inventory<32>) {
-  told = @now()
-  expect told.is_finished and told.obstacle is none
-  expect told.north is [found] and (found.missing_here, found.missing_there) == (by_north, by_south)
-  expect told.south is [found] and (found.missing_here, found.missing_there) == (by_south, by_north)
+  @now().expect_finished(Lacked { by_north, by_south })
 }
 
 pub fn Link.expect_usual_answer(self) { @expect_lacked(records(10_001, 10_500), records(1, 500)) }
 
-pub fn Link.expect_exact(self) {
-  @expect_lacked(@south.without(@north), @north.without(@south))
-}
+pub fn Link.expect_exact(self) { @now().expect_finished(Lacked.between(@north, @south)) }

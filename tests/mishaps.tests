@@ -1,8 +1,8 @@
 // Power cuts, wrong clocks and recounts, one at a time. North holds 1 to 200, and south 1 to 201.
 
-import reconcile { Obstacle }
-import ./pair { Pair, Sent, Told }
 import ./numbered { no_records, records }
+import ./pair { Pair, Sent }
+import ./told { Told }
 
 test "an exchange whose number was used before isn't given the earlier one's answer" {
   var pair = Pair {}
@@ -39,13 +39,6 @@ test "a recount after the table was sent gives south no difference, and north is
   pair.expect_failed(:inventory_changed)
   pair.run(2)
   pair.expect_north_lacks(records(999, 999))
-}
-
-// North has been told why the exchange can't finish, and south was given no difference.
-fn Pair.expect_failed(self, obstacle: Obstacle) {
-  told = @now()
-  expect told.obstacle == obstacle and not told.is_finished and not @has_request()
-  expect told.south == []
 }
 
 // South answers the same estimator before and after a recount.

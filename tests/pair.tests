@@ -1,18 +1,9 @@
 // Two stations, and a record of all that they've said and been told. North starts each exchange.
 
-import reconcile { Difference, Initiator, Inventory, Obstacle, Responder, Station }
+import reconcile { Initiator, Inventory, Obstacle, Responder, Station }
+import ./lacked { Lacked }
 import ./numbered { no_records, recounted, records }
-
-// A station's nonces only have to differ from each other, so these are as alike as can be.
-fn nonce(count: Size) -> [u8; 8] { u64(count).le_bytes() }
-
-// What the stations were told in one exchange.
-pub data Told {
-  north: List<Difference<8>> = [],
-  south: List<Difference<8>> = [],
-  is_finished: Bool = false,
-  obstacle: Obstacle? = none,
-}
+import ./told { Told, nonce }
 
 // `exchange` is the position in `told` of the exchange that the message was made for, whatever its
 // number was. `restarts` is how often south had restarted by then, and `inventory` is what the
@@ -32,7 +23,7 @@ pub data Pair {
   responder: Responder = Responder.new(:south, nonce(0)),
   restarts: Size = 0,
   sent: List<Sent> = [],
-  told: List<Told> = [],
+  told: List<Told<8>> = [],
 }
 
 pub fn Pair.start(edit self, number: u64) {
@@ -47,7 +38,7 @@ pub fn Pair.restart_south(edit self, saved: u64?) {
 
 pub fn Pair.current(self) -> Size { @told.size - 1 }
 
-pub fn Pair.now(self) -> Told { @told[@current()] }
+pub fn Pair.now(self) -> Told<8> { @told[@current()] }
 
 pub fn Pair.has_request(self) -> Bool { @initiator?.request is not none }
 
@@ -74,14 +65,7 @@ pub fn Pair.south_hears(edit self, message: Sent) -> Sent? {
 pub fn Pair.north_hears(edit self, message: Sent) -> Bool {
   edit initiator = @initiator else panic("north hasn't started an exchange")
   progress = initiator.receive(@north, message.bytes) catch _ { return false }
-  edit told = @told[@told.size - 1]
-  match progress {
-    :renumbered | :stalled => {}
-    :reconciled(found) => told.north.push(found)
-    :finished => told.is_finished = true
-    :failed(obstacle) => told.obstacle = obstacle
-  }
-
+  @told[@told.size - 1].add(progress)
   true
 }
 
@@ -120,10 +104,10 @@ pub fn Pair.recount_south(edit self, was: Int, now: Int) { @south = recounted(@s
 // The exchange has finished, and each station was told once that north lacks just these records,
 // and south none.
 pub fn Pair.expect_north_lacks(self, lacked: Inventory<8>) {
-  told = @now()
-  expect told.is_finished
-  expect told.north is [found]
-    and (found.missing_here, found.missing_there) == (lacked, no_records())
-  expect told.south is [found]
-    and (found.missing_here, found.missing_there) == (no_records(), lacked)
+  @now().expect_finished(Lacked { by_north: lacked, by_south: no_records() })
+}
+
+pub fn Pair.expect_failed(self, obstacle: Obstacle) {
+  @now().expect_failed(obstacle)
+  expect not @has_request()
 }

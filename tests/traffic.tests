@@ -3,6 +3,7 @@
 import reconcile { Inventory }
 import splitmix
 import ../radio { Radio }
+import ./lacked { Lacked }
 import ./numbered { record_of }
 
 const estimator_bytes = 12_837
@@ -23,13 +24,10 @@ fn mean_traffic(common: Size, split: Split, exchanges: Size) -> Int {
   (only_north, only_south) = (scattered(0, split.north), scattered(100_000, split.south))
   both = scattered(200_000, common)
   (north, south) = (both.union(only_north), both.union(only_south))
+  lacked = Lacked { by_north: only_south, by_south: only_north }
   var radio = Radio.new()
   for exchange in 0..exchanges {
-    outcome = radio.reconcile(north, south, u64(exchange))
-    expect outcome.initiator.missing_here == only_south
-    expect outcome.initiator.missing_there == only_north
-    expect outcome.responder.missing_here == only_north
-    expect outcome.responder.missing_there == only_south
+    expect lacked.is_told_in(radio.reconcile(north, south, u64(exchange)))
   }
 
   radio.bytes_sent / exchanges - estimator_bytes
