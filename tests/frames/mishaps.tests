@@ -2,9 +2,9 @@
 // says otherwise, north holds 1 to 10,000, and south holds 501 to 10,500.
 
 import random
+import ../numbered { recounted, records }
+import ../told { Told }
 import ./link { Link, Sent }
-import ./numbered { recounted, records }
-import ./told { Told }
 
 fn small_link() -> Link { Link.new(records(1, 300), records(21, 330)) }
 

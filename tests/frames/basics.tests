@@ -6,9 +6,9 @@ import reconcile {
   Arrival, FrameTooSmall, FramedInitiator, FramedResponder, Initiator, Inventory, Refusal,
   Responder,
 }
-import ../core/frame { Format, Piece }
+import ../../core/frame { Format, Piece }
+import ../numbered { no_records, records }
 import ./link { Link, Sent }
-import ./numbered { no_records, records }
 
 test "equal inventories take at most 16,340 bytes and 8 turns" {
   var link = Link.new(south: records(1, 10_000))

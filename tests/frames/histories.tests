@@ -2,8 +2,8 @@
 // at any time.
 
 import reconcile { Inventory }
+import ../numbered { records }
 import ./link { Link, Sent }
-import ./numbered { records }
 
 // With so few numbers, they're often repeated or out of order.
 type Number = u64 where it < 3

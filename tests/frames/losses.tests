@@ -1,8 +1,8 @@
 // Frames that are lost, repeated and reordered.
 
 import random
+import ../numbered { records }
 import ./link { Link, Sent }
-import ./numbered { records }
 
 // Loses one frame in five, and shuffles the rest.
 fn thin(edit rng: random.Rng, turn: [Sent]) -> List<Sent> {

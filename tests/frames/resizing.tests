@@ -3,7 +3,7 @@
 // that its sender was last set to.
 
 import reconcile { FrameTooSmall, Station }
-import ../radio { Radio, Weather }
+import ../../radio { Radio, Weather }
 import ./link { Link, Sent }
 
 fn largest(frames: [Sent], sender: Station) -> Int {

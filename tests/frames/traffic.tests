@@ -1,9 +1,9 @@
 // What exchanges in frames cost, on the simulated radio.
 
 import reconcile { Inventory }
-import ../radio { Radio, Weather }
-import ./lacked { Lacked }
-import ./numbered { no_records, records }
+import ../../radio { Radio, Weather }
+import ../lacked { Lacked }
+import ../numbered { no_records, records }
 
 test "at one bad bit in 10,000, the median exchange takes at most 160,000 bytes and 60 turns" {
   (north, south) = (records<32>(1, 10_000), records<32>(501, 10_500))

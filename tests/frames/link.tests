@@ -2,10 +2,10 @@
 // starts each exchange.
 
 import reconcile { FramedInitiator, FramedResponder, Inventory, Station }
-import ../core/frame { Frame, Piece }
-import ./lacked { Lacked }
-import ./numbered { recounted, records }
-import ./told { Told, nonce }
+import ../../core/frame { Frame, Piece }
+import ../lacked { Lacked }
+import ../numbered { recounted, records }
+import ../told { Told, nonce }
 
 // `exchange` is the position in `told` of the exchange that the frame was made for.
 pub data Sent { sender: Station, bytes: List<u8>, exchange: Size }

@@ -3,8 +3,8 @@
 
 import random
 import reconcile { Arrival, FramedResponder }
+import ../numbered { records }
 import ./link { Link, Sent }
-import ./numbered { records }
 
 // North's wanted frame overtakes its estimator. Returns south's answer to it, and then the table.
 fn Link.answer_wanted_first(edit self) -> (List<Sent>, List<Sent>) {

@@ -2,9 +2,9 @@
 
 import leb128
 import reconcile { FramedInitiator, FramedResponder, Inventory, Obstacle }
-import ../core/frame { Content, Format, Frame, Header }
-import ../core/pieces { Cut }
-import ../core/wanted { Wanted }
+import ../../core/frame { Content, Format, Frame, Header }
+import ../../core/pieces { Cut }
+import ../../core/wanted { Wanted }
 
 fn expect_within_limit(frames: [List<u8>]) {
   expect 1 <= frames.size <= 2 and frames.sum(bytes => bytes.size) <= 128

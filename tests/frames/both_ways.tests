@@ -3,7 +3,7 @@
 
 import random
 import reconcile { Difference, FramedInitiator, FramedResponder, Inventory, Station }
-import ./numbered { records }
+import ../numbered { records }
 
 // What runs at one station, and the differences that it's given.
 type Base {

@@ -2,8 +2,8 @@
 // Unless a test says otherwise, north holds 1 to 10,000, and south holds 501 to 10,500.
 
 import random
+import ../numbered { records }
 import ./link { Link, Sent }
-import ./numbered { records }
 
 type End = first | last
 
