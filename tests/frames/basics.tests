@@ -8,7 +8,7 @@ import reconcile {
 }
 import ../../core/frame { Format, Piece }
 import ../numbered { no_records, records }
-import ./link { Link, Sent }
+import ./link { Link, Sent, small_link }
 
 test "equal inventories take at most 16,340 bytes and 8 turns" {
   var link = Link.new(south: records(1, 10_000))
@@ -84,13 +84,10 @@ fn forged(sent: Sent, change: fn(edit Piece)) -> Sent {
 }
 
 test "damage that a frame's checksum misses gives no wrong answer, and the exchange finishes" {
-  var link = Link.new(records(1, 300), records(21, 330))
+  var link = small_link()
   link.start(1)
   (kind, at, target) = (each(0..5), each(0, 2), each(Long.all))
-  if target == :report {
-    table = link.south_answers()
-    link.north_hears(table)
-  }
+  if target == :report { link.take_turn() }
 
   var turn = if target == :table { link.south_answers() } else { link.north_speaks() }
   turn[at] = forged(turn[at], piece => match kind {

@@ -22,21 +22,10 @@ fn End.clipped(self, turn: [Sent]) -> List<Sent> {
   }
 }
 
-// Runs exchange 7. `carry` returns what's heard of each turn, in either direction.
-fn Link.run_over(edit self, carry: fn([Sent]) -> List<Sent>) {
-  @start(7)
-  while not @is_over() {
-    turn = @north_speaks()
-    answers = @south_hears(carry(turn))
-    @north_hears(carry(answers))
-    expect @turns <= 2000
-  }
-}
-
 test "sending a frame twice gets an exchange past a radio that clips it, in 4 turns" {
   end = each(End.all)
   var link = Link.new()
-  link.run_over(turn => end.clipped(end.doubled(turn)))
+  link.run_over(7, 2000, (_, turn) => end.clipped(end.doubled(turn)))
   link.expect_usual_answer()
   expect link.turns == 4
 }
@@ -44,7 +33,7 @@ test "sending a frame twice gets an exchange past a radio that clips it, in 4 tu
 test "if both copies arrive, the stations give the very frames that they give without them" {
   end = each(End.all)
   var link = Link.new(), plain = Link.new()
-  link.run_over(turn => end.doubled(turn))
+  link.run_over(7, 2000, (_, turn) => end.doubled(turn))
   plain.run(7)
   link.expect_usual_answer()
   expect link.turns == 4 and link.sent == plain.sent
@@ -53,8 +42,7 @@ test "if both copies arrive, the stations give the very frames that they give wi
 test "a wanted frame that's heard twice is answered once" {
   var link = Link.new()
   link.start(7)
-  table = link.south_answers()
-  link.north_hears(table[..100])
+  _ = link.hear_part_of_table(100)
   wanted = link.north_speaks()
   rest = link.south_hears(wanted)
   expect wanted.size == 1 and rest.size == 182
@@ -76,7 +64,7 @@ test "that works in noise too, at any size, and if the radio only clips some tur
     Link.new(records(1, 100), records(11, 120), 64 + 8 * Int(north_extra), 64 + Int(south_extra))
   var rng = random.new(seed)
   if is_number_used { link.restart_south(7) }
-  link.run_over(turn => {
+  link.run_over(7, 2000, (_, turn) => {
     sent = end.doubled(turn)
     heard = if is_always_clipped or rng.chance(0.5) { end.clipped(sent) } else { sent }
     heard.filter(_ => not rng.chance(0.2))

@@ -16,11 +16,6 @@ fn Link.answer_wanted_first(edit self) -> (List<Sent>, List<Sent>) {
   (late, table)
 }
 
-fn Link.expect_sent_once(self, frames: [Sent]) {
-  ids = Set.of(frames.filter_map(sent => sent.piece_id()))
-  expect @sent.count(sent => sent.piece_id() is some(id) and ids.has(id)) == frames.size
-}
-
 test "a late frame just before the table's last costs north nothing" {
   var link = Link.new()
   (late, table) = link.answer_wanted_first()
@@ -48,8 +43,7 @@ test "nor does one after the table's first 100 frames, if the rest are lost" {
 test "if south really has restarted, the exchange goes ahead, even if its nonce is the same" {
   var link = Link.new()
   link.start(7)
-  table = link.south_answers()
-  link.north_hears(table[..100])
+  _ = link.hear_part_of_table(100)
   (saved, number) = each<(u64?, u64)>((link.responder.last_exchange, 8), (none, 7))
   link.responder = FramedResponder.new(:south, [u8(each(1, 0)); 8], 256, saved)
   link.go_on()

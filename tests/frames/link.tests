@@ -49,6 +49,17 @@ pub fn Link.new(
   Link { north, south, north_size, south_size, responder }
 }
 
+pub fn small_link() -> Link { Link.new(records(1, 300), records(21, 330)) }
+
+// North has just been given its difference, and hasn't taken any frame of its report.
+pub fn link_before_report(number: u64) -> Link {
+  var link = Link.new()
+  link.start(number)
+  link.take_turn()
+  expect link.now().north.size == 1
+  link
+}
+
 pub fn Link.start(edit self, number: u64) {
   @initiator = FramedInitiator.new(:north, @north, number, nonce(@told.size), @north_size)
   @told.push(Told {})
@@ -142,6 +153,33 @@ pub fn Link.south_answers(edit self) -> List<Sent> {
   @south_hears(turn)
 }
 
+// South hears the first frames of north's estimator. Returns them all.
+pub fn Link.hear_part_of_estimator(edit self, count: Size) -> List<Sent> {
+  estimator = @north_speaks()
+  expect @south_hears(estimator[..count]) == []
+  estimator
+}
+
+// North hears the first frames of south's table. Returns them all.
+pub fn Link.hear_part_of_table(edit self, count: Size) -> List<Sent> {
+  table = @south_answers()
+  @north_hears(table[..count])
+  table
+}
+
+// North's turn is heard, and so is south's answer.
+pub fn Link.take_turn(edit self) {
+  answers = @south_answers()
+  @north_hears(answers)
+}
+
+// The same, on a poor link. `carry` is given each station's turn, and returns what the other hears.
+pub fn Link.take_turn_over(edit self, carry: fn(Station, [Sent]) -> List<Sent>) {
+  turn = @north_speaks()
+  answers = @south_hears(carry(:north, turn))
+  @north_hears(carry(:south, answers))
+}
+
 // After a silence north sends one frame and south answers with one, and both are heard.
 pub fn Link.trade_one_frame_each(edit self) {
   waits = @waits
@@ -154,8 +192,7 @@ pub fn Link.trade_one_frame_each(edit self) {
 pub fn Link.go_on(edit self) {
   for _ in 0..60 {
     if @is_over() { return }
-    answers = @south_answers()
-    @north_hears(answers)
+    @take_turn()
   }
 
   panic("the exchange didn't end")
@@ -164,6 +201,26 @@ pub fn Link.go_on(edit self) {
 pub fn Link.run(edit self, number: u64) {
   @start(number)
   @go_on()
+}
+
+// Runs an exchange on a poor link.
+pub fn Link.run_over(
+  edit self,
+  number: u64,
+  max_turns: Int,
+  carry: fn(Station, [Sent]) -> List<Sent>,
+) {
+  @start(number)
+  while not @is_over() {
+    @take_turn_over(carry)
+    expect @turns <= max_turns
+  }
+}
+
+// No piece that's in these frames has been sent in any other.
+pub fn Link.expect_sent_once(self, frames: [Sent]) {
+  ids = Set.of(frames.filter_map(sent => sent.piece_id()))
+  expect @sent.count(sent => sent.piece_id() is some(id) and ids.has(id)) == frames.size
 }
 
 pub fn Link.expect_lacked(self, by_north: Inventory<32>, by_south: Inventory<32>) {

@@ -4,24 +4,12 @@
 import random
 import ../numbered { recounted, records }
 import ../told { Told }
-import ./link { Link, Sent }
-
-fn small_link() -> Link { Link.new(records(1, 300), records(21, 330)) }
-
-fn Link.hear_part_of_estimator(edit self, count: Size) {
-  turn = @north_speaks()
-  expect @south_hears(turn[..count]) == []
-}
-
-fn Link.hear_part_of_table(edit self, count: Size) {
-  table = @south_answers()
-  @north_hears(table[..count])
-}
+import ./link { Link, Sent, link_before_report, small_link }
 
 test "after a recount halfway through the table, south is given nothing, and north is told why" {
   var link = Link.new()
   link.start(1)
-  link.hear_part_of_table(100)
+  _ = link.hear_part_of_table(100)
   link.recount_south(10_500, 99_999)
   link.go_on()
   link.now().expect_failed(:inventory_changed)
@@ -32,11 +20,10 @@ test "after a recount halfway through the table, south is given nothing, and nor
 test "a recount halfway through the estimator, or one that's undone, does no harm" {
   var link = small_link()
   link.start(1)
-  link.hear_part_of_estimator(30)
+  _ = link.hear_part_of_estimator(30)
   link.recount_south(330, 999)
-  lacking = link.south_answers()
-  link.north_hears(lacking)
-  link.hear_part_of_table(3)
+  link.take_turn()
+  _ = link.hear_part_of_table(3)
   link.recount_south(999, 330)
   answers = link.south_answers()
   link.recount_south(330, 999)
@@ -48,7 +35,7 @@ test "a recount halfway through the estimator, or one that's undone, does no har
 test "if south restarts halfway through the estimator or the table, the exchange goes ahead" {
   var link = Link.new()
   link.start(1)
-  if each(true, false) { link.hear_part_of_estimator(30) } else { link.hear_part_of_table(100) }
+  _ = if each(true, false) { link.hear_part_of_estimator(30) } else { link.hear_part_of_table(100) }
   link.restart_south(each(link.responder.last_exchange, none))
   link.go_on()
   link.expect_usual_answer()
@@ -57,8 +44,7 @@ test "if south restarts halfway through the estimator or the table, the exchange
 test "a table from before south lost everything isn't joined to the new one, nor holds it up" {
   var link = small_link()
   link.start(1)
-  old_table = link.south_answers()
-  link.north_hears(old_table[..3])
+  old_table = link.hear_part_of_table(3)
   link.restart_south(none)
   link.recount_south(330, 999)
   while not link.is_over() {
@@ -70,10 +56,7 @@ test "a table from before south lost everything isn't joined to the new one, nor
 }
 
 test "if south restarts halfway through the report, north is told" {
-  var link = Link.new()
-  link.start(1)
-  table = link.south_answers()
-  link.north_hears(table)
+  var link = link_before_report(1)
   report = link.north_speaks()
   _ = link.south_hears(report[..10])
   link.restart_south(each(link.responder.last_exchange, none))
@@ -85,7 +68,7 @@ test "if south restarts halfway through the report, north is told" {
 test "a low or reused number is raised, with no silence, whether or not the last one finished" {
   var link = small_link()
   link.start(500)
-  if each(true, false) { link.go_on() } else { link.hear_part_of_estimator(1) }
+  if each(true, false) { link.go_on() } else { _ = link.hear_part_of_estimator(1) }
   link.run(each(1, 500))
   link.expect_exact()
   expect link.initiator?.number() == 501 and link.waits == 0
@@ -117,8 +100,8 @@ test "frames of an earlier exchange with the same number cost the new one nothin
   link.start(7)
   match each(0..3) {
     0 => link.go_on()
-    1 => link.hear_part_of_table(100)
-    else => link.hear_part_of_estimator(30)
+    1 => _ = link.hear_part_of_table(100)
+    else => _ = link.hear_part_of_estimator(30)
   }
 
   // South is still serving it at first, so the rest of its estimator would get a table.
@@ -151,8 +134,7 @@ test "a piece of a late estimator that south never heard ends the exchange, but 
   link.start(4_000_000_000)
   (estimator, wanted) = (link.north_speaks(), link.north_speaks())
   link.start(2)
-  table = link.south_answers()
-  link.north_hears(table)
+  link.take_turn()
   is_piece = each(true, false)
   _ = link.south_hears(if is_piece { estimator[7..8] } else { wanted })
   link.go_on()
@@ -174,11 +156,7 @@ test "a low number is raised after a silence, if the estimator's first frame is 
 }
 
 test "once south has refused the report for a recount, it's too late to undo it" {
-  var link = Link.new()
-  link.start(7)
-  table = link.south_answers()
-  link.north_hears(table)
-  expect link.now().north.size == 1
+  var link = link_before_report(7)
   link.recount_south(10_500, 99_999)
   expect link.south_answers().size == 1
   link.recount_south(99_999, 10_500)

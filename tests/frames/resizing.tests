@@ -4,7 +4,7 @@
 
 import reconcile { FrameTooSmall, Station }
 import ../../radio { Radio, Weather }
-import ./link { Link, Sent }
+import ./link { Link, Sent, link_before_report }
 
 fn largest(frames: [Sent], sender: Station) -> Int {
   sizes = frames.filter(sent => sent.sender == sender).map(sent => sent.bytes.size)
@@ -14,16 +14,6 @@ fn largest(frames: [Sent], sender: Station) -> Int {
 fn Link.resize_both(edit self, size: Int) {
   @resize_north(size)
   @resize_south(size)
-}
-
-// North has just been given its difference, and hasn't taken any frame of its report.
-fn link_before_report() -> Link {
-  var link = Link.new()
-  link.start(1)
-  table = link.south_answers()
-  link.north_hears(table)
-  expect link.now().north.size == 1
-  link
 }
 
 test "south keeps its last number, and north keeps its own size" {
@@ -40,7 +30,7 @@ test "south keeps its last number, and north keeps its own size" {
 }
 
 test "south doesn't forget the exchange if its size is set just before the report" {
-  var link = link_before_report()
+  var link = link_before_report(1)
   link.resize_south(64)
   before = link.sent.size
   link.go_on()
@@ -51,16 +41,14 @@ test "south doesn't forget the exchange if its size is set just before the repor
 test "south keeps what it has of the estimator, and puts a larger size to use" {
   var link = Link.new()
   link.start(1)
-  arrived = copy link.north_speaks()[..30]
-  _ = link.south_hears(arrived)
-  (arrival, before) = (link.responder.arriving(), link.sent.size)
+  estimator = link.hear_part_of_estimator(30)
+  arrival = link.responder.arriving()
   link.resize_south(1000)
   expect link.responder.arriving() == arrival and arrival?.bytes_heard == 30 * 220
 
   link.go_on()
   link.expect_usual_answer()
-  ids = Set.of(arrived.filter_map(sent => sent.piece_id()))
-  expect not link.sent[before..].any(sent => sent.piece_id() is some(id) and ids.has(id))
+  link.expect_sent_once(estimator[..30])
   expect 900 < largest(link.sent, :south) <= 1000
 }
 
@@ -84,7 +72,7 @@ test "halfway through the table, just the rest of it is sent, in the new size" {
 }
 
 test "a report that's waiting to be taken is cut to the new size, and takes no more turns" {
-  var link = link_before_report()
+  var link = link_before_report(1)
   (size, before, turns) = (each(64, 1000), link.sent.size, link.turns)
   link.resize_north(size)
   expect link.initiator?.frame_size() == size
@@ -94,12 +82,11 @@ test "a report that's waiting to be taken is cut to the new size, and takes no m
 }
 
 test "halfway through the report, just the rest of it is sent, in the new size" {
-  var link = link_before_report()
+  var link = link_before_report(1)
   report = link.north_speaks()
   _ = link.south_hears(report[..10] + report[11..30])
   arrival = link.responder.arriving() else panic("part of the report has arrived")
-  lacking = link.south_answers()
-  link.north_hears(lacking)
+  link.take_turn()
   size = each(64, 255, 1000)
   link.resize_north(size)
 
@@ -196,8 +183,7 @@ fn run_in_noise(seed: Int, resize: fn(edit Link) fails FrameTooSmall) -> Link {
   link.start(1)
   while not link.is_over() {
     resize(edit link)
-    answers = link.south_hears(carry(edit radio, link.north_speaks()))
-    link.north_hears(carry(edit radio, answers))
+    link.take_turn_over((_, turn) => carry(edit radio, turn))
     expect link.turns <= 2000
   }
 
