@@ -1,10 +1,11 @@
-// Frames that are overtaken by later ones. Unless a test says otherwise, north holds 1 to 10,000,
-// and south holds 501 to 10,500.
+// Frames that come late, from this exchange or another. Unless a test says otherwise, north holds 1
+// to 10,000, and south holds 501 to 10,500.
 
 import random
-import reconcile { Arrival, FramedResponder }
-import ../numbered { records }
-import ./link { Link, Sent }
+import reconcile { Arrival }
+import ../numbered { recounted, records }
+import ./faults { Delay, thin }
+import ./link { Link, Sent, small_link }
 
 // North's wanted frame overtakes its estimator. Returns south's answer to it, and then the table.
 fn Link.answer_wanted_first(edit self) -> (List<Sent>, List<Sent>) {
@@ -40,17 +41,6 @@ test "nor does one after the table's first 100 frames, if the rest are lost" {
   link.expect_sent_once(table[..100])
 }
 
-test "if south really has restarted, the exchange goes ahead, even if its nonce is the same" {
-  var link = Link.new()
-  link.start(7)
-  _ = link.hear_part_of_table(100)
-  (saved, number) = each<(u64?, u64)>((link.responder.last_exchange, 8), (none, 7))
-  link.responder = FramedResponder.new(:south, [u8(each(1, 0)); 8], 256, saved)
-  link.go_on()
-  link.expect_usual_answer()
-  expect link.initiator?.number() == number
-}
-
 test "an estimator that's heard again halfway through the report costs south nothing" {
   var link = Link.new()
   link.start(7)
@@ -65,6 +55,84 @@ test "an estimator that's heard again halfway through the report costs south not
   receipt = link.south_hears(report[10..])
   link.north_hears(receipt)
   link.expect_usual_answer()
+}
+
+test "if the frames of a fade all arrive after it, the rest of the table is still sent once" {
+  var link = Link.new(), late = List<Sent>()
+  link.start(1)
+  table = link.hear_part_of_table(100)
+  for _ in 0..50 { late.append(link.north_speaks()) }
+  answers = link.south_hears(late)
+  expect answers.size == table.size - 100 + 49
+  link.north_hears(answers)
+  link.go_on()
+  link.expect_usual_answer()
+}
+
+test "an exchange finishes though each answer comes after north has stopped waiting for it" {
+  var link = small_link(), rng = random.new(each(0..5))
+  var delay = Delay.new(each(1, 5))
+  link.run_over(1, 1000, (sender, turn) => match sender {
+    :north => thin(edit rng, turn)
+    :south => thin(edit rng, delay.pass(turn))
+  })
+
+  link.expect_exact()
+}
+
+// Both stations hear one of the late frames, and north hears any answer.
+fn Link.hear_late(edit self, edit rng: random.Rng, late: [Sent]) {
+  sent = rng.choice(late) else panic("there are no late frames")
+  @north_hears([sent])
+  answers = @south_hears([sent])
+  expect answers is [] or (answers is [answer] and answer.bytes.size <= 100)
+  @north_hears(answers)
+}
+
+test "frames of an earlier exchange with the same number cost the new one nothing" {
+  var link = Link.new(), rng = random.new(each(0..3))
+  link.start(7)
+  match each(0..3) {
+    0 => link.go_on()
+    1 => _ = link.hear_part_of_table(100)
+    else => _ = link.hear_part_of_estimator(30)
+  }
+
+  // South is still serving it at first, so the rest of its estimator would get a table.
+  late = copy link.sent[..if link.responder.arriving() is none { link.sent.size } else { 30 }]
+  before = link.sent.size
+  link.recount_south(10_500, 99_999)
+  link.start(7)
+  while not link.is_over() {
+    var answers = List<Sent>()
+    for sent in link.north_speaks() {
+      answers.append(link.south_hears([sent]))
+      link.hear_late(edit rng, late)
+    }
+
+    for sent in answers {
+      link.north_hears([sent])
+      link.hear_late(edit rng, late)
+    }
+
+    expect link.waits == 0
+  }
+
+  link.expect_lacked(recounted(records(10_001, 10_500), 10_500, 99_999), records(1, 500))
+  ids = link.sent[before..].filter_map(sent => sent.piece_id())
+  expect Set.of(ids).size == ids.size
+}
+
+test "a piece of a late estimator that south never heard ends the exchange, but not a wanted frame" {
+  var link = small_link()
+  link.start(4_000_000_000)
+  (estimator, wanted) = (link.north_speaks(), link.north_speaks())
+  link.start(2)
+  link.take_turn()
+  is_piece = each(true, false)
+  _ = link.south_hears(if is_piece { estimator[7..8] } else { wanted })
+  link.go_on()
+  if is_piece { link.now().expect_failed(:forgotten) } else { link.expect_exact() }
 }
 
 // A plain record of which bytes a station has heard, for each message by its seed and step.

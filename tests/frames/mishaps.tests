@@ -1,10 +1,9 @@
-// Power cuts, wrong numbers, recounts and late frames, halfway through a message. Unless a test
-// says otherwise, north holds 1 to 10,000, and south holds 501 to 10,500.
+// Power cuts, wrong numbers and recounts, halfway through a message. Unless a test says otherwise,
+// north holds 1 to 10,000, and south holds 501 to 10,500.
 
-import random
-import ../numbered { recounted, records }
+import reconcile { FramedResponder }
 import ../told { Told }
-import ./link { Link, Sent, link_before_report, small_link }
+import ./link { Link, link_before_report, small_link }
 
 test "after a recount halfway through the table, south is given nothing, and north is told why" {
   var link = Link.new()
@@ -39,6 +38,17 @@ test "if south restarts halfway through the estimator or the table, the exchange
   link.restart_south(each(link.responder.last_exchange, none))
   link.go_on()
   link.expect_usual_answer()
+}
+
+test "if south really has restarted, the exchange goes ahead, even if its nonce is the same" {
+  var link = Link.new()
+  link.start(7)
+  _ = link.hear_part_of_table(100)
+  (saved, number) = each<(u64?, u64)>((link.responder.last_exchange, 8), (none, 7))
+  link.responder = FramedResponder.new(:south, [u8(each(1, 0)); 8], 256, saved)
+  link.go_on()
+  link.expect_usual_answer()
+  expect link.initiator?.number() == number
 }
 
 test "a table from before south lost everything isn't joined to the new one, nor holds it up" {
@@ -84,61 +94,6 @@ test "after the largest number north is told so, and a new responder gets them g
   link.restart_south(none)
   link.run(1)
   link.expect_exact()
-}
-
-// Both stations hear one of the late frames, and north hears any answer.
-fn Link.hear_late(edit self, edit rng: random.Rng, late: [Sent]) {
-  sent = rng.choice(late) else panic("there are no late frames")
-  @north_hears([sent])
-  answers = @south_hears([sent])
-  expect answers is [] or (answers is [answer] and answer.bytes.size <= 100)
-  @north_hears(answers)
-}
-
-test "frames of an earlier exchange with the same number cost the new one nothing" {
-  var link = Link.new(), rng = random.new(each(0..3))
-  link.start(7)
-  match each(0..3) {
-    0 => link.go_on()
-    1 => _ = link.hear_part_of_table(100)
-    else => _ = link.hear_part_of_estimator(30)
-  }
-
-  // South is still serving it at first, so the rest of its estimator would get a table.
-  late = copy link.sent[..if link.responder.arriving() is none { link.sent.size } else { 30 }]
-  before = link.sent.size
-  link.recount_south(10_500, 99_999)
-  link.start(7)
-  while not link.is_over() {
-    var answers = List<Sent>()
-    for sent in link.north_speaks() {
-      answers.append(link.south_hears([sent]))
-      link.hear_late(edit rng, late)
-    }
-
-    for sent in answers {
-      link.north_hears([sent])
-      link.hear_late(edit rng, late)
-    }
-
-    expect link.waits == 0
-  }
-
-  link.expect_lacked(recounted(records(10_001, 10_500), 10_500, 99_999), records(1, 500))
-  ids = link.sent[before..].filter_map(sent => sent.piece_id())
-  expect Set.of(ids).size == ids.size
-}
-
-test "a piece of a late estimator that south never heard ends the exchange, but not a wanted frame" {
-  var link = small_link()
-  link.start(4_000_000_000)
-  (estimator, wanted) = (link.north_speaks(), link.north_speaks())
-  link.start(2)
-  link.take_turn()
-  is_piece = each(true, false)
-  _ = link.south_hears(if is_piece { estimator[7..8] } else { wanted })
-  link.go_on()
-  if is_piece { link.now().expect_failed(:forgotten) } else { link.expect_exact() }
 }
 
 test "a low number is raised after a silence, if the estimator's first frame is lost" {

@@ -2,9 +2,12 @@
 // 501 to 10,500, and both are made with a size of 256. A Link checks every frame against the size
 // that its sender was last set to.
 
+import random
 import reconcile { FrameTooSmall, Station }
 import ../../radio { Radio, Weather }
-import ./link { Link, Sent, link_before_report }
+import ../numbered { records }
+import ./faults { Delay, Gaps, Sieve, thin, with_echoes }
+import ./link { Link, Sent, link_before_report, small_link }
 
 fn largest(frames: [Sent], sender: Station) -> Int {
   sizes = frames.filter(sent => sent.sender == sender).map(sent => sent.bytes.size)
@@ -171,6 +174,62 @@ test "an exchange that has finished stays over" {
   expect initiator.is_over() and initiator.take_frames() == []
   initiator.time_out()
   expect initiator.is_over() and initiator.take_frames() == []
+}
+
+// Names each byte of a message that a frame carries.
+fn byte_ids(sent: Sent) -> List<(Bool, Int, Int)> {
+  piece = sent.piece() else return []
+  step = sent.frame().header.step
+  List.filled_by(piece.bytes.size, i => (sent.sender == :north, step, piece.offset + i))
+}
+
+test "though both sizes change in every turn, only a probe repeats a byte that has arrived" (
+  seed: u64,
+) {
+  var link = small_link(), rng = random.new(seed)
+  var arrived = Set<(Bool, Int, Int)>(), earlier = List<Sent>()
+  link.start(1)
+  while not link.is_over() {
+    link.resize_north(64 + rng.below(400))
+    link.resize_south(64 + rng.below(400))
+    link.take_turn_over((_, turn) => {
+      for sent in turn {
+        expect sent.frame().content is :probe(_) or not byte_ids(sent).any(id => arrived.has(id))
+      }
+
+      heard = thin(edit rng, turn)
+      arrived.extend(heard.flat_map(byte_ids))
+      earlier.extend(heard)
+      with_echoes(edit rng, heard, earlier)
+    })
+
+    expect link.turns <= 1000
+  }
+
+  link.expect_exact()
+}
+
+test "an exchange finishes though sizes keep changing, and frames are few and late" (
+  northward: Gaps,
+  southward: Gaps,
+  seed: u64,
+) {
+  var link = Link.new(records(1, 100), records(11, 120)), rng = random.new(seed)
+  var to_south = Sieve { gaps: southward }, to_north = Sieve { gaps: northward }
+  var delay = Delay.new(rng.below(4))
+  link.start(1)
+  while not link.is_over() {
+    link.resize_north(64 + rng.below(4000))
+    link.resize_south(64 + rng.below(400))
+    link.take_turn_over((sender, turn) => match sender {
+      :north => to_south.pass(turn)
+      :south => to_north.pass(delay.pass(turn))
+    })
+
+    expect link.turns <= 20_000
+  }
+
+  link.expect_exact()
 }
 
 fn carry(edit radio: Radio, turn: [Sent]) -> List<Sent> {
