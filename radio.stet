@@ -3,9 +3,12 @@
 pub module
 
 import random
+import ./core/framed_initiator { FramedInitiator }
+import ./core/framed_responder { FramedResponder }
+import ./core/initiator { Initiator }
+import ./core/responder { Responder }
 import ./reconcile {
-  Difference, FrameTooSmall, FramedInitiator, FramedResponder, Initiator, Inventory, Obstacle,
-  Progress, Responder,
+  Difference, FrameTooSmall, FramedReply, Inventory, Obstacle, Progress, Refusal,
 }
 
 pub type Chance = F64 where 0.0 <= it <= 1.0
@@ -21,7 +24,8 @@ pub data Weather {
 
 // `bytes_sent` and `turns` count both directions, and what was lost. A turn is all that a station
 // sends before it listens again. Each responder is kept from one exchange to the next, as a real
-// one is.
+// one is. `framed` isn't made until it's first needed, since drawing its nonce any sooner would
+// change the faults that a seed gives.
 pub type Radio {
   weather: Weather,
   rng: random.Rng,
@@ -55,7 +59,10 @@ pub fn Radio.new(weather: Weather = Weather {}, seed: u64 = 0) -> Radio {
 }
 
 // Sends a message, and returns what the other station hears.
-pub fn Radio.carry(edit self, message: [u8]) -> List<List<u8>> {
+pub fn Radio.carry(edit self, message: [u8]) -> List<List<u8>> { @send(copy message) }
+
+// It takes the message, so that a run needn't copy one to keep it in the history.
+fn Radio.send(edit self, take message: List<u8>) -> List<List<u8>> {
   var heard = List<List<u8>>()
   if not @rng.chance(@weather.loss) {
     is_garbled = @rng.chance(@weather.garbling)
@@ -64,16 +71,16 @@ pub fn Radio.carry(edit self, message: [u8]) -> List<List<u8>> {
 
   if @rng.chance(@weather.echo) and @rng.choice(@history) is some(echo) { heard.push(echo) }
   for edit bytes in heard { flip_bits(edit @rng, edit bytes, @weather.bit_flip) }
-  @history.push(message)
   @bytes_sent += message.size
+  @history.push(message)
   heard
 }
 
-// Sends a turn's frames, and returns what the other station hears.
-fn Radio.carry_turn(edit self, frames: [List<u8>]) -> List<List<u8>> {
+// Sends a turn's message or frames, and returns what the other station hears.
+fn Radio.carry_turn(edit self, take frames: List<List<u8>>) -> List<List<u8>> {
   if not frames.is_empty() { @turns += 1 }
   var heard = List<List<u8>>()
-  for frame in frames { heard.append(@carry(frame)) }
+  for frame in take frames { heard.append(@send(frame)) }
   heard
 }
 
@@ -114,39 +121,11 @@ pub fn Radio.reconcile<n>(
 ) -> Outcome<n> fails GaveUp | Obstacle {
   require n > 0
 
-  var initiator = Initiator.new(:north, initiator_has, exchange, @rng.bytes(8))
-  var told = Told<n> {}
-  for _ in 0..max_requests {
-    request = initiator.request else break
-    var answers = List<List<u8>>(), has_answered = false
-    for heard in @carry(request) {
-      reply = @responder.receive(responder_has, heard) catch _ {
-        told.refusals += 1
-        continue
-      }
-
-      if reply.difference is some(found) { told.responder = found }
-      answers.append(@carry(reply.message))
-      has_answered = true
-    }
-
-    @turns += if has_answered { 2 } else { 1 }
-    for heard in answers {
-      progress = initiator.receive(initiator_has, heard) catch _ {
-        told.refusals += 1
-        continue
-      }
-
-      if progress is :failed(:forgotten) {
-        initiator = Initiator.new(:north, initiator_has, initiator.number(), @rng.bytes(8))
-      } else {
-        told.add(progress)
-      }
-    }
-  }
-
-  if initiator.request is not none { fail GaveUp { requests: max_requests } }
-  told.outcome()
+  initiator = Initiator.new(:north, initiator_has, exchange, @rng.bytes(8))
+  var responder = @responder
+  told = @run(initiator, edit responder, initiator_has, responder_has, max_requests)
+  @responder = responder
+  told.outcome(max_requests)
 }
 
 // Does the same in frames. Each of the initiator's turns counts as a request, and it times out
@@ -162,27 +141,34 @@ pub fn Radio.reconcile_in_frames<n>(
 ) -> Outcome<n> fails GaveUp | Obstacle | FrameTooSmall {
   require n > 0
 
-  var initiator =
+  initiator =
     FramedInitiator.new(:north, initiator_has, exchange, @rng.bytes(8), initiator_frame_size)
-  if edit @framed is some(framed) {
-    framed.set_frame_size(responder_frame_size)
-  } else {
-    @framed = FramedResponder.new(:south, @rng.bytes(8), responder_frame_size)
-  }
+  if edit @framed is some(kept) { kept.set_frame_size(responder_frame_size) }
+  var responder =
+    @framed.take() else FramedResponder.new(:south, @rng.bytes(8), responder_frame_size)
+  told = @run(initiator, edit responder, initiator_has, responder_has, max_requests)
+  @framed = responder
+  told.outcome(max_requests)
+}
+
+// Carries turns until the exchange is over, or the requests have run out. It doesn't fail for
+// either, so that its caller can first put the responder back.
+fn Radio.run<n, N: North, S: South>(
+  edit self,
+  take north: N,
+  edit south: S,
+  north_has: Inventory<n>,
+  south_has: Inventory<n>,
+  max_requests: Size,
+) -> Told<n> {
+  require n > 0
 
   var told = Told<n> {}
   for _ in 0..max_requests {
-    if initiator.is_over() { break }
-    var frames = initiator.take_frames()
-    if frames.is_empty() {
-      initiator.time_out()
-      frames = initiator.take_frames()
-    }
-
+    if told.is_finished { break }
     var answers = List<List<u8>>()
-    for heard in @carry_turn(frames) {
-      edit framed = @framed else panic("the responder was made above")
-      reply = framed.receive(responder_has, heard) catch _ {
+    for heard in @carry_turn(north.speak()) {
+      reply = south.answer(south_has, heard) catch _ {
         told.refusals += 1
         continue
       }
@@ -192,47 +178,86 @@ pub fn Radio.reconcile_in_frames<n>(
     }
 
     for heard in @carry_turn(answers) {
-      progress = initiator.receive(initiator_has, heard) catch _ {
+      progress = north.hear(north_has, heard) catch _ {
         told.refusals += 1
         continue
       }
 
-      if progress is some(:failed(:forgotten)) {
-        initiator = FramedInitiator.new(
-          :north,
-          initiator_has,
-          initiator.number(),
-          @rng.bytes(8),
-          initiator_frame_size,
-        )
-      } else {
-        told.add(progress else continue)
+      match take progress else continue {
+        :renumbered => {}
+        :stalled => told.stalls += 1
+        :reconciled(found) => told.initiator = found
+        :finished => told.is_finished = true
+        :failed(:forgotten) => north.start_again(north_has, @rng.bytes(8))
+        :failed(obstacle) => return Told { ..told, obstacle }
       }
     }
   }
 
-  if not initiator.is_over() { fail GaveUp { requests: max_requests } }
-  told.outcome()
+  told
+}
+
+// What a run needs of each station. To a run, a whole message is a turn of one frame.
+trait North {
+  type Failure
+  speak(edit self) -> List<List<u8>>
+  hear<n>(edit self, ours: Inventory<n>, bytes: [u8]) -> Progress<n>? fails Refusal
+  start_again<n>(edit self, ours: Inventory<n>, nonce: [u8]) fails Self.Failure
+}
+
+trait South {
+  answer<n>(edit self, ours: Inventory<n>, bytes: [u8]) -> FramedReply<n> fails Refusal
+}
+
+Initiator is North {
+  fn speak(edit self) -> List<List<u8>> { [@request else return []] }
+
+  fn hear<n>(edit self, ours: Inventory<n>, bytes: [u8]) -> Progress<n>? { @receive(ours, bytes) }
+
+  fn start_again<n>(edit self, ours: Inventory<n>, nonce: [u8]) {
+    self = Initiator.new(:north, ours, @number(), nonce)
+  }
+}
+
+Responder is South {
+  fn answer<n>(edit self, ours: Inventory<n>, bytes: [u8]) -> FramedReply<n> {
+    reply = @receive(ours, bytes)
+    FramedReply { frames: [reply.message], difference: reply.difference }
+  }
+}
+
+FramedInitiator is North {
+  fn speak(edit self) -> List<List<u8>> {
+    @time_out()
+    @take_frames()
+  }
+
+  fn hear<n>(edit self, ours: Inventory<n>, bytes: [u8]) -> Progress<n>? { @receive(ours, bytes) }
+
+  fn start_again<n>(edit self, ours: Inventory<n>, nonce: [u8]) fails FrameTooSmall {
+    self = FramedInitiator.new(:north, ours, @number(), nonce, @frame_size())
+  }
+}
+
+FramedResponder is South {
+  fn answer<n>(edit self, ours: Inventory<n>, bytes: [u8]) -> FramedReply<n> {
+    @receive(ours, bytes)
+  }
 }
 
 // What the stations have been told so far in a run.
 type Told<n> {
   initiator: Difference<n>? = none,
   responder: Difference<n>? = none,
+  is_finished: Bool = false,
+  obstacle: Obstacle? = none,
   stalls: Int = 0,
   refusals: Int = 0,
 }
 
-fn Told.add(edit self, take progress: Progress<n>) {
-  match take progress {
-    :stalled => @stalls += 1
-    :reconciled(found) => @initiator = found
-    :renumbered | :finished => {}
-    :failed(obstacle) => fail obstacle
-  }
-}
-
-fn Told.outcome(take self) -> Outcome<n> {
+fn Told.outcome(take self, max_requests: Size) -> Outcome<n> {
+  if @obstacle is some(obstacle) { fail obstacle }
+  if not @is_finished { fail GaveUp { requests: max_requests } }
   Outcome {
     initiator: @initiator else panic("the initiator finished without a difference"),
     responder: @responder else panic("the responder sent a receipt without a difference"),

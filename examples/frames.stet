@@ -13,12 +13,9 @@ fn main() {
   var initiator = FramedInitiator.new(:north, north, 1, Random.bytes(8), frame_size: 256)
   var responder = FramedResponder.new(:south, Random.bytes(8), frame_size: 256)
   while not initiator.is_over() {
-    var turn = initiator.take_frames()
-    if turn.is_empty() {
-      // On a real link, north first goes on listening until it has been quiet for a while.
-      initiator.time_out()
-      turn = initiator.take_frames()
-    }
+    // On a real link, north first goes on listening until it has been quiet for a while.
+    initiator.time_out()
+    turn = initiator.take_frames()
 
     var answers = List<List<u8>>()
     for frame in turn.flat_map(sent => radio.carry(sent)) {

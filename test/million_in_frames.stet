@@ -28,12 +28,9 @@ fn check_changing_sizes(north: Inventory<32>, max_bytes: Int) {
     size = sizes[requests % sizes.size]
     initiator.set_frame_size(size)
     responder.set_frame_size(size)
-    var turn = initiator.take_frames(), answers = List<List<u8>>()
-    if turn.is_empty() {
-      initiator.time_out()
-      turn = initiator.take_frames()
-    }
-
+    initiator.time_out()
+    turn = initiator.take_frames()
+    var answers = List<List<u8>>()
     for frame in turn.flat_map(sent => radio.carry(sent)) {
       reply = responder.receive(south, frame) catch _ { continue }
       if reply.difference is some(found) { south = found.missing_here }
