@@ -21,18 +21,18 @@ import ./core/framed_initiator
 import ./core/framed_responder
 import ./core/initiator
 import ./core/inventory
-import ./core/message
 import ./core/obstacle
 import ./core/pieces
 import ./core/refusal
 import ./core/responder
+import ./core/station
 
 // A set of records of n bytes each.
 pub type Inventory<n> = inventory.Inventory<n>
 
 // A station's name, by which it knows its own messages. Call one north and the other south,
 // whichever of them starts an exchange.
-pub type Station = message.Station
+pub type Station = station.Station
 
 // The station that starts an exchange, and what each answer leads to.
 pub type Initiator = initiator.Initiator

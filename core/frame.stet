@@ -1,4 +1,5 @@
-// The frames that carry messages in pieces, and their bytes. Numbers are as in message.stet.
+// The frames that carry messages in pieces, and their bytes. Numbers are as in message.stet. The
+// version, the mark of 128 and the checksum are envelope.stet's.
 //
 //   1 byte    the version of this format, which isn't that of whole messages
 //   1 byte    128, plus 1 if it's from south, plus 2 if it's from a responder, plus 4 times the kind
@@ -20,16 +21,14 @@
 //   4 forgotten   nothing
 //   5 piece       as 0, but with the offset itself, if the length doesn't divide it
 //   6 probe       the same
-//
-// A whole message's second byte is 0 or 1, so neither passes for the other.
 
 must only panic explicitly
 
-import crc
 import cursor { Cursor }
 import leb128
-import ./message { Station, checksum_size, frame_mark, frame_version }
+import ./envelope { Layout, checksum_size, frame_mark }
 import ./refusal { Refusal }
+import ./station { Station }
 import ./wanted { Run, Wanted }
 
 const min_frame_size = 64
@@ -131,7 +130,7 @@ pub fn Format.encode(self, frame: Frame) -> List<u8> {
   }
 
   var out: List<u8> = [
-    frame_version,
+    Layout.framed.version,
     frame_mark + u8(Int(header.sender) + 2 * role + 4 * kind(content)),
   ]
   put_size(edit out, @record_size)
@@ -153,7 +152,7 @@ pub fn Format.encode(self, frame: Frame) -> List<u8> {
     :forgotten => {}
   }
 
-  out.put_le64(crc.crc64(0, out))
+  envelope.seal(edit out)
   out
 }
 
@@ -193,25 +192,17 @@ fn kind(content: Content) -> Int {
 
 pub fn decode(record_size: Size, bytes: [u8]) -> Frame fails Refusal {
   claim never panics
-  claim if not message.is_intact(bytes) { fails Refusal.garbled }
+  claim if not envelope.is_intact(bytes) { fails Refusal.garbled }
   claim if succeeds { is_frame_from(bytes, result.header.sender) }
 
-  end = bytes.size - checksum_size
-  if end < 0 or bytes.load_le64(end) != crc.crc64(0, bytes[..end]) { fail :garbled }
-  var input = cursor.new(bytes[..end])
+  var input = cursor.new(envelope.unseal(bytes))
   frame = read_frame(edit input, record_size) catch cursor.Error(_) { fail Refusal.malformed }
   if not input.is_at_end() { fail :malformed }
   frame
 }
 
 fn read_frame(edit input: Cursor, record_size: Size) -> Frame {
-  their_version = input.u8()
-  if their_version != frame_version {
-    is_whole =
-      their_version == message.version and input.rest is [sender, ..] and sender < frame_mark
-    fail if is_whole { Refusal.malformed } else { Refusal.other_version(their_version) }
-  }
-
+  envelope.read_version(edit input, :framed)
   flags = input.u8().checked_sub(frame_mark) else fail Refusal.malformed
   their_record_size = input.varint_size()
   if their_record_size != record_size { fail Refusal.other_record_size(their_record_size) }

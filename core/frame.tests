@@ -1,3 +1,4 @@
+import crc
 import ./exchange { Exchange }
 import ./message { Message }
 

@@ -11,12 +11,14 @@
 
 must only panic explicitly
 
+import ./envelope
 import ./frame { Content, Format, Frame, FrameSize, FrameTooSmall, Header, Piece, Turn }
 import ./initiator { Initiator, Progress }
 import ./inventory { Inventory }
-import ./message { Body, Message, Station }
+import ./message { Body, Message }
 import ./pieces { Arrival, Assembly, Cut }
 import ./refusal { Refusal }
+import ./station { Station }
 import ./wanted { Wanted }
 
 // One side of one exchange. `step` is as in a frame's header.
@@ -135,7 +137,7 @@ pub fn FramedInitiator.receive<n>(edit self, ours: Inventory<n>, bytes: [u8]) ->
     fails Refusal {
   require n > 0
 
-  claim if not message.is_intact(bytes) { fails Refusal.garbled and identical(self, old self) }
+  claim if not envelope.is_intact(bytes) { fails Refusal.garbled and identical(self, old self) }
 
   // An echo, a whole message, a request or another exchange's frame is refused, and changes
   // nothing.

@@ -3,12 +3,13 @@
 must only panic explicitly
 
 import ./difference { Difference }
+import ./envelope
 import ./frame { Content, Format, Frame, FrameSize, FrameTooSmall, Header, Turn, no_turn }
 import ./inventory { Inventory }
-import ./message { Station }
 import ./pieces { Arrival, Assembly, Cut }
 import ./refusal { Refusal }
 import ./responder { Reply, Responder }
+import ./station { Station }
 import ./wanted { Wanted }
 
 // Serves one other station, and keeps only the newest request or its answer. `last_exchange` goes
@@ -93,7 +94,7 @@ pub fn FramedResponder.receive<n>(edit self, ours: Inventory<n>, bytes: [u8]) ->
     fails Refusal {
   require n > 0
 
-  claim if not message.is_intact(bytes) { fails Refusal.garbled and identical(self, old self) }
+  claim if not envelope.is_intact(bytes) { fails Refusal.garbled and identical(self, old self) }
 
   // An echo, a whole message or an answer is refused, and changes nothing.
   claim if not frame.is_frame_from(bytes, :north) and not frame.is_frame_from(bytes, :south) {

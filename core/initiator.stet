@@ -4,14 +4,16 @@
 must only panic explicitly
 
 import ./difference { Difference }
+import ./envelope
 import ./estimator { Estimator }
 import ./exchange { Exchange }
 import ./iblt { Table }
 import ./inventory { Digest, Inventory }
-import ./message { Body, Message, Station }
+import ./message { Body, Message }
 import ./obstacle { Obstacle }
 import ./refusal { Refusal }
 import ./report { Report }
+import ./station { Station }
 
 // One side of one exchange. `request` is the message to send next, or none once the exchange has
 // finished or failed.
@@ -71,7 +73,7 @@ pub fn Initiator.receive<n>(edit self, ours: Inventory<n>, bytes: [u8]) -> Progr
     fails Refusal {
   require n > 0
 
-  claim if not message.is_intact(bytes) { fails Refusal.garbled }
+  claim if not envelope.is_intact(bytes) { fails Refusal.garbled }
   claim if fails { identical(self, old self) }
   claim if succeeds and result is :reconciled(found) {
     message.decode<n>(bytes).digest() is some(digest) and found.is_confirmed(ours, digest)

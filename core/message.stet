@@ -1,4 +1,5 @@
-// The messages, and their bytes. Fixed-size numbers are little-endian, and varints are LEB128.
+// Whole messages, and their bytes. Fixed-size numbers are little-endian, and varints are LEB128.
+// The version and the checksum are envelope.stet's.
 //
 //   1 byte    the format's version
 //   1 byte    the sender: 0 for north, and 1 for south
@@ -25,24 +26,16 @@
 
 must not panic
 
-import crc
 import cursor { Cursor }
 import leb128
+import ./envelope { Layout }
 import ./estimator { Estimator }
 import ./exchange { Exchange }
 import ./iblt { Cell, Table }
 import ./inventory { Digest, Inventory }
 import ./refusal { Refusal }
 import ./report { Report }
-
-pub const version: u8 = 3
-pub const checksum_size = 8
-
-// Frames have a version of their own, and a second byte that's at least the mark.
-pub const frame_version: u8 = 4
-pub const frame_mark: u8 = 128
-
-pub type Station = north | south
+import ./station { Station }
 
 pub data Message<n> { sender: Station, exchange: Exchange, body: Body<n> }
 
@@ -145,11 +138,11 @@ pub fn encode<n>(message: Message<n>) -> List<u8> {
   claim if message.body is :report(findings) { basis_of(result) == findings.basis[..] }
   claim if is_short(message.body) { result.size <= 100 }
 
-  var out: List<u8> = [version, u8(Int(message.sender))]
+  var out: List<u8> = [Layout.whole.version, u8(Int(message.sender))]
   leb128.put(edit out, u64(n))
   put_exchange(edit out, message.exchange)
   put_body(edit out, message.body)
-  out.put_le64(crc.crc64(0, out))
+  envelope.seal(edit out)
   out
 }
 
@@ -227,33 +220,21 @@ fn put_records<n>(edit out: List<u8>, records: Inventory<n>) {
 pub fn decode<n>(bytes: [u8]) -> Message<n> fails Refusal {
   require n > 0
 
-  claim if not is_intact(bytes) { fails Refusal.garbled }
+  claim if not envelope.is_intact(bytes) { fails Refusal.garbled }
   claim if succeeds { is_from(bytes, result.sender) }
   claim if succeeds { carries(bytes, result.digest()) }
   claim if succeeds { exchange_of(bytes) == result.exchange }
   claim if succeeds { is_receipt(bytes) == (result.body is :receipt) }
   claim if succeeds and result.body is :report(findings) { basis_of(bytes) == findings.basis[..] }
 
-  end = bytes.size - checksum_size
-  if end < 0 or bytes.load_le64(end) != crc.crc64(0, bytes[..end]) { fail :garbled }
-  var input = cursor.new(bytes[..end])
+  var input = cursor.new(envelope.unseal(bytes))
   message = read_message<n>(edit input) catch cursor.Error(_) { fail Refusal.malformed }
   if not input.is_at_end() { fail :malformed }
   message
 }
 
-// Whether the bytes end with the checksum of the rest.
-pub spec fn is_intact(bytes: [u8]) -> Bool {
-  bytes.size >= 8 and bytes.le64(bytes.size - 8) == some(crc.crc64_of(0, bytes[..bytes.size - 8]))
-}
-
 fn read_message<n>(edit input: Cursor) -> Message<n> {
-  their_version = input.u8()
-  if their_version != version {
-    is_frame = their_version == frame_version and input.rest is [flags, ..] and flags >= frame_mark
-    fail if is_frame { Refusal.malformed } else { Refusal.other_version(their_version) }
-  }
-
+  envelope.read_version(edit input, :whole)
   sender = Station.all.get(input.u8()) else fail Refusal.malformed
   record_size = input.varint_size()
   if record_size != n { fail Refusal.other_record_size(record_size) }

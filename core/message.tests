@@ -1,3 +1,5 @@
+import crc
+
 const pair = Inventory<2>.of([[1, 2], [3, 4]])
 
 const seventh = Exchange { number: 7, initiator_nonce: 8, responder_nonce: 9 }

@@ -5,12 +5,14 @@ must only panic explicitly
 
 import splitmix
 import ./difference { Difference }
+import ./envelope
 import ./exchange { Exchange }
 import ./iblt { Table }
 import ./inventory { Inventory }
-import ./message { Body, Message, Station }
+import ./message { Body, Message }
 import ./refusal { Refusal }
 import ./sizing { Width }
+import ./station { Station }
 
 // Serves one other station, for any number of exchanges, and remembers only the newest.
 // `serving` is that exchange, unless it was from before a restart.
@@ -47,7 +49,7 @@ pub fn Responder.new(station: Station, nonce: [u8], last_exchange: u64? = none) 
 pub fn Responder.receive<n>(edit self, ours: Inventory<n>, bytes: [u8]) -> Reply<n> fails Refusal {
   require n > 0
 
-  claim if not message.is_intact(bytes) { fails Refusal.garbled }
+  claim if not envelope.is_intact(bytes) { fails Refusal.garbled }
   claim if fails { identical(self, old self) }
   claim if succeeds and result.difference is some(found) {
     message.decode<n>(bytes).digest() is some(digest) and found.is_confirmed(ours, digest)
