@@ -11,16 +11,16 @@
 //   the content
 //   8 bytes   the CRC-64 of all that came before
 //
-//   0 piece       the size of the message (varint), the piece's offset in it divided by the piece's
-//                 length (varint), and its bytes
-//   1 probe       the same
-//   2 wanted      the last turn that a piece was heard in (varint), a unit (varint), and in units of
-//                 that many bytes, the first that's lacking (varint) and the runs, as wanted.stet
-//                 writes them
-//   3 too low     the last number that the responder heard (8 bytes)
-//   4 forgotten   nothing
-//   5 piece       as 0, but with the offset itself, if the length doesn't divide it
-//   6 probe       the same
+//   0 indexed piece   the size of the message (varint), the piece's offset in it divided by the
+//                     piece's length (varint), and its bytes
+//   1 indexed probe   the same
+//   2 wanted          the last turn that a piece was heard in (varint), a unit (varint), and in
+//                     units of that many bytes, the first that's lacking (varint) and the runs, as
+//                     wanted.stet writes them
+//   3 too low         the last number that the responder heard (8 bytes)
+//   4 forgotten       nothing
+//   5 offset piece    an indexed piece, but with the offset itself, if the length doesn't divide it
+//   6 offset probe    the same
 
 must only panic explicitly
 
@@ -72,6 +72,17 @@ pub type Content =
   | wanted(heard: Turn, lacking: Wanted)
   | too_low(last: u64)
   | forgotten
+
+// How a frame's content is written, and the number that says so.
+table Kind      | code: u8 {
+  indexed_piece | 0
+  indexed_probe | 1
+  wanted        | 2
+  too_low       | 3
+  forgotten     | 4
+  offset_piece  | 5
+  offset_probe  | 6
+}
 
 // Some of a message's bytes. It says where they go, so pieces of any lengths fit together.
 pub data Piece { message_size: Size, offset: Size, bytes: List<u8> }
@@ -131,7 +142,7 @@ pub fn Format.encode(self, frame: Frame) -> List<u8> {
 
   var out: List<u8> = [
     Layout.framed.version,
-    frame_mark + u8(Int(header.sender) + 2 * role + 4 * kind(content)),
+    frame_mark + u8(Int(header.sender) + 2 * role + 4 * kind_of(content).code),
   ]
   put_size(edit out, @record_size)
   out.put_le64(header.seed)
@@ -180,13 +191,13 @@ proof fn factors_are_short(a: Size, b: Size) {
   claim varint_size(a) + varint_size(b) <= 10
 }
 
-fn kind(content: Content) -> Int {
+fn kind_of(content: Content) -> Kind {
   match content {
-    :piece(piece) => if piece.index() is none { 5 } else { 0 }
-    :probe(piece) => if piece.index() is none { 6 } else { 1 }
-    :wanted(_, _) => 2
-    :too_low(_) => 3
-    :forgotten => 4
+    :piece(piece) => if piece.index() is none { :offset_piece } else { :indexed_piece }
+    :probe(piece) => if piece.index() is none { :offset_probe } else { :indexed_probe }
+    :wanted(_, _) => :wanted
+    :too_low(_) => :too_low
+    :forgotten => :forgotten
   }
 }
 
@@ -211,23 +222,25 @@ fn read_frame(edit input: Cursor, record_size: Size) -> Frame {
   seed = input.le64()
   role: Role = if flags % 4 < 2 { :initiator(input.le64()) } else { :responder(input.le64()) }
   header = Header { sender, role, seed, step: input.varint_size(), turn: input.le32() }
-  Frame { header, content: read_content(edit input, flags / 4) }
+  kind = Kind.all.first_where(known => known.code == flags / 4) else fail Refusal.malformed
+  Frame { header, content: read_content(edit input, kind) }
 }
 
-fn read_content(edit input: Cursor, kind_read: u8) -> Content {
-  match kind_read {
-    0 | 5 => :piece(read_piece(edit input, has_index: kind_read == 0))
-    1 | 6 => :probe(read_piece(edit input, has_index: kind_read == 1))
-    2 => {
+fn read_content(edit input: Cursor, kind: Kind) -> Content {
+  match kind {
+    :indexed_piece => :piece(read_piece(edit input, has_index: true))
+    :indexed_probe => :probe(read_piece(edit input, has_index: true))
+    :offset_piece => :piece(read_piece(edit input, has_index: false))
+    :offset_probe => :probe(read_piece(edit input, has_index: false))
+    :wanted => {
       heard = u32.of(input.varint()) else fail Refusal.malformed
       unit = Run.of(input.varint_size()) else fail Refusal.malformed
       first = input.varint_size()
       in_units = Wanted { first, runs: wanted.read_runs(input.bytes(input.remaining())) }
       :wanted(heard, Wanted.from_units(unit, in_units) else fail Refusal.malformed)
     }
-    3 => :too_low(input.le64())
-    4 => :forgotten
-    else => fail Refusal.malformed
+    :too_low => :too_low(input.le64())
+    :forgotten => :forgotten
   }
 }
 

@@ -51,6 +51,20 @@ pub type Body<n> =
   | changed
   | forgotten
 
+// The byte that each kind of body begins with. The spec functions below spell these numbers out for
+// themselves, so that one slip can't change both.
+table Kind   | code: u8 {
+  estimator  | 1
+  cells      | 2
+  everything | 3
+  retry      | 4
+  report     | 5
+  receipt    | 6
+  too_low    | 7
+  changed    | 8
+  forgotten  | 9
+}
+
 // Returns the digest of the sender's inventory, if the message has one.
 pub spec fn Message.digest(self) -> Digest? { digest_of(@body) }
 
@@ -111,8 +125,8 @@ spec fn from_exchange(bytes: [u8]) -> [u8] {
 spec fn body_carries(body: [u8], digest: Digest?) -> Bool {
   rest = after(body, 1)
   match body.first() else 0 {
-    2 => digest is some(bytes) and bytes[..].is_prefix_of(after_varint(rest))
-    3 | 5 => digest is some(bytes) and bytes[..].is_prefix_of(rest)
+    2 => digest is some(bytes) and bytes[..].is_prefix_of(after_varint(rest))  // Cells.
+    3 | 5 => digest is some(bytes) and bytes[..].is_prefix_of(rest)  // Everything, or a report.
     else => digest is none
   }
 }
@@ -161,12 +175,12 @@ fn put_body<n>(edit out: List<u8>, body: Body<n>) {
 
   match body {
     :estimator(sketch) => {
-      out.push(1)
+      out.push(Kind.estimator.code)
       out.put_le64(sketch.seed)
       for stratum in sketch.strata { put_cells(edit out, stratum.cells) }
     }
     :cells(attempt, digest, contents) => {
-      out.push(2)
+      out.push(Kind.cells.code)
       leb128.put(edit out, attempt)
       out.extend(digest)
       out.put_le64(contents.seed)
@@ -174,29 +188,29 @@ fn put_body<n>(edit out: List<u8>, body: Body<n>) {
       put_cells(edit out, contents.cells)
     }
     :everything(digest, records) => {
-      out.push(3)
+      out.push(Kind.everything.code)
       out.extend(digest)
       put_records(edit out, records)
     }
     :retry(attempt) => {
-      out.push(4)
+      out.push(Kind.retry.code)
       leb128.put(edit out, attempt)
     }
     :report(findings) => {
-      out.push(5)
+      out.push(Kind.report.code)
       out.extend(findings.digest)
       out.extend(findings.basis)
       put_records(edit out, findings.records)
       leb128.put(edit out, u64(findings.gaps.size))
       for gap in findings.gaps { leb128.put(edit out, gap) }
     }
-    :receipt => out.push(6)
+    :receipt => out.push(Kind.receipt.code)
     :too_low(last) => {
-      out.push(7)
+      out.push(Kind.too_low.code)
       out.put_le64(last)
     }
-    :changed => out.push(8)
-    :forgotten => out.push(9)
+    :changed => out.push(Kind.changed.code)
+    :forgotten => out.push(Kind.forgotten.code)
   }
 }
 
@@ -258,9 +272,11 @@ fn read_body<n>(edit input: Cursor) -> Body<n> {
     basis_in(old input.rest) == findings.basis[..]
   }
 
-  match input.u8() {
-    1 => :estimator(read_estimator(edit input))
-    2 => {
+  code = input.u8()
+  kind = Kind.all.first_where(known => known.code == code) else fail Refusal.malformed
+  match kind {
+    :estimator => :estimator(read_estimator(edit input))
+    :cells => {
       attempt = input.varint()
       digest = read_array<32>(edit input)
       seed = input.le64()
@@ -268,14 +284,13 @@ fn read_body<n>(edit input: Cursor) -> Body<n> {
       if width == 0 { fail Refusal.malformed }
       :cells(attempt, digest, read_table<n>(edit input, seed, width))
     }
-    3 => :everything(read_array<32>(edit input), read_records<n>(edit input))
-    4 => :retry(input.varint())
-    5 => :report(read_report<n>(edit input))
-    6 => :receipt
-    7 => :too_low(input.le64())
-    8 => :changed
-    9 => :forgotten
-    else => fail Refusal.malformed
+    :everything => :everything(read_array<32>(edit input), read_records<n>(edit input))
+    :retry => :retry(input.varint())
+    :report => :report(read_report<n>(edit input))
+    :receipt => :receipt
+    :too_low => :too_low(input.le64())
+    :changed => :changed
+    :forgotten => :forgotten
   }
 }
 
