@@ -10,8 +10,11 @@
 //   a report of what differs  ->
 //                             <-   a receipt, or why the exchange can't finish
 //
-// Neither side does any input or output, or changes an inventory. examples/basic.stet shows the
-// loop that carries their messages.
+// A FramedInitiator and a FramedResponder exchange the same messages, but cut them into short
+// frames, and only send again the parts that were lost.
+//
+// No station does any input or output, or changes an inventory. examples/basic.stet shows the loop
+// that carries whole messages, and examples/frames.stet the one that carries frames.
 
 pub module
 

@@ -28,7 +28,7 @@ fn cells_of(items: [List<u8>], item_size: Size, seed: u64, width: Size) -> List<
   bytes
 }
 
-fn framed(sender: u8, exchange: u64, nonces: [u8], body: [u8]) -> List<u8> {
+fn whole_message(sender: u8, exchange: u64, nonces: [u8], body: [u8]) -> List<u8> {
   bytes = concat([[3, sender, 0x82, 0x01], exchange.le_bytes(), nonces, body])
   concat([bytes, crc.crc64(0, bytes).le_bytes()])
 }
@@ -42,7 +42,7 @@ fn plain_estimator(records: [List<u8>], exchange: u64, north: u64) -> List<u8> {
     body.extend(cells_of(sample.map(hashed => copy hashed.le_bytes()[4..]), 4, seed, 20))
   }
 
-  framed(0, exchange, concat([north.le_bytes(), [0]]), body)
+  whole_message(0, exchange, concat([north.le_bytes(), [0]]), body)
 }
 
 fn plain_table(
@@ -58,7 +58,7 @@ fn plain_table(
   var body = concat([[2, 0], digest, seed.le_bytes()])
   leb128.put(edit body, u64(width))
   nonces = concat([north.le_bytes(), [1], south.le_bytes()])
-  framed(1, exchange, nonces, body + cells_of(records, record_size, seed, width))
+  whole_message(1, exchange, nonces, body + cells_of(records, record_size, seed, width))
 }
 
 test "the estimator and the first table are the plain version's, byte for byte" (
