@@ -8,15 +8,15 @@
    seen from each side. The responder is only given one if its inventory is the one that the
    initiator's was worked out against.
 3. A station only acts on a message that's whole, and byte for byte one that the other made for this
-   very exchange, whatever has happened to clocks and counters. So no echo or late message passes for
-   a new one, and frames of different messages are never joined.
-4. A garbled message or frame is refused. It changes neither inventory, and doesn't crash the station
-   or spoil the exchange.
+   very exchange, whatever has happened to clocks and counters. So no echo or late message passes
+   for a new one, and frames of different messages are never joined.
+4. A garbled message or frame is refused. It changes neither inventory, and doesn't crash the
+   station or spoil the exchange.
 5. If messages or frames keep getting through, however few, every exchange finishes or tells its
    initiator why it can't. After a stall, the next try is larger and freshly seeded. Each exchange
    has new seeds too, so the same records aren't unlucky every day.
-6. Apart from the estimator, what's sent depends on how much the stations differ, and not on how much
-   they hold. Thousands of differences among a million records take seconds at most to find.
+6. Apart from the estimator, what's sent depends on how much the stations differ, and not on how
+   much they hold. Thousands of differences among a million records take seconds at most to find.
 7. A caller is never given a frame that's larger than the size that it last set.
 8. Reporting a silence never costs a frame that was waiting to be taken. After one, an exchange that
    isn't over always has something to send.
@@ -36,8 +36,8 @@
   damage the CRC missed and the digest caught.
 - A message or a frame with another record size or version is refused, saying which. A frame that's
   offered as a whole message is refused as malformed, and so is the reverse.
-- A stuck line's 8 zeros, or 16 bytes of 255, pass the CRC. They're still refused, as malformed and as
-  version 255.
+- A stuck line's 8 zeros, or 16 bytes of 255, pass the CRC. They're still refused, as malformed and
+  as version 255.
 - A simulated radio keeps one responder for whole messages and another for frames, and a run with
   another frame size doesn't restart it. The radio starts a new exchange if one is forgotten, and
   fails with `:out_of_numbers` if they've run out.
