@@ -157,7 +157,7 @@ All of that still applies, except that the stations choose what to send again.
   estimator, which may get no reply.
 - **In bad weather, lower the frame size at both stations.** A station's size only limits what it
   sends, and it hears frames of any size. Below 64, `new` and `set_frame_size` fail with
-  `FrameTooSmall`.
+  `FrameTooSmall`, and a station keeps the size that it had.
 - **You may call `set_frame_size` at any time, but do so seldom.** Every frame that you're then
   given is cut to the new size, and nothing that has arrived is lost. Drop any that you still hold
   which are too large. Halfway through a very long message in noise, even a change from 256 to 255
